@@ -1,0 +1,39 @@
+// A rectangle of color numbers: a motif, a repeat or a whole cylinder's artwork.
+
+// This keeps the product of any two lengths inside an Int.
+pub const max_length = 1_000_000_000
+
+// A width, a height or a circumference, in pixels.
+pub type Length = Int where 1 <= it <= max_length
+
+// The pixels are stored row by row, from the top left.
+pub type Grid {
+  pub readonly width: Length,
+  pub readonly height: Length,
+  pub readonly pixels: List<u8>,
+} where pixels.size == width * height
+
+pub fn Grid.new(width: Length, height: Length, take pixels: List<u8>) -> Grid {
+  require pixels.size == width * height
+
+  Grid { width, height, pixels }
+}
+
+pub fn Grid.at(self, x: Int, y: Int) -> u8 {
+  require 0 <= x < @width, 0 <= y < @height
+
+  @pixels[y * @width + x]
+}
+
+pub fn Grid.row(self, y: Int) -> [u8] {
+  require 0 <= y < @height
+  claim result.size == @width
+
+  @pixels[y * @width..(y + 1) * @width]
+}
+
+test "rows are stored from the top left" {
+  grid = Grid(3, 2, [1, 2, 3, 4, 5, 6])
+  expect grid.at(2, 0) == 3 and grid.at(0, 1) == 4
+  expect grid.row(1) == [4, 5, 6]
+}
