@@ -1,6 +1,9 @@
 // Generated inputs that several modules' tests share.
 import random
+import ./arrangement { Arrangement }
 import ./grid { Grid, Length }
+
+pub fn named(name: Str) -> Arrangement { Arrangement.read(name) else panic("no such arrangement") }
 
 pub fn noise(width: Length, height: Length, colors: Int, seed: Int) -> Grid {
   var rng = random.new(seed)

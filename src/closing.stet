@@ -1,0 +1,115 @@
+// Which spacings close around a cylinder, and which cylinders would do if none does.
+import ./arrangement { Arrangement }
+import ./grid { Length, max_length }
+
+// The pixels of ground between one copy and the next.
+pub type Spacing = Int where 0 <= it <= max_length
+
+pub data SpacingRange { low: Spacing, high: Spacing } where low <= high
+
+pub SpacingRange is Shown {
+  fn text(self) -> Text {
+    if @low == @high { "{@low}" } else { "{@low}..{@high}" }
+  }
+}
+
+pub SpacingRange is FromText {
+  misfit = "must be a number of pixels, or a range such as 2..8"
+
+  fn read(text: Str) -> SpacingRange? {
+    (first, last) = text.cut_text("..")
+    low = try Spacing.of(try first.parse_digits(10))
+    high = try Spacing.of(try (last else first).parse_digits(10))
+    if low <= high { SpacingRange { low, high } } else { none }
+  }
+}
+
+// All that closing needs to know about a design.
+pub data Design { arrangement: Arrangement, motif_width: Length }
+
+// The distance around the cylinder after which the pattern starts again. A brick repeat has none
+// if its rows would have to shift by a fraction of a pixel.
+pub fn Design.repeat_width(self, spacing: Spacing) -> Int? {
+  pitch = @motif_width + spacing
+  if @arrangement.style is :brick and pitch % 2 != 0 { return none }
+  @arrangement.columns() * pitch
+}
+
+pub fn Design.closes(self, spacing: Spacing, circumference: Length) -> Bool {
+  @repeat_width(spacing) is some(width) and circumference % width == 0
+}
+
+// Lists the spacings that close, from the tightest.
+pub fn Design.closing_spacings(
+  self,
+  allowed: SpacingRange,
+  circumference: Length,
+) -> List<Spacing> {
+  claim every spacing: Spacing {
+    result.has(spacing)
+      == (allowed.low <= spacing <= allowed.high and @closes(spacing, circumference))
+  }
+
+  claim every i in 1..result.size { result[i - 1] < result[i] }
+
+  var spacings = List<Spacing>()
+  for spacing in allowed.low..min(allowed.high + 1, circumference) {
+    if @closes(spacing, circumference) { spacings.push(spacing) }
+  }
+
+  spacings
+}
+
+pub data Cylinder { circumference: Length, spacing: Spacing }
+
+// Returns the largest smaller cylinder around which an allowed spacing closes.
+pub fn Design.nearest_smaller(self, allowed: SpacingRange, circumference: Length) -> Cylinder? {
+  claim if result is some(found) {
+    found.circumference < circumference
+      and allowed.low <= found.spacing <= allowed.high
+      and @closes(found.spacing, found.circumference)
+  }
+
+  claim every spacing in allowed.low..=allowed.high {
+    every other in 1..circumference {
+      if @closes(spacing, other) { result is some(found) and other <= found.circumference }
+    }
+  }
+
+  var nearest: Cylinder? = none
+  for spacing in allowed.low..min(allowed.high + 1, circumference) {
+    width = @repeat_width(spacing) else continue
+    smaller = Length.of((circumference - 1).round_down(width)) else continue
+    if nearest is some(found) and found.circumference >= smaller { continue }
+    nearest = Cylinder { circumference: smaller, spacing }
+  }
+
+  nearest
+}
+
+// Returns the smallest larger cylinder around which an allowed spacing closes.
+pub fn Design.nearest_larger(self, allowed: SpacingRange, circumference: Length) -> Cylinder? {
+  claim if result is some(found) {
+    found.circumference > circumference
+      and allowed.low <= found.spacing <= allowed.high
+      and @closes(found.spacing, found.circumference)
+  }
+
+  claim every spacing in allowed.low..=allowed.high {
+    every other in circumference + 1..=max_length {
+      if @closes(spacing, other) { result is some(found) and other >= found.circumference }
+    }
+  }
+
+  var nearest: Cylinder? = none
+  for spacing in allowed.low..allowed.high + 1 {
+    // From here on, one repeat is wider than the cylinder that's been found.
+    if nearest is some(found) and found.circumference <= spacing { break }
+    width = @repeat_width(spacing) else continue
+    larger = Length.of((circumference + 1).round_up(width)) else continue
+    if nearest is some(found) and found.circumference <= larger { continue }
+    nearest = Cylinder { circumference: larger, spacing }
+  }
+
+  nearest
+}

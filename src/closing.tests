@@ -1,0 +1,44 @@
+import ./samples { named }
+
+fn design(name: Str, motif_width: Length) -> Design {
+  Design { arrangement: named(name), motif_width }
+}
+
+fn range(low: Spacing, high: Spacing) -> SpacingRange { SpacingRange { low, high } }
+
+test "a range is one number, or two with dots between them" {
+  expect SpacingRange.read("4") == range(4, 4) and SpacingRange.read("0..12") == range(0, 12)
+  expect "{range(4, 4)} {range(0, 12)}" == "4 0..12"
+  expect SpacingRange.read(each("", "..", "3..", "..3", "5..4", "-1", "1..9999999999")) is none
+}
+
+test "each arrangement closes on whole repeats only" {
+  any_spacing = range(0, max_length)
+  expect design("straight", 10).closing_spacings(any_spacing, 60) == [0, 2, 5, 10, 20, 50]
+  expect design("mirror-rows", 10).closing_spacings(range(1, 10), 60) == [2, 5, 10]
+  expect design("brick", 10).closing_spacings(any_spacing, 60) == [0, 2, 10, 20, 50]
+  expect design("third-drop", 10).closing_spacings(any_spacing, 60) == [0, 10]
+  expect design("2/5-drop", 10).closing_spacings(any_spacing, 60) == [2]
+  paired = each("half-drop", "mirror", "half-turn", "half-drop-mirror", "quarter-turn")
+  expect design(paired, 10).closing_spacings(any_spacing, 60) == [0, 5, 20]
+}
+
+test "the nearest cylinders may need different spacings" {
+  sprig = design("half-drop", 10)
+  expect sprig.closing_spacings(range(0, 2), 63) == []
+  expect sprig.nearest_smaller(range(0, 2), 63) == Cylinder { circumference: 60, spacing: 0 }
+  expect sprig.nearest_larger(range(0, 2), 63) == Cylinder { circumference: 66, spacing: 1 }
+}
+
+test "there's no smaller cylinder than one repeat" {
+  wide = design("mirror", 50)
+  expect wide.nearest_smaller(range(3, max_length), 40) is none
+  expect wide.nearest_larger(range(3, max_length), 40)
+    == Cylinder { circumference: 106, spacing: 3 }
+}
+
+test "no cylinder suits a brick that can't be halved, or one that's too wide" {
+  expect design("brick", 5).nearest_smaller(range(0, 0), 40) is none
+  expect design("brick", 5).nearest_larger(range(0, 0), 40) is none
+  expect design("mirror", max_length).nearest_larger(range(0, 5), max_length) is none
+}
