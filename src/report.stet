@@ -1,0 +1,39 @@
+// The words in which results are reported to the planner.
+import ./closing { Cylinder, Design, Spacing, SpacingRange }
+import ./grid { Length }
+
+// Each of `spacings` has to close.
+pub fn spacing_table(design: Design, circumference: Length, spacings: [Spacing]) -> Text {
+  var lines = "spacing  columns  repeat-width\n"
+  for spacing in spacings {
+    width = design.repeat_width(spacing) else panic("a spacing that closes has a repeat")
+    columns = circumference / width * design.arrangement.columns()
+    lines.add("{cell(spacing, 7)}  {cell(columns, 7)}  {cell(width, 12)}\n")
+  }
+
+  lines
+}
+
+fn cell(number: Int, width: Size) -> Text { "{number}".pad_start(width) }
+
+pub fn nothing_closes(design: Design, allowed: SpacingRange, circumference: Length) -> Text {
+  smaller = design.nearest_smaller(allowed, circumference)
+  larger = design.nearest_larger(allowed, circumference)
+  var lines = [
+    "{design.arrangement} doesn't close around {circumference} pixels with spacing {allowed}",
+    "nearest smaller circumference: {describe(smaller)}",
+    "nearest larger circumference: {describe(larger)}",
+  ].list()
+  if allowed.low == allowed.high and design.repeat_width(allowed.low) is none {
+    lines.push(
+      "for a brick repeat, the motif's width and the spacing must add up to an even number"
+    )
+  }
+
+  lines.join("\n")
+}
+
+fn describe(cylinder: Cylinder?) -> Text {
+  found = cylinder else return "none"
+  "{found.circumference}, with spacing {found.spacing}"
+}
