@@ -1,0 +1,100 @@
+// The vector loops that move pixels: reversals, rotations and transposes.
+import ./grid { Length }
+
+pub simd fn reverse_row(from: [u8], edit to: [u8]) {
+  require from.size == to.size
+  claim every x in 0..to.size { to[x] == from[from.size - 1 - x] }
+
+  for x in 0..to.size { to[x] = from[from.size - 1 - x] }
+}
+
+// Moves each pixel `distance` to the right. Those that leave on the right come back on the left.
+pub simd fn rotate_row(from: [u8], distance: Int, edit to: [u8]) {
+  require from.size == to.size, 0 <= distance < from.size
+  claim every x in 0..to.size { to[x] == from[(x - distance).floor_mod(from.size)] }
+
+  kept = from.size - distance
+  to[distance..].copy_from(from[..kept])
+  to[..distance].copy_from(from[kept..])
+}
+
+const tile_side = 16
+type Tile = [[u8; tile_side]; tile_side]
+
+// Tiles are taken from this many rows at a time, so that each cache line of the output is filled
+// before it's evicted.
+const band_height = 64
+
+// `from` has `height` rows of `width` pixels, and `to` gets its columns as rows.
+pub simd fn transpose(from: [u8], width: Length, height: Length, edit to: [u8]) {
+  require from.size == width * height, to.size == from.size
+  tested claim every y in 0..height {
+    every x in 0..width { to[x * height + y] == from[y * width + x] }
+  }
+
+  if width < tile_side or height < tile_side {
+    for y in 0..height {
+      for x in 0..width { to[x * height + y] = from[y * width + x] }
+    }
+
+    return
+  }
+
+  // The last tile of a row or column is moved back to fit, and overlaps the one before it.
+  for band in 0..height by band_height {
+    for left in 0..width by tile_side {
+      x = min(left, width - tile_side)
+      for top in band..min(band + band_height, height) by tile_side {
+        y = min(top, height - tile_side)
+        tile = load_tile(from[y * width + x..], width)
+        store_tile(transposed_tile(tile), edit to[x * height + y..], height)
+      }
+    }
+  }
+}
+
+// A pixel's place in a tile is four bits of row and four of column. Each interleave rotates those
+// eight bits by one, so four of them swap the row and the column.
+inline fn transposed_tile(tile: Tile) -> Tile {
+  interleave(interleave(interleave(interleave(tile))))
+}
+
+// Zips each row of the top half with its partner in the bottom half. Each inner loop compiles to
+// one unpack instruction.
+inline fn interleave(tile: Tile) -> Tile {
+  var zipped = [[u8(0); tile_side]; tile_side]
+  for row in 0..8 {
+    for k in 0..16 {
+      zipped[2 * row][k] = if k % 2 == 0 { tile[row][k / 2] } else { tile[row + 8][k / 2] }
+    }
+
+    for k in 0..16 {
+      zipped[2 * row + 1][k] = if k % 2 == 0 {
+        tile[row][8 + k / 2]
+      } else {
+        tile[row + 8][8 + k / 2]
+      }
+    }
+  }
+
+  zipped
+}
+
+inline fn load_tile(pixels: [u8], stride: Length) -> Tile {
+  require 15 * stride + tile_side <= pixels.size
+
+  var tile = [[u8(0); tile_side]; tile_side]
+  for row in 0..tile_side {
+    for k in 0..tile_side { tile[row][k] = pixels[row * stride + k] }
+  }
+
+  tile
+}
+
+inline fn store_tile(tile: Tile, edit pixels: [u8], stride: Length) {
+  require 15 * stride + tile_side <= pixels.size
+
+  for row in 0..tile_side {
+    for k in 0..tile_side { pixels[row * stride + k] = tile[row][k] }
+  }
+}

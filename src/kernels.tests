@@ -1,0 +1,34 @@
+import ./samples { Picture, noise }
+
+fn plain_transpose(from: [u8], width: Length, height: Length) -> List<u8> {
+  var to = List<u8>()
+  for x in 0..width {
+    for y in 0..height { to.push(from[y * width + x]) }
+  }
+
+  to
+}
+
+fn check_transpose(from: [u8], width: Length, height: Length) {
+  var to = List.filled(from.size, u8(0))
+  transpose(from, width, height, edit to)
+  expect to == plain_transpose(from, width, height)
+}
+
+test "a row is reversed and rotated" {
+  var to = List.filled(5, u8(0))
+  reverse_row([1, 2, 3, 4, 5], edit to)
+  expect to == [5, 4, 3, 2, 1]
+  rotate_row([1, 2, 3, 4, 5], 2, edit to)
+  expect to == [4, 5, 1, 2, 3]
+}
+
+test "a transpose matches a plain one" (picture: Picture) {
+  check_transpose(picture.grid().pixels, picture.width, picture.height)
+}
+
+test "a transpose is right on each side of a tile's and a band's edge" {
+  width = each(1, 15, 16, 17, 32, 47)
+  height = each(1, 15, 16, 17, 63, 64, 65, 130)
+  check_transpose(noise(width, height, 256, 1).pixels, width, height)
+}
