@@ -1,0 +1,145 @@
+// Where every copy of a motif goes. `Layout.source` defines the pattern a pixel at a time, and the
+// lemmas at the end say why it's fit to print.
+import ./arrangement { Arrangement, Pose }
+import ./closing { Design, Spacing }
+import ./grid { Length, max_length }
+
+// x runs around the cylinder, and y down along it.
+pub data Point { x: Int, y: Int }
+
+// A distance from the join or from the top edge.
+pub type Position = Int where 0 <= it <= max_length
+
+// The copies along one direction: each one's size, the gap after it, and where the first begins.
+pub data Axis { size: Length, spacing: Spacing = 0, start: Position = 0 }
+
+pub fn Axis.pitch(self) -> Int { @size + @spacing }
+
+pub data Layout { arrangement: Arrangement, across: Axis, down: Axis, ground: u8 = 0 }
+  where is_exact(arrangement, across, down)
+
+// Returns true if every copy lands on whole pixels, and fits its place however it's turned.
+pub fn is_exact(arrangement: Arrangement, across: Axis, down: Axis) -> Bool {
+  down.pitch() % arrangement.drop.parts == 0 and match arrangement.style {
+    :brick => across.pitch() % 2 == 0
+    :quarter_turn => across.size == down.size and across.spacing == down.spacing
+    :straight | :mirror | :mirror_rows | :mirror_both | :half_turn => true
+  }
+}
+
+pub fn Layout.design(self) -> Design {
+  Design { arrangement: @arrangement, motif_width: @across.size }
+}
+
+pub fn Layout.closes(self, circumference: Length) -> Bool {
+  @design().closes(@across.spacing, circumference)
+}
+
+pub fn Layout.repeat_width(self) -> Int { @arrangement.columns() * @across.pitch() }
+
+pub fn Layout.repeat_height(self) -> Int { @arrangement.style.rows * @down.pitch() }
+
+// The x at which a row's first copy begins. Each other row of bricks is shifted by half a pitch.
+pub fn Layout.row_start(self, row: Int) -> Int {
+  is_shifted = @arrangement.style is :brick and row.floor_mod(2) == 1
+  @across.start + if is_shifted { @across.pitch() / 2 } else { 0 }
+}
+
+// The y at which a column's first copy begins.
+pub fn Layout.column_start(self, column: Int) -> Int {
+  drop = @arrangement.drop
+  @down.start + column.floor_mod(drop.parts) * drop.steps * (@down.pitch() / drop.parts)
+}
+
+// A pixel of the pattern, as a copy and a point from that copy's top left. It may be in the gap.
+data Place { column: Int, row: Int, inside: Point }
+
+fn Layout.place(self, x: Int, y: Int) -> Place {
+  // Only bricks shift their rows, and they have no drop, so this row is right wherever it matters.
+  along_row = x - @row_start((y - @down.start).floor_div(@down.pitch()))
+  column = along_row.floor_div(@across.pitch())
+  along_column = y - @column_start(column)
+  Place {
+    column,
+    row: along_column.floor_div(@down.pitch()),
+    inside: Point {
+      x: along_row.floor_mod(@across.pitch()),
+      y: along_column.floor_mod(@down.pitch()),
+    },
+  }
+}
+
+// Returns the motif's pixel that the pattern shows at (x, y), or none if it shows the ground.
+pub fn Layout.source(self, x: Int, y: Int) -> Point? {
+  place = @place(x, y)
+  if place.inside.x >= @across.size or place.inside.y >= @down.size { return none }
+  @posed_source(@arrangement.pose(place.column, place.row), place.inside)
+}
+
+// Returns the motif's pixel that a copy in this pose shows at `inside`.
+fn Layout.posed_source(self, pose: Pose, inside: Point) -> Point {
+  x = if pose.reverses_x { @across.size - 1 - inside.x } else { inside.x }
+  y = if pose.reverses_y { @down.size - 1 - inside.y } else { inside.y }
+  if pose.transposes { Point { x: y, y: x } } else { Point { x, y } }
+}
+
+// Going once around a cylinder that closes leads back to the same pixel of the motif.
+pub proof fn continues_across_the_join(layout: Layout, circumference: Length, x: Int, y: Int) {
+  require layout.closes(circumference), 0 <= x <= max_length, 0 <= y <= max_length
+  claim layout.source(x + circumference, y) == layout.source(x, y)
+
+  pitch = layout.across.pitch()
+  parts = layout.arrangement.drop.parts
+  repeats = circumference / layout.repeat_width()
+  columns = repeats * layout.arrangement.columns()
+  prove circumference == columns * pitch
+  along_row = x - layout.row_start((y - layout.down.start).floor_div(layout.down.pitch()))
+  column = along_row.floor_div(pitch)
+  adding_a_multiple(along_row, columns, pitch)
+  prove (column + columns).floor_mod(parts) == column.floor_mod(parts) by {
+    if parts > 1 { adding_a_multiple(column, repeats, parts) }
+  }
+
+  prove layout.column_start(column + columns) == layout.column_start(column)
+  prove layout.place(x + circumference, y)
+    == Place { ..layout.place(x, y), column: column + columns }
+  row = layout.place(x, y).row
+  prove layout.arrangement.pose(column + columns, row) == layout.arrangement.pose(column, row)
+}
+
+// Every copy shows all of its pixels, so none covers another.
+pub proof fn every_copy_is_whole(layout: Layout, column: Int, row: Int, inside: Point, at: Point) {
+  require 0 <= at.x <= max_length, 0 <= at.y <= max_length
+  require 0 <= inside.x < layout.across.size, 0 <= inside.y < layout.down.size
+  require at.x == layout.row_start(row) + column * layout.across.pitch() + inside.x
+  require at.y == layout.column_start(column) + row * layout.down.pitch() + inside.y
+  claim layout.source(at.x, at.y)
+    == layout.posed_source(layout.arrangement.pose(column, row), inside)
+
+  adding_a_multiple(inside.x, column, layout.across.pitch())
+  adding_a_multiple(inside.y, row, layout.down.pitch())
+  prove layout.place(at.x, at.y) == Place { column, row, inside }
+}
+
+spec fn squared_distance(a: Point, b: Point) -> Int {
+  (a.x - b.x) * (a.x - b.x) + (a.y - b.y) * (a.y - b.y)
+}
+
+// Any two pixels of a copy are as far apart as they are in the motif.
+pub proof fn no_pose_stretches(layout: Layout, pose: Pose, a: Point, b: Point) {
+  claim squared_distance(layout.posed_source(pose, a), layout.posed_source(pose, b))
+    == squared_distance(a, b)
+}
+
+// A copy never shows a pixel from outside the motif, even when it's turned.
+pub proof fn stays_inside_the_motif(layout: Layout, x: Int, y: Int) {
+  claim if layout.source(x, y) is some(point) {
+    0 <= point.x < layout.across.size and 0 <= point.y < layout.down.size
+  }
+}
+
+proof fn adding_a_multiple(n: Int, count: Int, step: Int) {
+  require step > 0
+  claim (n + count * step).floor_div(step) == n.floor_div(step) + count
+  claim (n + count * step).floor_mod(step) == n.floor_mod(step)
+}

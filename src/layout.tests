@@ -1,0 +1,32 @@
+import ./samples { named }
+
+fn spaced(name: Str) -> Layout {
+  Layout {
+    arrangement: named(name),
+    across: Axis { size: 3, spacing: 1 },
+    down: Axis { size: 3, spacing: 1 },
+  }
+}
+
+test "a half drop starts the second column half a pitch lower" {
+  expect spaced("half-drop").source(4, 2) == Point { x: 0, y: 0 }
+  expect spaced("half-drop").source(4, 0) == Point { x: 0, y: 2 }
+  expect spaced("half-drop").source(4, 1) is none
+}
+
+test "a brick starts the second row half a pitch along" {
+  expect spaced("brick").source(2, 4) == Point { x: 0, y: 0 }
+}
+
+test "a quarter turn goes clockwise around its block" {
+  (x, y) = each((0, 0), (6, 0), (6, 6), (0, 6))
+  expect spaced("quarter-turn").source(x, y) == Point { x: 0, y: 0 }
+}
+
+test "a layout can't need a fraction of a pixel, or an oblong place for a quarter turn" {
+  (odd, even) = (Axis { size: 3 }, Axis { size: 3, spacing: 1 })
+  expect is_exact(named("half-drop"), odd, even) and not is_exact(named("half-drop"), even, odd)
+  expect is_exact(named("brick"), even, odd) and not is_exact(named("brick"), odd, even)
+  expect is_exact(named("quarter-turn"), odd, odd)
+    and not is_exact(named("quarter-turn"), odd, even)
+}
