@@ -1,4 +1,5 @@
 // A rectangle of color numbers: a motif, a repeat or a whole cylinder's artwork.
+import ./kernels
 
 // This keeps the product of any two lengths inside an Int.
 pub const max_length = 1_000_000_000
@@ -32,8 +33,15 @@ pub fn Grid.row(self, y: Int) -> [u8] {
   @pixels[y * @width..(y + 1) * @width]
 }
 
+pub fn Grid.transposed(self) -> Grid {
+  var pixels = List.filled(@pixels.size, u8(0))
+  kernels.transpose(@pixels, @width, @height, edit pixels)
+  Grid(@height, @width, pixels)
+}
+
 test "rows are stored from the top left" {
   grid = Grid(3, 2, [1, 2, 3, 4, 5, 6])
   expect grid.at(2, 0) == 3 and grid.at(0, 1) == 4
   expect grid.row(1) == [4, 5, 6]
+  expect grid.transposed() == Grid(2, 3, [1, 4, 2, 5, 3, 6])
 }

@@ -1,0 +1,42 @@
+import ./grid { Length }
+import ./layout { Axis }
+import ./model { Job, Kind, Start, printed }
+import ./samples { named, noise }
+
+fn rendered(motif: Grid, layout: Layout, circumference: Length, height: Length) -> Grid {
+  var renderer = Renderer(motif, layout), pixels = List.filled(circumference * height, u8(0))
+  for y in 0..height {
+    renderer.fill_row(y, edit pixels[y * circumference..(y + 1) * circumference])
+  }
+
+  Grid(circumference, height, pixels)
+}
+
+test "the rows match the model's" (job: Job, extra_rows: Start) {
+  height = 1 + extra_rows
+  expect rendered(job.motif(), job.layout(), job.circumference(), height) == job.artwork(height)
+}
+
+// The proofs are about `source`, so this is what ties them to the pixels that are written.
+test "every pixel is the one that the layout defines" (job: Job, extra_rows: Start) {
+  (motif, layout) = (job.motif(), job.layout())
+  artwork = rendered(motif, layout, job.circumference(), 1 + extra_rows)
+  for i, color in artwork.pixels {
+    source = layout.source(i % artwork.width, i / artwork.width)
+    expect color == if source is some(point) { motif.at(point.x, point.y) } else { layout.ground }
+  }
+}
+
+test "a motif that's several vectors wide matches the model too" {
+  kind = each(Kind.all)
+  motif = noise(53, 53, 256, 1)
+  layout = Layout {
+    arrangement: named(kind.title),
+    across: Axis { size: 53, spacing: 7, start: 95 },
+    down: Axis { size: 53, spacing: 7, start: 11 },
+    ground: 9,
+  }
+
+  circumference = 2 * kind.columns * 60
+  expect rendered(motif, layout, circumference, 125) == printed(motif, layout, circumference, 125)
+}
