@@ -39,9 +39,29 @@ pub fn Grid.transposed(self) -> Grid {
   Grid(@height, @width, pixels)
 }
 
+// Centers the grid in a larger one. A pixel that's left over goes to the right or below.
+pub fn Grid.padded(take self, width: Length, height: Length, ground: u8) -> Grid {
+  require width >= @width, height >= @height
+
+  if width == @width and height == @height { return self }
+  (left, top) = ((width - @width) / 2, (height - @height) / 2)
+  var pixels = List.filled(width * height, ground)
+  for y in 0..@height {
+    at = (top + y) * width + left
+    pixels[at..at + @width].copy_from(@row(y))
+  }
+
+  Grid(width, height, pixels)
+}
+
 test "rows are stored from the top left" {
   grid = Grid(3, 2, [1, 2, 3, 4, 5, 6])
   expect grid.at(2, 0) == 3 and grid.at(0, 1) == 4
   expect grid.row(1) == [4, 5, 6]
   expect grid.transposed() == Grid(2, 3, [1, 4, 2, 5, 3, 6])
+}
+
+test "padding centers a grid" {
+  expect Grid(1, 3, [1, 2, 3]).padded(3, 3, 9).pixels == [9, 1, 9, 9, 2, 9, 9, 3, 9]
+  expect Grid(2, 1, [1, 2]).padded(2, 2, 9).pixels == [1, 2, 9, 9]
 }
