@@ -1,5 +1,5 @@
 // These tests run the real main on a simulated machine.
-import server/scenarios { CommandResult, run_command }
+import server/scenarios { CommandResult, check_all_or_nothing, read_file, run_command, write_file }
 
 fn with_tool(scene: fn()) {
   files = [("sprig", "1 2 3\n4 5 6\n"), ("torn", "1 2 3\n4 5\n")]
@@ -8,6 +8,74 @@ fn with_tool(scene: fn()) {
 
 fn refused(exit_code: u8, lines: [Str]) -> CommandResult {
   CommandResult { exit_code, stderr: "fabric: {lines.join("\n")}\n" }
+}
+
+test "build covers the cylinder" with scenarios {
+  with_tool(() => {
+    expect run_command("build sprig -c 12 -a half-drop") == CommandResult {
+      stdout: "1 2 3 4 5 6 1 2 3 4 5 6\n4 5 6 1 2 3 4 5 6 1 2 3\n",
+      stderr: "half-drop, 4 columns, spacing 0, row spacing 0, 12 x 2 pixels\n",
+    }
+
+    expect run_command("build sprig -c 8 -a mirror-both -s 0..3 --ground 9").stdout == """
+      1 2 3 9 3 2 1 9
+      4 5 6 9 6 5 4 9
+      9 9 9 9 9 9 9 9
+      4 5 6 9 6 5 4 9
+      1 2 3 9 3 2 1 9
+      9 9 9 9 9 9 9 9
+
+      """
+    expect run_command("build sprig -c 6 -a quarter-turn").stdout == """
+      1 2 3 0 4 1
+      4 5 6 0 5 2
+      0 0 0 0 6 3
+      3 6 0 0 0 0
+      2 5 0 6 5 4
+      1 4 0 3 2 1
+
+      """
+    expect run_command("build sprig -c 3 --start-x 1 --start-y 1 --height 3").stdout
+      == "6 4 5\n3 1 2\n6 4 5\n"
+  })
+}
+
+test "build refuses what it can't lay out exactly" with scenarios {
+  with_tool(() => {
+    expect run_command("build sprig -c 5 -a half-drop") == refused(1, [
+      "half-drop doesn't close around 5 pixels with spacing 0",
+      "nearest smaller circumference: none",
+      "nearest larger circumference: 6, with spacing 0",
+    ])
+    expect run_command("build sprig -c 6 -a half-drop --row-spacing 1") == refused(2, [
+      "with that row spacing the drop isn't a whole number of pixels, but with 2 it is",
+    ])
+    expect run_command("build sprig -c 6 -a quarter-turn --row-spacing 1")
+      == refused(2, ["a quarter turn needs its row spacing to equal its spacing, which is 0"])
+    expect run_command("build sprig -c 3 --row-spacing 1000000000")
+      == refused(2, ["one repeat is too tall to write, so give --height"])
+  })
+}
+
+test "a build that fails leaves the files alone" with scenarios {
+  with_tool(() => {
+    write_file("cloth", "old")
+    expect run_command("build sprig -c 7 -o cloth").exit_code == 1
+    expect run_command("build torn -c 6 -o cloth").exit_code == 2
+    expect run_command("build sprig -c 6 -o ./sprig") == refused(2, ["--out names the input file"])
+    expect run_command("build sprig -c 6 -o no/folder").exit_code == 3
+    expect read_file("cloth") == "old" and read_file("sprig") == "1 2 3\n4 5 6\n"
+
+    expect run_command("build sprig -c 3 -o cloth").stdout == ""
+    expect read_file("cloth") == "1 2 3\n4 5 6\n"
+  })
+}
+
+test "after a crash or a disk fault, the output is the old one or the new one" with scenarios {
+  with_tool(() => {
+    write_file("cloth", "old")
+    check_all_or_nothing("build sprig -c 6 -o cloth")
+  })
 }
 
 test "spacings lists what closes" with scenarios {

@@ -1,6 +1,8 @@
 // The words in which results are reported to the planner.
 import ./closing { Cylinder, Design, Spacing, SpacingRange }
-import ./grid { Length }
+import ./grid { Grid, Length }
+import ./layout { Layout }
+import ./plan { Refusal, Request }
 
 // Each of `spacings` has to close.
 pub fn spacing_table(design: Design, circumference: Length, spacings: [Spacing]) -> Text {
@@ -36,4 +38,23 @@ pub fn nothing_closes(design: Design, allowed: SpacingRange, circumference: Leng
 fn describe(cylinder: Cylinder?) -> Text {
   found = cylinder else return "none"
   "{found.circumference}, with spacing {found.spacing}"
+}
+
+pub fn refusal(reason: Refusal, motif: Grid, request: Request) -> Text {
+  match reason {
+    :nothing_closes => {
+      design = plan.design_for(motif, request.arrangement)
+      nothing_closes(design, request.spacing, request.circumference)
+    }
+    :fractional_drop(next) =>
+      "with that row spacing the drop isn't a whole number of pixels, but with {next} it is"
+    :unequal_spacings(spacing) =>
+      "a quarter turn needs its row spacing to equal its spacing, which is {spacing}"
+  }
+}
+
+pub fn built(layout: Layout, circumference: Length, height: Length) -> Text {
+  columns = circumference / layout.across.pitch()
+  spacings = "spacing {layout.across.spacing}, row spacing {layout.down.spacing}"
+  "{layout.arrangement}, {columns.with_noun("column")}, {spacings}, {circumference} x {height} pixels"
 }
