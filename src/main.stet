@@ -3,12 +3,12 @@ import cli
 import io
 import ./arrangement { Arrangement }
 import ./closing { Spacing, SpacingRange }
+import ./formats { Format }
 import ./grid { Grid, Length, max_length }
 import ./layout { Layout, Position }
 import ./plan
 import ./render { Renderer }
 import ./report
-import ./text_grid
 
 const straight = Arrangement { style: :straight }
 const touching = SpacingRange { low: 0, high: 0 }
@@ -32,6 +32,7 @@ data BuildOptions {
   start_y: Position = 0,                // where the first copy's top edge is
   height: Length?,                      // the rows to write, or else one repeat
   out: cli.File?,                       // where to write, or else standard output
+  format: Format?,                      // text, unless the file's name ends in .pgm
 }
 
 data SpacingsOptions {
@@ -46,7 +47,8 @@ BuildOptions is cli.Cli {
   circumference as "-c --circumference N",
   arrangement as "-a --arrangement NAME",
   spacing as "-s --spacing MIN..MAX",
-  out as "-o --out FILE"
+  out as "-o --out FILE",
+  format as "--format"
 }
 
 SpacingsOptions is cli.Cli {
@@ -68,7 +70,7 @@ fn read_grid(file: cli.FileOrDash) -> Grid {
     fail Failure { trouble: :bad_input, message: e.unquoted() }
   }
 
-  text_grid.parse(input) catch e {
+  formats.decode(input) catch e {
     fail Failure { trouble: :bad_input, message: "{file.text()}: {e}" }
   }
 }
@@ -91,29 +93,22 @@ fn refuse_overwrite(input: cli.FileOrDash, out: cli.File?) {
   }
 }
 
-const output_batch_bytes = 1 << 18
+// Where a grid goes, and in what format.
+data Output { file: cli.File?, format: Format? }
 
-// Writes the rows that `fill_row` makes. A file is replaced only once all of them are written.
-fn write_grid(out: cli.File?, width: Length, height: Length, fill_row: fn(Position, edit [u8])) {
-  var row = List.filled(width, u8(0)), batch = List<u8>()
-  io.save_or_print(out?.path(), add => {
-    for y in 0..height {
-      fill_row(y, edit row)
-      text_grid.append_row(row, edit batch)
-      if batch.size >= output_batch_bytes {
-        add(batch)
-        batch.clear()
-      }
-    }
-
-    add(batch)
-  }) catch e {
+// A file is replaced only once all of its rows are written.
+fn Output.write(self, width: Length, height: Length, fill_row: fn(Position, edit [u8])) {
+  format = @format else formats.for_file_name(@file?.text() else "")
+  io.save_or_print(
+    @file?.path(),
+    add => formats.encode(format, width, height, fill_row, add),
+  ) catch e {
     fail Failure { trouble: :lost_output, message: e.unquoted() }
   }
 }
 
 fn write_cylinder(
-  out: cli.File?,
+  output: Output,
   motif: Grid,
   layout: Layout,
   circumference: Length,
@@ -122,7 +117,7 @@ fn write_cylinder(
   proved require layout.closes(circumference)
 
   var renderer = Renderer(motif, layout)
-  write_grid(out, circumference, height, (y, edit row) => renderer.fill_row(y, edit row))
+  output.write(circumference, height, (y, edit row) => renderer.fill_row(y, edit row))
 }
 
 fn BuildOptions.request(self) -> plan.Request {
@@ -152,7 +147,8 @@ fn build(file: cli.FileOrDash, options: BuildOptions) {
   }
 
   padded = motif.padded(layout.across.size, layout.down.size, layout.ground)
-  write_cylinder(options.out, padded, layout, request.circumference, height)
+  output = Output { file: options.out, format: options.format }
+  write_cylinder(output, padded, layout, request.circumference, height)
   io.print_error(report.built(layout, request.circumference, height))
 }
 

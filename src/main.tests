@@ -40,6 +40,18 @@ test "build covers the cylinder" with scenarios {
   })
 }
 
+test "PGM is chosen by name or by option, and is recognized when it's read" with scenarios {
+  with_tool(() => {
+    pgm = "P5\n4 1\n255\nabba"
+    expect run_command("build - -c 4 -a mirror --format pgm", input: "97 98").stdout == pgm
+    expect run_command("build - -c 4 -a mirror -o cloth.PGM", input: "97 98").exit_code == 0
+    expect read_file("cloth.PGM") == pgm
+    expect run_command("build cloth.PGM -c 4").stdout == "97 98 98 97\n"
+    expect run_command("build - -c 4", input: "P5 4 1 255 abb")
+      == refused(2, ["-: it doesn't have as many pixels as its header says"])
+  })
+}
+
 test "build refuses what it can't lay out exactly" with scenarios {
   with_tool(() => {
     expect run_command("build sprig -c 5 -a half-drop") == refused(1, [

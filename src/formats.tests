@@ -1,0 +1,18 @@
+import ./samples { noise }
+
+test "a file of several batches reads back the same" {
+  original = noise(700, 400, 256, 1)
+  var file = List<u8>(), pieces = 0
+  encode(
+    each(Format.all),
+    700,
+    400,
+    (y, edit row) => row.copy_from(original.row(y)),
+    piece => {
+      file.extend(piece)
+      pieces += 1
+    },
+  )
+
+  expect pieces > 1 and decode(file) == original
+}
