@@ -52,6 +52,9 @@ pub const catalog: List<(Text, Arrangement)> = [
 // The number of columns after which both the poses and the drop come round again.
 pub fn Arrangement.columns(self) -> Length { max(@style.columns, @drop.parts) }
 
+// The number of copies in one repeat.
+pub fn Arrangement.copies(self) -> Int { @columns() * @style.rows }
+
 pub fn Arrangement.pose(self, column: Int, row: Int) -> Pose {
   @style.poses[2 * row.floor_mod(2) + column.floor_mod(2)]
 }

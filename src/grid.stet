@@ -39,6 +39,22 @@ pub fn Grid.transposed(self) -> Grid {
   Grid(@height, @width, pixels)
 }
 
+// Copies a rectangle out. Past the right or the bottom edge, it wraps around.
+pub fn Grid.window(self, left: Int, top: Int, width: Length, height: Length) -> Grid {
+  require 0 <= left < @width, 0 <= top < @height, width <= @width
+
+  before_edge = min(width, @width - left)
+  var pixels = List<u8>()
+  pixels.reserve(width * height)
+  for y in top..top + height {
+    row = @row(y % @height)
+    pixels.extend(row[left..left + before_edge])
+    pixels.extend(row[..width - before_edge])
+  }
+
+  Grid(width, height, pixels)
+}
+
 // Centers the grid in a larger one. A pixel that's left over goes to the right or below.
 pub fn Grid.padded(take self, width: Length, height: Length, ground: u8) -> Grid {
   require width >= @width, height >= @height
@@ -64,4 +80,8 @@ test "rows are stored from the top left" {
 test "padding centers a grid" {
   expect Grid(1, 3, [1, 2, 3]).padded(3, 3, 9).pixels == [9, 1, 9, 9, 2, 9, 9, 3, 9]
   expect Grid(2, 1, [1, 2]).padded(2, 2, 9).pixels == [1, 2, 9, 9]
+}
+
+test "a window wraps around both edges" {
+  expect Grid(3, 2, [1, 2, 3, 4, 5, 6]).window(2, 1, 2, 2) == Grid(2, 2, [6, 4, 3, 1])
 }

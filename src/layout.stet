@@ -39,6 +39,9 @@ pub fn Layout.repeat_width(self) -> Int { @arrangement.columns() * @across.pitch
 
 pub fn Layout.repeat_height(self) -> Int { @arrangement.style.rows * @down.pitch() }
 
+// The cloth that one copy takes up, with its share of the gaps.
+pub fn Layout.area_per_copy(self) -> Int { @across.pitch() * @down.pitch() }
+
 // The x at which a row's first copy begins. Each other row of bricks is shifted by half a pitch.
 pub fn Layout.row_start(self, row: Int) -> Int {
   is_shifted = @arrangement.style is :brick and row.floor_mod(2) == 1

@@ -48,12 +48,16 @@ fn stamp(kind: Kind, motif: Grid, is_odd_column: Bool, is_odd_row: Bool) -> Grid
 }
 
 pub fn printed(motif: Grid, layout: Layout, circumference: Length, height: Length) -> Grid {
-  kind = Kind.all.first_where(each => each.title == "{layout.arrangement}") else panic("no model")
+  // An arrangement with no name is a plain drop.
+  known = Kind.all.first_where(each => each.title == "{layout.arrangement}")
+  kind = known else :straight
+  steps = known?.drop_steps else layout.arrangement.drop.steps
+  parts = known?.columns else layout.arrangement.drop.parts
   pitch_x = motif.width + layout.across.spacing
   pitch_y = motif.height + layout.down.spacing
   var pixels = List.filled(circumference * height, layout.ground)
   for column in 0..circumference / pitch_x {
-    first_top = layout.down.start + column * kind.drop_steps * pitch_y / kind.columns
+    first_top = layout.down.start + column * steps * pitch_y / parts
     for row in -first_top / pitch_y - 1..(height - first_top) / pitch_y + 1 {
       shift = if kind is :brick and row % 2 != 0 { pitch_x / 2 } else { 0 }
       left = layout.across.start + column * pitch_x + shift

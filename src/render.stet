@@ -1,7 +1,7 @@
 // Builds the pattern a row at a time, so that a cylinder never has to fit in memory.
 import ./grid { Grid }
 import ./kernels
-import ./layout { Layout, Position }
+import ./layout { Layout, Point, Position }
 
 pub type Renderer {
   layout: Layout,
@@ -70,4 +70,16 @@ fn repeat_start(edit row: [u8], width: Size) {
     row.copy_items(0, done, count)
     done += count
   }
+}
+
+// Rebuilds the artwork, and returns the first pixel that comes out differently.
+pub fn first_mismatch(motif: Grid, layout: Layout, artwork: Grid) -> Point? {
+  var renderer = Renderer(motif, layout), row = List.filled(artwork.width, u8(0))
+  for y in 0..artwork.height {
+    renderer.fill_row(y, edit row)
+    x = row.common_prefix(artwork.row(y)).size
+    if x < artwork.width { return Point { x, y } }
+  }
+
+  none
 }

@@ -40,3 +40,14 @@ test "a motif that's several vectors wide matches the model too" {
   circumference = 2 * kind.columns * 60
   expect rendered(motif, layout, circumference, 125) == printed(motif, layout, circumference, 125)
 }
+
+test "the check finds any one wrong pixel" (job: Job, position: u16) {
+  artwork = job.artwork(7)
+  expect first_mismatch(job.motif(), job.layout(), artwork) is none
+
+  at = Int(position) % artwork.pixels.size
+  var pixels = copy artwork.pixels
+  pixels[at] ^= 1
+  expect first_mismatch(job.motif(), job.layout(), Grid(artwork.width, 7, pixels))
+    == Point { x: at % artwork.width, y: at / artwork.width }
+}

@@ -1,0 +1,31 @@
+// Every sequence of two colors, up to this size, is tried.
+const longest = 9
+
+fn binary_sequences() -> List<List<u8>> {
+  var sequences = List<List<u8>>()
+  for size in 1..=longest {
+    for bits in 0..1 << size {
+      sequences.push(List.filled_by(size, i => u8((bits >> i) & 1)))
+    }
+  }
+
+  sequences
+}
+
+fn least_shift(size: Int, matches: fn(Int) -> Bool) -> Int {
+  for shift in 1..size {
+    if matches(shift) { return shift }
+  }
+
+  size
+}
+
+test "the periods are the least that trying every shift finds" {
+  for items in binary_sequences() {
+    size = items.size
+    period = row_period(Grid(1, size, items))
+    expect period == least_shift(size, shift => items[shift..] == items[..size - shift])
+    expect whole_period(size, period)
+      == least_shift(size, shift => items[shift..].list() + items[..shift].list() == items)
+  }
+}

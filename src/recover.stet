@@ -1,0 +1,59 @@
+// Recovers the motif and its layout from finished artwork.
+import ./grid { Grid, Length }
+import ./layout { Layout }
+import ./periods
+import ./render
+import ./symmetry { Search }
+
+pub data Recovery { motif: Grid, layout: Layout }
+
+pub fn Recovery.rebuilds(self, artwork: Grid) -> Bool {
+  render.first_mismatch(@motif, @layout, artwork) is none
+}
+
+// The artwork goes once around the cylinder. Its top and bottom may be cut anywhere.
+pub fn recover(artwork: Grid) -> Recovery {
+  claim result.rebuilds(artwork) and result.layout.closes(artwork.width)
+
+  row_period = periods.row_period(artwork)
+  columns = artwork.window(0, 0, artwork.width, row_period).transposed()
+  width = periods.whole_period(artwork.width, periods.row_period(columns))
+
+  var best: Recovery? = none
+  for height in likely_periods(artwork.height, row_period) {
+    improve(edit best, artwork.window(0, 0, width, height))
+  }
+
+  found = best else panic("a repeat is always a straight layout of itself")
+  if not found.rebuilds(artwork) or not found.layout.closes(artwork.width) {
+    panic("the recovered motif doesn't rebuild the artwork")
+  }
+
+  found
+}
+
+// The least period can be an accident, as when one repeat has plain ground at both of its ends. It
+// would hide that repeat's symmetries, so whole repeats are tried too.
+fn likely_periods(length: Length, least_period: Length) -> List<Length> {
+  whole = periods.whole_period(length, least_period)
+  if whole == least_period { [whole] } else { [least_period, whole] }
+}
+
+// Replaces `best` if this repeat has a better layout.
+fn improve(edit best: Recovery?, repeat: Grid) {
+  var search = Search(repeat)
+  for arrangement in symmetry.arrangements_for(repeat.width, repeat.height) {
+    area_per_copy = repeat.pixels.size / arrangement.copies()
+    if best is some(found) and found.layout.area_per_copy() < area_per_copy { return }
+
+    for layout in search.layouts(arrangement) {
+      if best is some(found) and rank(found.layout) <= rank(layout) { continue }
+      best = Recovery { motif: symmetry.cut_motif(repeat, layout), layout }
+    }
+  }
+}
+
+// Lower is better: the least cloth for each copy, and then the squarest motif.
+fn rank(layout: Layout) -> (Int, Int) {
+  (layout.area_per_copy(), layout.across.size + layout.down.size)
+}
