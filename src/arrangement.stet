@@ -24,6 +24,10 @@ pub table Style | columns: Length | rows: Length | poses: [Pose; 4] {
   quarter_turn  | 2               | 2            | [:upright, :clockwise, :counterclockwise, :half_turned]
 }
 
+// Returns true if some copies run backward in that direction.
+pub fn Style.reverses_x(self) -> Bool { @poses.any(pose => pose.reverses_x) }
+pub fn Style.reverses_y(self) -> Bool { @poses.any(pose => pose.reverses_y) }
+
 // Each column starts `steps / parts` of a row lower than the one before it.
 pub data Drop { steps: Int, parts: Length } where 0 <= steps < parts
 

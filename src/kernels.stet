@@ -1,4 +1,4 @@
-// The vector loops that move pixels: reversals, rotations and transposes.
+// The vector loops over pixels: reversals, rotations, signatures and transposes.
 import ./grid { Length }
 
 pub simd fn reverse_row(from: [u8], edit to: [u8]) {
@@ -16,6 +16,21 @@ pub simd fn rotate_row(from: [u8], distance: Int, edit to: [u8]) {
   kept = from.size - distance
   to[distance..].copy_from(from[..kept])
   to[..distance].copy_from(from[kept..])
+}
+
+// Hashes a row so that reversing or rotating it makes no difference. It adds up a hash of each two
+// neighbors, in either order, counting the two ends as neighbors.
+pub simd fn signature(row: [u8]) -> u32 {
+  require row.size > 0
+
+  var total = pair_hash(row[0], row[row.size - 1])
+  for x in 1..row.size { total = total +% pair_hash(row[x - 1], row[x]) }
+  total
+}
+
+inline fn pair_hash(a: u8, b: u8) -> u32 {
+  mixed = ((u32(min(a, b)) << 8) | u32(max(a, b))) *% 0x9e37_79b1
+  mixed ^ (mixed >> 15)
 }
 
 const tile_side = 16

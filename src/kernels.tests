@@ -32,3 +32,15 @@ test "a transpose is right on each side of a tile's and a band's edge" {
   height = each(1, 15, 16, 17, 63, 64, 65, 130)
   check_transpose(noise(width, height, 256, 1).pixels, width, height)
 }
+
+test "a signature survives a reversal and a rotation, but not a new color" (
+  picture: Picture,
+  distance: u8,
+) {
+  var row = copy picture.grid().row(0)
+  before = signature(row)
+  row.rotate_left(Int(distance) % row.size)
+  expect signature(row) == before and signature(row.reversed()) == before
+  row[0] ^= 1
+  expect signature(row) != before
+}

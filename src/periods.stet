@@ -1,4 +1,4 @@
-// Finds where a sequence repeats itself, in linear time.
+// Finds where a sequence repeats or mirrors itself, in linear time.
 import ./grid { Grid, Length }
 
 // Returns the least shift at which a grid's rows match themselves. The last repeat may be cut
@@ -12,6 +12,25 @@ pub fn row_period(artwork: Grid) -> Length {
 // By Fine and Wilf's theorem, any shorter than `length` would be a multiple of that one.
 pub fn whole_period(length: Length, least_period: Length) -> Length {
   if length % least_period == 0 { least_period } else { length }
+}
+
+// Returns the ways in which a ring of items mirrors itself. Each is given by what the positions of
+// any two partners add up to, modulo the ring's size.
+pub fn reflections(ring: [u32]) -> List<Int> {
+  // Search for the ring in two backward laps of itself. The -1 matches nothing, so it keeps a match
+  // from growing longer than the ring.
+  size = ring.size
+  var items = ring.map(item => Int(item))
+  items.push(-1)
+  for step in 1..2 * size { items.push(ring[(2 * size - step) % size]) }
+
+  borders = border_sizes(items.size, (a, b) => items[a] == items[b])
+  var sums = List<Int>()
+  for sum in 0..size {
+    if borders[items.size - 1 - sum] == size { sums.push(sum) }
+  }
+
+  sums
 }
 
 // This is Knuth, Morris and Pratt's table. For each item, it has the size of the longest run that

@@ -29,3 +29,13 @@ test "the periods are the least that trying every shift finds" {
       == least_shift(size, shift => items[shift..].list() + items[..shift].list() == items)
   }
 }
+
+test "the reflections are those that trying every one finds" {
+  for items in binary_sequences() {
+    size = items.size
+    expected = List
+      .filled_by(size, sum => sum)
+      .filter(sum => size.all_below(i => items[i] == items[(sum - i).floor_mod(size)]))
+    expect reflections(items.map(item => u32(item))) == expected
+  }
+}

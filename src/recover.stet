@@ -53,7 +53,14 @@ fn improve(edit best: Recovery?, repeat: Grid) {
   }
 }
 
-// Lower is better: the least cloth for each copy, and then the squarest motif.
-fn rank(layout: Layout) -> (Int, Int) {
-  (layout.area_per_copy(), layout.across.size + layout.down.size)
+// Lower is better: the least cloth for each copy, then the smallest motif, the one that starts
+// nearest the top left, and the squarest.
+fn rank(layout: Layout) -> (Int, Int, Int, Int) {
+  (across, down) = (layout.across, layout.down)
+  (
+    layout.area_per_copy(),
+    across.size * down.size,
+    across.start + down.start,
+    across.size + down.size,
+  )
 }

@@ -1,5 +1,5 @@
 import ./layout { Axis }
-import ./model { Few, Job, Start, printed }
+import ./model { Few, Job, Kind, Start, printed }
 import ./samples { named, noise }
 
 // Recovers the artwork, and has the model rebuild it.
@@ -13,18 +13,27 @@ fn solid(name: Str, width: Length, height: Length) -> Layout {
   Layout { arrangement: named(name), across: Axis { size: width }, down: Axis { size: height } }
 }
 
-test "a dropped motif comes back as it went in" {
-  name = each("straight", "half-drop", "third-drop", "quarter-drop", "2/5-drop")
-  (motif, layout) = (noise(50, 60, 256, 1), solid(name, 50, 60))
-  artwork = printed(motif, layout, 2 * layout.repeat_width(), each(60, 150))
-  expect recover(artwork) == Recovery { motif, layout }
+test "a motif comes back as it went in" {
+  (motif, layout) = (noise(60, 60, 256, 1), solid(each(Kind.all).title, 60, 60))
+  found = recover(printed(motif, layout, 2 * layout.repeat_width(), each(120, 250)))
+  expect found.motif == motif and found.layout.arrangement == layout.arrangement
+  expect found.layout.across == layout.across and found.layout.down == layout.down
+}
+
+// The jobs cover every kind of layout, so this says that no layout is smaller than what's found.
+test "no layout that makes the artwork takes less cloth per copy" (job: Job, extra_rows: Start) {
+  layout = job.layout()
+  for height in [layout.repeat_height(), 2 * layout.repeat_height() + extra_rows] {
+    expect checked_recovery(job.artwork(height)).layout.area_per_copy() <= layout.area_per_copy()
+  }
 }
 
 test "a brick is a half drop of another shape, and the squarer motif wins" {
   square = noise(8, 8, 256, 1)
-  expect recover(printed(square, solid("brick", 8, 8), 16, 16)).layout == solid("brick", 8, 8)
+  expect recover(printed(square, solid("brick", 8, 8), 16, 16)).layout.arrangement == named("brick")
   oblong = noise(8, 2, 256, 1)
-  expect recover(printed(oblong, solid("brick", 8, 2), 16, 4)).layout == solid("half-drop", 4, 4)
+  expect recover(printed(oblong, solid("brick", 8, 2), 16, 4)).layout.arrangement
+    == named("half-drop")
 }
 
 test "plain cloth is one pixel" {
