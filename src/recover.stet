@@ -4,6 +4,7 @@ import ./layout { Layout }
 import ./periods
 import ./render
 import ./symmetry { Search }
+import ./trim
 
 pub data Recovery { motif: Grid, layout: Layout }
 
@@ -46,7 +47,8 @@ fn improve(edit best: Recovery?, repeat: Grid) {
     area_per_copy = repeat.pixels.size / arrangement.copies()
     if best is some(found) and found.layout.area_per_copy() < area_per_copy { return }
 
-    for layout in search.layouts(arrangement) {
+    for untrimmed in search.layouts(arrangement) {
+      layout = trim.trimmed(repeat, untrimmed)
       if best is some(found) and rank(found.layout) <= rank(layout) { continue }
       best = Recovery { motif: symmetry.cut_motif(repeat, layout), layout }
     }

@@ -13,11 +13,23 @@ fn solid(name: Str, width: Length, height: Length) -> Layout {
   Layout { arrangement: named(name), across: Axis { size: width }, down: Axis { size: height } }
 }
 
-test "a motif comes back as it went in" {
-  (motif, layout) = (noise(60, 60, 256, 1), solid(each(Kind.all).title, 60, 60))
-  found = recover(printed(motif, layout, 2 * layout.repeat_width(), each(120, 250)))
-  expect found.motif == motif and found.layout.arrangement == layout.arrangement
-  expect found.layout.across == layout.across and found.layout.down == layout.down
+test "a motif and its layout come back as they went in" {
+  spacing = each(0, 1, 6)
+  side = Axis { size: 60 - spacing, spacing }
+  ground: u8 = if spacing == 0 { 0 } else { 9 }
+  layout = Layout { arrangement: named(each(Kind.all).title), across: side, down: side, ground }
+  motif = noise(side.size, side.size, 256, 1)
+  artwork = printed(motif, layout, 2 * layout.repeat_width(), each(120, 250))
+  expect recover(artwork) == Recovery { motif, layout }
+}
+
+test "a motif that lies across the join is found whole" {
+  side = Axis { size: 53, spacing: 7, start: 31 }
+  layout = Layout { arrangement: named(each(Kind.all).title), across: side, down: side, ground: 9 }
+  artwork = printed(noise(53, 53, 256, 1), layout, layout.repeat_width(), 120)
+  found = checked_recovery(artwork)
+  expect found.layout.arrangement == layout.arrangement
+  expect found.motif.width == 53 and found.motif.height == 53
 }
 
 // The jobs cover every kind of layout, so this says that no layout is smaller than what's found.
