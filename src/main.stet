@@ -7,13 +7,14 @@ import ./formats { Format }
 import ./grid { Grid, Length, max_length }
 import ./layout { Layout, Position }
 import ./plan
+import ./recover
 import ./render { Renderer }
 import ./report
 
 const straight = Arrangement { style: :straight }
 const touching = SpacingRange { low: 0, high: 0 }
 
-// Lays a motif out in repeats that close around a printing cylinder.
+// Lays a motif out in repeats that close around a printing cylinder, or recovers the motif.
 //
 // The arrangements are straight, half-drop, third-drop, quarter-drop, any other drop such as
 // 2/5-drop, brick, mirror, mirror-rows, mirror-both, half-drop-mirror, half-turn, half-drop-turn
@@ -21,6 +22,7 @@ const touching = SpacingRange { low: 0, high: 0 }
 type Command =
   | build(motif: cli.FileOrDash, BuildOptions)        // cover the cylinder with a motif
   | spacings(motif: cli.FileOrDash, SpacingsOptions)  // list the spacings that close
+  | recover(artwork: cli.FileOrDash, RecoverOptions)  // find the motif of finished artwork
 
 data BuildOptions {
   circumference: Length,                // the distance around the cylinder
@@ -41,6 +43,11 @@ data SpacingsOptions {
   spacing: SpacingRange?,               // the gaps to try, or else all
 }
 
+data RecoverOptions {
+  out: cli.File?,   // where to write the motif, or else standard output
+  format: Format?,  // text, unless the file's name ends in .pgm
+}
+
 Command is cli.Cli
 
 BuildOptions is cli.Cli {
@@ -56,6 +63,8 @@ SpacingsOptions is cli.Cli {
   arrangement as "-a --arrangement NAME",
   spacing as "-s --spacing MIN..MAX"
 }
+
+RecoverOptions is cli.Cli { out as "-o --out FILE", format as "--format" }
 
 table Trouble | exit_code: u8 {
   no_answer   | 1
@@ -164,10 +173,24 @@ fn list_spacings(file: cli.FileOrDash, options: SpacingsOptions) {
   print(report.spacing_table(design, options.circumference, spacings))
 }
 
+fn recover_motif(file: cli.FileOrDash, options: RecoverOptions) {
+  artwork = read_grid(file)
+  refuse_overwrite(file, options.out)
+  found = recover.recover(artwork)
+  output = Output { file: options.out, format: options.format }
+  output.write(
+    found.motif.width,
+    found.motif.height,
+    (y, edit row) => row.copy_from(found.motif.row(y)),
+  )
+  io.print_error(report.recovered(found.layout, artwork))
+}
+
 fn run(command: Command) {
   match command {
     :build(motif, options) => build(motif, options)
     :spacings(motif, options) => list_spacings(motif, options)
+    :recover(artwork, options) => recover_motif(artwork, options)
   }
 }
 

@@ -1,5 +1,6 @@
 // These tests run the real main on a simulated machine.
 import server/scenarios { CommandResult, check_all_or_nothing, read_file, run_command, write_file }
+import ./model { Job, Start }
 
 fn with_tool(scene: fn()) {
   files = [("sprig", "1 2 3\n4 5 6\n"), ("torn", "1 2 3\n4 5\n")]
@@ -121,6 +122,42 @@ test "if nothing closes, the nearest circumferences are reported" with scenarios
       "nearest larger circumference: none",
       "for a brick repeat, the motif's width and the spacing must add up to an even number",
     ])
+  })
+}
+
+test "recover writes the motif, and says how it's laid out" with scenarios {
+  with_tool(() => {
+    build =
+      "-c 20 --height 9 -a half-drop-mirror -s 2 --row-spacing 4 --ground 9 --start-x 1 --start-y 2"
+    expect run_command("build sprig {build} -o cloth.pgm").exit_code == 0
+    expect run_command("recover cloth.pgm") == CommandResult {
+      stdout: "1 2 3\n4 5 6\n",
+      stderr: "half-drop-mirror, motif 3 x 2, repeat 10 x 6\nto rebuild: fabric build MOTIF {build}\n",
+    }
+
+    expect run_command("recover cloth.pgm -o cloth.pgm")
+      == refused(2, ["--out names the input file"])
+  })
+}
+
+fn as_text(artwork: Grid) -> Text {
+  List
+    .filled_by(artwork.height, y => artwork.row(y).map(color => "{color}").join(" ") + "\n")
+    .join("")
+}
+
+// Runs the command that recover printed, on the file "motif".
+fn rebuilt(recovery: CommandResult) -> Text {
+  options = recovery.stderr.lines()[1].strip_prefix("to rebuild: fabric build MOTIF")
+    else panic("no command")
+  run_command("build motif{options}").stdout
+}
+
+test "the command that recover prints rebuilds the artwork" (job: Job, extra_rows: Start)
+    with scenarios {
+  artwork = as_text(job.artwork(1 + extra_rows))
+  with_tool(() => {
+    expect rebuilt(run_command("recover - -o motif", input: artwork)) == artwork
   })
 }
 

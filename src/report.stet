@@ -58,3 +58,24 @@ pub fn built(layout: Layout, circumference: Length, height: Length) -> Text {
   spacings = "spacing {layout.across.spacing}, row spacing {layout.down.spacing}"
   "{layout.arrangement}, {columns.with_noun("column")}, {spacings}, {circumference} x {height} pixels"
 }
+
+pub fn recovered(layout: Layout, artwork: Grid) -> Text {
+  motif = "{layout.across.size} x {layout.down.size}"
+  repeat = "{layout.repeat_width()} x {layout.repeat_height()}"
+  options = build_options(layout, artwork.width, artwork.height)
+  "{layout.arrangement}, motif {motif}, repeat {repeat}\nto rebuild: fabric build MOTIF {options}"
+}
+
+// Leaves out the options whose defaults are right.
+fn build_options(layout: Layout, circumference: Int, height: Length) -> Text {
+  var options = "-c {circumference} --height {height} -a {layout.arrangement}"
+  if layout.across.spacing != 0 { options += " -s {layout.across.spacing}" }
+  if layout.down.spacing != layout.across.spacing {
+    options += " --row-spacing {layout.down.spacing}"
+  }
+
+  if layout.ground != 0 { options += " --ground {layout.ground}" }
+  if layout.across.start != 0 { options += " --start-x {layout.across.start}" }
+  if layout.down.start != 0 { options += " --start-y {layout.down.start}" }
+  options
+}
