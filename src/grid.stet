@@ -33,6 +33,12 @@ pub fn Grid.row(self, y: Int) -> [u8] {
   @pixels[y * @width..(y + 1) * @width]
 }
 
+// Returns a row's color if it has only one.
+pub fn Grid.plain_color(self, y: Int) -> u8? {
+  row = @row(y)
+  if row[1..] == row[..@width - 1] { row[0] } else { none }
+}
+
 pub fn Grid.transposed(self) -> Grid {
   var pixels = List.filled(@pixels.size, u8(0))
   kernels.transpose(@pixels, @width, @height, edit pixels)

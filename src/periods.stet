@@ -14,15 +14,19 @@ pub fn whole_period(length: Length, least_period: Length) -> Length {
   if length % least_period == 0 { least_period } else { length }
 }
 
-// Returns the ways in which a ring of items mirrors itself. Each is given by what the positions of
-// any two partners add up to, modulo the ring's size.
-pub fn reflections(ring: [u32]) -> List<Int> {
-  // Search for the ring in two backward laps of itself. The -1 matches nothing, so it keeps a match
-  // from growing longer than the ring.
+// Returns the ways in which one ring of items is the mirror image of another. Each is given by what
+// the positions of any two matching items add up to, modulo the rings' size.
+pub fn reflections<T: Equal + Copy>(ring: [T], image: [T]) -> List<Int> {
+  require ring.size == image.size
+
+  // Search for the ring in two backward laps of its image. The none between them matches nothing,
+  // so it keeps a match from growing longer than the ring.
   size = ring.size
-  var items = ring.map(item => Int(item))
-  items.push(-1)
-  for step in 1..2 * size { items.push(ring[(2 * size - step) % size]) }
+  var items = List<T?>()
+  for item in ring { items.push(item) }
+  items.push(none)
+  for item in reverse image { items.push(item) }
+  for item in reverse image[1..] { items.push(item) }
 
   borders = border_sizes(items.size, (a, b) => items[a] == items[b])
   var sums = List<Int>()

@@ -31,11 +31,15 @@ test "the periods are the least that trying every shift finds" {
 }
 
 test "the reflections are those that trying every one finds" {
-  for items in binary_sequences() {
-    size = items.size
-    expected = List
-      .filled_by(size, sum => sum)
-      .filter(sum => size.all_below(i => items[i] == items[(sum - i).floor_mod(size)]))
-    expect reflections(items.map(item => u32(item))) == expected
+  sequences = binary_sequences()
+  for ring in sequences {
+    size = ring.size
+    images = if size <= 6 { sequences.filter(items => items.size == size) } else { [ring] }
+    for image in images {
+      expected = List
+        .filled_by(size, sum => sum)
+        .filter(sum => size.all_below(i => ring[i] == image[(sum - i).floor_mod(size)]))
+      expect reflections(ring, image) == expected
+    }
   }
 }

@@ -1,9 +1,10 @@
 // Recovers the motif and its layout from finished artwork.
+import ./fitting
 import ./grid { Grid, Length }
 import ./layout { Layout }
 import ./periods
 import ./render
-import ./symmetry { Search }
+import ./symmetry { Finder }
 import ./trim
 
 pub data Recovery { motif: Grid, layout: Layout }
@@ -42,15 +43,15 @@ fn likely_periods(length: Length, least_period: Length) -> List<Length> {
 
 // Replaces `best` if this repeat has a better layout.
 fn improve(edit best: Recovery?, repeat: Grid) {
-  var search = Search(repeat)
-  for arrangement in symmetry.arrangements_for(repeat.width, repeat.height) {
+  var finder = Finder(repeat)
+  for arrangement in fitting.arrangements_for(repeat.width, repeat.height) {
     area_per_copy = repeat.pixels.size / arrangement.copies()
     if best is some(found) and found.layout.area_per_copy() < area_per_copy { return }
 
-    for untrimmed in search.layouts(arrangement) {
+    for untrimmed in fitting.layouts(repeat, arrangement, edit finder) {
       layout = trim.trimmed(repeat, untrimmed)
       if best is some(found) and rank(found.layout) <= rank(layout) { continue }
-      best = Recovery { motif: symmetry.cut_motif(repeat, layout), layout }
+      best = Recovery { motif: fitting.cut_motif(repeat, layout), layout }
     }
   }
 }

@@ -1,142 +1,119 @@
-// Finds the layouts that fill one repeat exactly. A repeat wraps around at all four of its edges.
-import ./arrangement { Arrangement, Drop, catalog }
-import ./grid { Grid, Length }
+// Finds the moves that leave one repeat unchanged. A repeat wraps around at all four of its edges.
+import ./grid { Grid }
 import ./kernels
-import ./layout { Axis, Layout, Point, is_exact }
+import ./layout { Point }
 import ./periods
-import ./render
 
-// Returns the arrangements whose copies divide a repeat of this size, those with most copies first.
-pub fn arrangements_for(width: Length, height: Length) -> List<Arrangement> {
-  var candidates = catalog.map(((_, named)) => named)
+// A move that may reverse each direction, and takes the top left pixel to `corner`.
+pub data Move { corner: Point, reverses_x: Bool = false, reverses_y: Bool = false }
 
-  // Any lattice of plain copies is a drop, whose fraction has to divide both sides.
-  common = width.gcd(height)
-  for parts in 2..=common {
-    if common % parts != 0 { continue }
-    for steps in 1..parts {
-      dropped = Arrangement { style: :straight, drop: Drop { steps, parts } }
-      is_named = catalog.any(((_, named)) => named == dropped)
-      if steps.gcd(parts) == 1 and not is_named { candidates.push(dropped) }
-    }
-  }
-
-  candidates.retain(each => width % each.columns() == 0 and height % each.style.rows == 0)
-  candidates.sorted_by(each => -each.copies())
+fn Move.apply(self, point: Point, repeat: Grid) -> Point {
+  x = if @reverses_x { @corner.x - point.x } else { @corner.x + point.x }
+  y = if @reverses_y { @corner.y - point.y } else { @corner.y + point.y }
+  Point { x: x.floor_mod(repeat.width), y: y.floor_mod(repeat.height) }
 }
 
-// Returns the layout's first copy, which stands upright.
-pub fn cut_motif(repeat: Grid, layout: Layout) -> Grid {
-  repeat.window(layout.across.start, layout.down.start, layout.across.size, layout.down.size)
-}
-
-// A repeat's columns or its rows, and the reflections that they may have. The pixels can only have
-// a reflection that the lines' signatures have too, and there are seldom more than a few of those.
-type Lines { count: Length, reflections: List<Int> }
-
-fn Lines.of_rows(lines: Grid) -> Lines {
-  signatures = List.filled_by(lines.height, y => kernels.signature(lines.row(y)))
-  Lines { count: lines.height, reflections: periods.reflections(signatures) }
-}
-
-// Returns each place for a first copy that a reflection takes to a backward copy, which starts
-// `offset` further on. If the reflection's axis runs through a line and not between two, that line
-// has to be a gap.
-fn Lines.centered_axes(self, pitch: Length, offset: Int) -> List<Axis> {
-  var axes = List<Axis>()
-  for sum in @reflections {
-    for spacing in 0..min(2, pitch) {
-      // The first copy's first line, `start`, is paired with `start + offset + size - 1`.
-      size = pitch - spacing
-      twice_start = (sum - offset - size + 1).floor_mod(@count)
-      for twice in [twice_start, twice_start + @count] {
-        if twice % 2 == 0 { axes.push(Axis { size, spacing, start: twice / 2 }) }
-      }
-    }
-  }
-
-  axes
-}
-
-pub type Search {
+pub type Finder {
   repeat: read Grid,
-  across: Lines,
-  down: Lines,
-  // Pixels that have ruled a layout out. They're tried first, so that artwork that's nearly
-  // symmetric isn't rebuilt for each of its many near misses.
+  // The pixels can only have a reflection that their lines' signatures have too, and there are
+  // seldom more than a few of those.
+  column_reflections: List<Int>,
+  row_reflections: List<Int>,
+  // Pixels that have ruled a move out. They're tried first, so that artwork that's nearly symmetric
+  // isn't read through for each of its many near misses.
   probes: List<Point> = [],
 }
 
-pub fn Search.new(repeat: Grid) -> Search {
-  Search { repeat, across: Lines.of_rows(repeat.transposed()), down: Lines.of_rows(repeat) }
+pub fn Finder.new(repeat: Grid) -> Finder {
+  Finder {
+    repeat,
+    column_reflections: likely_reflections(repeat.transposed()),
+    row_reflections: likely_reflections(repeat),
+  }
 }
 
-// Returns the ways in which this arrangement fills the repeat. It has to be one that divides it.
-pub fn Search.layouts(edit self, arrangement: Arrangement) -> List<Layout> {
-  style = arrangement.style
-  pitch_x = @repeat.width / arrangement.columns()
-  pitch_y = @repeat.height / style.rows
+fn likely_reflections(lines: Grid) -> List<Int> {
+  signatures = List.filled_by(lines.height, y => kernels.signature(lines.row(y)))
+  periods.reflections(signatures, signatures)
+}
 
-  // A copy that's upside down is in the next row, or else in the next column, which may be dropped.
-  offset_y = if style.rows == 2 {
-    pitch_y
-  } else {
-    arrangement.drop.steps * pitch_y / arrangement.drop.parts
+// Each of the next four methods returns the moves of its kind that leave the repeat unchanged.
+pub fn Finder.shifts(edit self, x: Int, y: Int) -> List<Move> {
+  @symmetries([Move { corner: Point { x, y } }])
+}
+
+// Mirrors from left to right, each followed by this drop.
+pub fn Finder.mirrors(edit self, drop: Int) -> List<Move> {
+  @symmetries(@column_reflections.map(x => Move { corner: Point { x, y: drop }, reverses_x: true }))
+}
+
+// Mirrors from top to bottom.
+pub fn Finder.flips(edit self) -> List<Move> {
+  @symmetries(@row_reflections.map(y => Move { corner: Point { x: 0, y }, reverses_y: true }))
+}
+
+pub fn Finder.half_turns(edit self) -> List<Move> {
+  if @column_reflections.is_empty() { return [] }
+
+  // If all lines have the same signature, pairing every two reflections would try every pixel. So
+  // one row that isn't plain is matched with its partner instead.
+  anchor = first_patterned_row(@repeat) else 0
+  var found = List<Move>()
+  for y in copy @row_reflections {
+    partner = @repeat.row((y - anchor).floor_mod(@repeat.height))
+    moves = periods.reflections(@repeat.row(anchor), partner)
+      .map(x => Move { corner: Point { x, y }, reverses_x: true, reverses_y: true })
+    found.append(@symmetries(moves))
   }
 
-  across_axes = if style.reverses_x() {
-    @across.centered_axes(pitch_x, pitch_x)
-  } else {
-    [Axis { size: pitch_x }]
+  found
+}
+
+fn first_patterned_row(repeat: Grid) -> Int? {
+  for y in 0..repeat.height {
+    if repeat.plain_color(y) is none { return y }
   }
 
-  down_axes = if style.reverses_y() {
-    @down.centered_axes(pitch_y, offset_y)
-  } else {
-    [Axis { size: pitch_y }]
-  }
+  none
+}
 
-  var found = List<Layout>()
-  for across in across_axes {
-    for down in down_axes {
-      if not is_exact(arrangement, across, down) { continue }
-
-      // If there's any gap, the far corner of the first copy's place is in it.
-      ground = @repeat.at(
-        (across.start + pitch_x - 1) % @repeat.width,
-        (down.start + pitch_y - 1) % @repeat.height,
-      )
-      layout = Layout { arrangement, across, down, ground }
-      if @fits(layout) { found.push(layout) }
+fn Finder.symmetries(edit self, moves: [Move]) -> List<Move> {
+  var found = List<Move>()
+  for move in moves {
+    if @probes.any(probe => changes(move, probe, @repeat)) { continue }
+    if first_changed(move, @repeat) is some(point) {
+      // Either of the two pixels that disagree may be the unusual one.
+      @probes.extend([point, move.apply(point, @repeat)])
+    } else {
+      found.push(move)
     }
   }
 
   found
 }
 
-fn Search.fits(edit self, layout: Layout) -> Bool {
-  for probe in reverse @probes {
-    if @repeat.at(probe.x, probe.y) != @predicted(layout, probe) { return false }
-  }
-
-  wrong = render.first_mismatch(cut_motif(@repeat, layout), layout, @repeat) else return true
-
-  // Either of the two pixels that disagree may be the unusual one.
-  if @original(layout, wrong) is some(original) { @probes.push(original) }
-  @probes.push(wrong)
-  false
+fn changes(move: Move, point: Point, repeat: Grid) -> Bool {
+  moved = move.apply(point, repeat)
+  repeat.at(point.x, point.y) != repeat.at(moved.x, moved.y)
 }
 
-// Returns the pixel of the first copy that the layout repeats at `point`, or none for a gap.
-fn Search.original(self, layout: Layout, point: Point) -> Point? {
-  source = try layout.source(point.x, point.y)
-  Point {
-    x: (layout.across.start + source.x) % @repeat.width,
-    y: (layout.down.start + source.y) % @repeat.height,
-  }
-}
+// Returns the first pixel that the move takes to one of another color.
+fn first_changed(move: Move, repeat: Grid) -> Point? {
+  width = repeat.width
+  var reversed = List.filled(width, u8(0)), targets = List.filled(width, u8(0))
+  for y in 0..repeat.height {
+    // Line the row that this one moves to up with it.
+    start = move.apply(Point { x: 0, y }, repeat)
+    if move.reverses_x {
+      kernels.reverse_row(repeat.row(start.y), edit reversed)
+      kernels.rotate_row(reversed, (start.x + 1) % width, edit targets)
+    } else {
+      kernels.rotate_row(repeat.row(start.y), (width - start.x) % width, edit targets)
+    }
 
-fn Search.predicted(self, layout: Layout, point: Point) -> u8 {
-  original = @original(layout, point) else return layout.ground
-  @repeat.at(original.x, original.y)
+    x = targets.common_prefix(repeat.row(y)).size
+    if x < width { return Point { x, y } }
+  }
+
+  none
 }

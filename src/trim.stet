@@ -1,7 +1,7 @@
 // Takes the plain ground off a recovered motif, and counts it as spacing. The pattern is unchanged.
+import ./fitting { cut_motif }
 import ./grid { Grid, Length }
 import ./layout { Axis, Layout }
-import ./symmetry { cut_motif }
 
 // `layout` has to fill the repeat, with no spacing in a direction where no copy runs backward.
 pub fn trimmed(repeat: Grid, layout: Layout) -> Layout {
@@ -48,9 +48,8 @@ fn trim_square(repeat: Grid, layout: Layout) -> Layout {
 // Returns the color of each row that could be ground, which once there's a gap is only its color.
 fn plain_rows(motif: Grid, layout: Layout) -> List<u8?> {
   List.filled_by(motif.height, y => {
-    row = motif.row(y)
-    is_plain = row[1..] == row[..row.size - 1]
-    if is_plain and (row[0] == layout.ground or not has_gaps(layout)) { row[0] } else { none }
+    color = try motif.plain_color(y)
+    if color == layout.ground or not has_gaps(layout) { color } else { none }
   })
 }
 
