@@ -44,6 +44,7 @@ data SpacingsOptions {
 }
 
 data RecoverOptions {
+  swatch: Bool,     // the artwork was cut out anywhere, and doesn't go once around a cylinder
   out: cli.File?,   // where to write the motif, or else standard output
   format: Format?,  // text, unless the file's name ends in .pgm
 }
@@ -176,14 +177,14 @@ fn list_spacings(file: cli.FileOrDash, options: SpacingsOptions) {
 fn recover_motif(file: cli.FileOrDash, options: RecoverOptions) {
   artwork = read_grid(file)
   refuse_overwrite(file, options.out)
-  found = recover.recover(artwork)
+  found = recover.recover(artwork, if options.swatch { :swatch } else { :cylinder })
   output = Output { file: options.out, format: options.format }
   output.write(
     found.motif.width,
     found.motif.height,
     (y, edit row) => row.copy_from(found.motif.row(y)),
   )
-  io.print_error(report.recovered(found.layout, artwork))
+  io.print_error(report.recovered(found, artwork))
 }
 
 fn run(command: Command) {

@@ -140,6 +140,25 @@ test "recover writes the motif, and says how it's laid out" with scenarios {
   })
 }
 
+test "artwork that breaks at the join gets a warning, and can be read as a swatch" with scenarios {
+  with_tool(() => {
+    write_file("cut", "1 2 2 1 1 2 2 1 1\n3 4 4 3 3 4 4 3 3\n")
+    expect run_command("recover cut").stderr.lines() == [
+      "straight, motif 9 x 2, repeat 9 x 2",
+      "to rebuild: fabric build MOTIF -c 9 --height 2 -a straight",
+      "warning: the artwork repeats every 4 pixels, but breaks at the join",
+      "it would close at 8 or 12, and --swatch finds that smaller repeat",
+    ]
+    swatch = run_command("recover cut --swatch")
+    expect swatch.stdout == "1 2\n3 4\n"
+    expect swatch.stderr.lines() == [
+      "mirror, motif 2 x 2, repeat 4 x 2",
+      "to rebuild: fabric build MOTIF -c 12 --height 2 -a mirror",
+      "the swatch is the left 9 pixels of that cylinder",
+    ]
+  })
+}
+
 fn as_text(artwork: Grid) -> Text {
   List
     .filled_by(artwork.height, y => artwork.row(y).map(color => "{color}").join(" ") + "\n")

@@ -7,30 +7,47 @@ import ./render
 import ./symmetry { Finder }
 import ./trim
 
-pub data Recovery { motif: Grid, layout: Layout }
+// A cylinder's artwork goes once around it. A swatch was cut out anywhere, and has no join.
+pub type Source = cylinder | swatch
+
+pub data Recovery {
+  motif: Grid,
+  layout: Layout,
+  // The width of a pattern that plainly repeats across a cylinder, but breaks at its join.
+  broken_period: Length? = none,
+}
 
 pub fn Recovery.rebuilds(self, artwork: Grid) -> Bool {
   render.first_mismatch(@motif, @layout, artwork) is none
 }
 
-// The artwork goes once around the cylinder. Its top and bottom may be cut anywhere.
-pub fn recover(artwork: Grid) -> Recovery {
-  claim result.rebuilds(artwork) and result.layout.closes(artwork.width)
+// The artwork's top and bottom may be cut anywhere.
+pub fn recover(artwork: Grid, source: Source = :cylinder) -> Recovery {
+  claim result.rebuilds(artwork)
+  claim if source is :cylinder { result.layout.closes(artwork.width) }
 
   row_period = periods.row_period(artwork)
-  columns = artwork.window(0, 0, artwork.width, row_period).transposed()
-  width = periods.whole_period(artwork.width, periods.row_period(columns))
+  column_period = periods.row_period(artwork.window(0, 0, artwork.width, row_period).transposed())
+  widths = match source {
+    :cylinder => [periods.whole_period(artwork.width, column_period)].list()
+    :swatch => likely_periods(artwork.width, column_period)
+  }
 
   var best: Recovery? = none
-  for height in likely_periods(artwork.height, row_period) {
-    improve(edit best, artwork.window(0, 0, width, height))
+  for width in widths {
+    for height in likely_periods(artwork.height, row_period) {
+      improve(edit best, artwork.window(0, 0, width, height))
+    }
   }
 
-  found = best else panic("a repeat is always a straight layout of itself")
-  if not found.rebuilds(artwork) or not found.layout.closes(artwork.width) {
-    panic("the recovered motif doesn't rebuild the artwork")
+  var found = best else panic("a repeat is always a straight layout of itself")
+  if source is :cylinder {
+    if not found.layout.closes(artwork.width) { panic("the recovered layout doesn't close") }
+    is_broken = 2 * column_period < artwork.width and artwork.width % column_period != 0
+    if is_broken { found.broken_period = column_period }
   }
 
+  if not found.rebuilds(artwork) { panic("the recovered motif doesn't rebuild the artwork") }
   found
 }
 

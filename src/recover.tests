@@ -65,3 +65,20 @@ test "artwork that's cut at any height is rebuilt" (job: Job, extra_rows: Start)
 test "artwork with no design is rebuilt" (width: Few, height: Few, scale: Few, seed: u16) {
   _ = checked_recovery(noise(width * scale, height * scale, 2, seed))
 }
+
+test "a swatch of any width is rebuilt, and two repeats show the smallest" (
+  job: Job,
+  extra_columns: Start,
+) {
+  layout = job.layout()
+  (width, height) = (1 + extra_columns, 2 * layout.repeat_height())
+  cloth = printed(job.motif(), layout, 30 * layout.repeat_width(), height)
+  for repeats in [0, 2] {
+    swatch = cloth.window(0, 0, repeats * layout.repeat_width() + width, height)
+    found = recover(swatch, :swatch)
+    rebuilt =
+      printed(found.motif, found.layout, swatch.width.round_up(found.layout.repeat_width()), height)
+    expect rebuilt.window(0, 0, swatch.width, height) == swatch
+    expect repeats == 0 or found.layout.area_per_copy() <= layout.area_per_copy()
+  }
+}

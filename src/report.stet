@@ -3,6 +3,7 @@ import ./closing { Cylinder, Design, Spacing, SpacingRange }
 import ./grid { Grid, Length }
 import ./layout { Layout }
 import ./plan { Refusal, Request }
+import ./recover { Recovery }
 
 // Each of `spacings` has to close.
 pub fn spacing_table(design: Design, circumference: Length, spacings: [Spacing]) -> Text {
@@ -59,11 +60,27 @@ pub fn built(layout: Layout, circumference: Length, height: Length) -> Text {
   "{layout.arrangement}, {columns.with_noun("column")}, {spacings}, {circumference} x {height} pixels"
 }
 
-pub fn recovered(layout: Layout, artwork: Grid) -> Text {
+pub fn recovered(found: Recovery, artwork: Grid) -> Text {
+  layout = found.layout
   motif = "{layout.across.size} x {layout.down.size}"
   repeat = "{layout.repeat_width()} x {layout.repeat_height()}"
-  options = build_options(layout, artwork.width, artwork.height)
-  "{layout.arrangement}, motif {motif}, repeat {repeat}\nto rebuild: fabric build MOTIF {options}"
+  circumference = artwork.width.round_up(layout.repeat_width())
+  var lines: List<Text> = [
+    "{layout.arrangement}, motif {motif}, repeat {repeat}",
+    "to rebuild: fabric build MOTIF {build_options(layout, circumference, artwork.height)}",
+  ]
+
+  if circumference != artwork.width {
+    lines.push("the swatch is the left {artwork.width} pixels of that cylinder")
+  }
+
+  if found.broken_period is some(period) {
+    (smaller, larger) = (artwork.width.round_down(period), artwork.width.round_up(period))
+    lines.push("warning: the artwork repeats every {period} pixels, but breaks at the join")
+    lines.push("it would close at {smaller} or {larger}, and --swatch finds that smaller repeat")
+  }
+
+  lines.join("\n")
 }
 
 // Leaves out the options whose defaults are right.
