@@ -1,3 +1,4 @@
+import ./model { Kind }
 import ./samples { named }
 
 fn spaced(name: Str) -> Layout {
@@ -29,4 +30,19 @@ test "a layout can't need a fraction of a pixel, or an oblong place for a quarte
   expect is_exact(named("brick"), even, odd) and not is_exact(named("brick"), odd, even)
   expect is_exact(named("quarter-turn"), odd, odd)
     and not is_exact(named("quarter-turn"), odd, even)
+}
+
+// The proofs say that what closes continues. This says that what's refused really wouldn't.
+test "a circumference closes exactly when the pattern continues around it" {
+  arrangement = named(each(Kind.all).title)
+  side = Axis { size: 3, spacing: (3).round_up(2 * arrangement.drop.parts) - 3 }
+  layout = Layout { arrangement, across: side, down: side }
+  for circumference in 1..=2 * layout.repeat_width() {
+    continues = layout.repeat_height().all_below(y => {
+      layout.repeat_width()
+        .all_below(x => layout.source(x + circumference, y) == layout.source(x, y))
+    })
+
+    expect layout.closes(circumference) == continues
+  }
 }

@@ -185,6 +185,9 @@ test "bad input exits with 2" with scenarios {
     expect run_command("spacings lost -c 9") == refused(2, ["lost: no such file or folder"])
     expect run_command("spacings torn -c 9")
       == refused(2, ["torn: line 2: the row's width is 2, but the first row's is 3"])
+    expect run_command("recover -") == refused(2, ["-: it has no color numbers"])
+    expect run_command("recover -", input: "1 300")
+      == refused(2, ["-: line 1, column 3: expected a color number from 0 to 255"])
     for options in ["", "-c 0", "-c 9 -a paisley", "-c 9 -s 4..2"] {
       expect run_command("spacings sprig {options}").exit_code == 2
     }

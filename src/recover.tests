@@ -32,6 +32,15 @@ test "a motif that lies across the join is found whole" {
   expect found.motif.width == 53 and found.motif.height == 53
 }
 
+test "an oblong motif that was turned comes back in its square" {
+  (width, height) = each((5, 3), (3, 5))
+  square = noise(width, height, 256, 1).padded(5, 5, 9)
+  side = Axis { size: 5, spacing: each(0, 3, 4) }
+  layout = Layout { arrangement: named("quarter-turn"), across: side, down: side, ground: 9 }
+  found = checked_recovery(printed(square, layout, layout.repeat_width(), layout.repeat_height()))
+  expect found.motif == square and found.layout.across == side
+}
+
 // The jobs cover every kind of layout, so this says that no layout is smaller than what's found.
 test "no layout that makes the artwork takes less cloth per copy" (job: Job, extra_rows: Start) {
   layout = job.layout()
