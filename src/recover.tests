@@ -91,3 +91,9 @@ test "a swatch of any width is rebuilt, and two repeats show the smallest" (
     expect repeats == 0 or found.layout.area_per_copy() <= layout.area_per_copy()
   }
 }
+
+test "a swatch of exactly one repeat shows the smallest too" (job: Job) {
+  layout = job.layout()
+  swatch = printed(job.motif(), layout, layout.repeat_width(), layout.repeat_height())
+  expect recover(swatch, :swatch).layout.area_per_copy() <= layout.area_per_copy()
+}
