@@ -8,6 +8,8 @@
   are the cloth's edges, where the pattern is simply cut.
 - **What is half of an odd height?** Nothing is rounded, since that would drop every other column
   by a different distance. The rows are spaced so that the drop is a whole number of pixels.
+- **Which repeat is the smallest?** The one that takes the least cloth for each copy, gaps included.
+  So a symmetric motif may come back as a mirrored half or quarter of itself.
 
 ## Rules that must always hold
 1. My pattern continues across the cylinder's join, pixel for pixel.
@@ -15,5 +17,27 @@
 3. Every spacing that's listed closes, and none in my range that closes is left out.
 4. If no spacing in my range closes, I'm told the nearest circumferences that do.
 5. A recovered motif rebuilds my artwork exactly.
-6. No smaller repeat would have rebuilt it.
+6. If my artwork shows whole repeats, or at least two, no smaller repeat would have rebuilt it.
 7. A run that fails doesn't damage my files.
+
+## Other rules
+- Spacing is the ground between one copy and the next. With no range, `build` allows only 0, and
+  `spacings` tries every one.
+- Rows are as far apart as columns, or as little further as makes a drop whole. A `--row-spacing`
+  that would leave a fraction is refused, with the next one that works.
+- A drop is a fraction of the motif's height plus the row spacing. A brick shifts by half of its
+  width plus the spacing, and doesn't close if that's odd.
+- For a quarter turn, an oblong motif is centered in a square of ground, and the spacing is between
+  those squares, the same both ways. `recover` returns the square.
+- With no `--height`, `build` writes one repeat.
+- Of two repeats that take the same cloth, `recover` prefers the smaller motif, then the one that
+  starts nearest the top left, then the squarer one, and then the simpler arrangement. So a brick
+  with no gaps may come back as the half drop that makes the same pattern.
+- Plain lines at a recovered motif's edges become spacing, and their color becomes the ground.
+- A mirror whose axis runs through a line of pixels is only found if that line is plain, since
+  copies never share pixels.
+- In a text grid, blank lines and anything after a `#` are skipped. An empty cell between commas is
+  refused.
+- A PGM's gray levels are taken as color numbers, unscaled, and its maximum is written as 255.
+- No length can be over 1,000,000,000 pixels, so that areas fit in 64 bits.
+- `--out` can't name the input file, and replaces an old file only once the new one is complete.

@@ -74,7 +74,7 @@ pub Arrangement is Shown {
 }
 
 pub Arrangement is FromText {
-  misfit = "must be an arrangement that --help lists"
+  misfit = "must be a name such as half-drop, mirror or quarter-turn"
 
   fn read(text: Str) -> Arrangement? {
     for (name, named) in catalog {

@@ -26,7 +26,7 @@ type Command =
 
 data BuildOptions {
   circumference: Length,                // the distance around the cylinder
-  arrangement: Arrangement = straight,  // how the copies are arranged
+  arrangement: Arrangement = straight,  // one of those that `fabric --help` lists
   spacing: SpacingRange = touching,     // the gaps allowed, of which the least that closes is used
   row_spacing: Spacing?,                // the gap between rows, if it's not to follow the spacing
   ground: u8 = 0,                       // the color of the gaps
@@ -39,7 +39,7 @@ data BuildOptions {
 
 data SpacingsOptions {
   circumference: Length,                // the distance around the cylinder
-  arrangement: Arrangement = straight,  // how the copies are arranged
+  arrangement: Arrangement = straight,  // one of those that `fabric --help` lists
   spacing: SpacingRange?,               // the gaps to try, or else all
 }
 
