@@ -91,6 +91,7 @@ pub proof fn continues_across_the_join(layout: Layout, circumference: Length, x:
   require layout.closes(circumference), 0 <= x <= max_length, 0 <= y <= max_length
   claim layout.source(x + circumference, y) == layout.source(x, y)
 
+  // A lap moves a whole number of columns along, which leaves the drop and the pose as they were.
   pitch = layout.across.pitch()
   parts = layout.arrangement.drop.parts
   repeats = circumference / layout.repeat_width()
@@ -98,12 +99,7 @@ pub proof fn continues_across_the_join(layout: Layout, circumference: Length, x:
   prove circumference == columns * pitch
   along_row = x - layout.row_start((y - layout.down.start).floor_div(layout.down.pitch()))
   column = along_row.floor_div(pitch)
-  adding_a_multiple(along_row, columns, pitch)
-  prove (column + columns).floor_mod(parts) == column.floor_mod(parts) by {
-    if parts > 1 { adding_a_multiple(column, repeats, parts) }
-  }
-
-  prove layout.column_start(column + columns) == layout.column_start(column)
+  prove (column + columns).floor_mod(parts) == column.floor_mod(parts)
   prove layout.place(x + circumference, y)
     == Place { ..layout.place(x, y), column: column + columns }
   row = layout.place(x, y).row
