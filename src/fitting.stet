@@ -36,9 +36,7 @@ pub fn layouts(repeat: Grid, arrangement: Arrangement, edit finder: Finder) -> L
   pitch_y = repeat.height / style.rows
   drop = arrangement.drop.steps * pitch_y / arrangement.drop.parts
 
-  // Each of these takes the first copy to another, whose place is `pitch_x` along and `offset_y`
-  // down, as far as it runs backward in that direction.
-  offset_y = if style.rows == 2 { pitch_y } else { drop }
+  // The arrangement needs a symmetry that takes its first copy to a neighbor.
   moves = match style {
     :straight => finder.shifts(pitch_x, drop)
     :brick => finder.shifts(pitch_x / 2, pitch_y)
@@ -47,6 +45,9 @@ pub fn layouts(repeat: Grid, arrangement: Arrangement, edit finder: Finder) -> L
     :half_turn | :mirror_both | :quarter_turn => finder.half_turns()
   }
 
+  // A neighbor that runs right to left is in the next column. One that's upside down is in the next
+  // row, or else in the next column, which may be dropped.
+  offset_y = if style.rows == 2 { pitch_y } else { drop }
   var found = List<Layout>()
   for move in moves {
     for across in axes(move.reverses_x, move.corner.x - pitch_x, pitch_x, repeat.width) {
