@@ -2,7 +2,7 @@
 // goes by the arrangement's name, and uses none of the program's tables or kernels.
 import ./grid { Grid, Length }
 import ./layout { Axis, Layout }
-import ./samples { named, noise }
+import ./samples { named, noise, shapes }
 
 pub table Kind     | title: Str         | columns: Int | drop_steps: Int = 0 {
   straight         | "straight"         | 1
@@ -115,4 +115,15 @@ pub fn Job.circumference(self) -> Length { @repeats * @kind.columns * @layout().
 
 pub fn Job.artwork(self, height: Length) -> Grid {
   printed(@motif(), @layout(), @circumference(), height)
+}
+
+// The job's layout at a larger scale, filled with flat shapes as a mill's designs are.
+pub fn Job.flat_artwork(self, scale: Few, extra_rows: Start) -> Grid {
+  small = @layout()
+  across = Axis { ..small.across, size: 8 * scale * small.across.pitch() - small.across.spacing }
+  taller = if @kind is :quarter_turn { 8 * scale } else { scale }
+  down = Axis { ..small.down, size: taller * small.down.pitch() - small.down.spacing }
+  layout = Layout { ..small, across, down }
+  motif = shapes(across.size, down.size, @seed)
+  printed(motif, layout, @repeats * layout.repeat_width(), layout.repeat_height() + extra_rows)
 }

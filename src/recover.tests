@@ -1,6 +1,8 @@
 import ./layout { Axis }
 import ./model { Few, Job, Kind, Start, printed }
-import ./samples { named, noise }
+import ./plain/bitmap { Bitmap }
+import ./plain/recover as plain
+import ./samples { named, noise, with_strays }
 
 // Recovers the artwork, and has the model rebuild it.
 fn checked_recovery(artwork: Grid) -> Recovery {
@@ -96,4 +98,31 @@ test "a swatch of exactly one repeat shows the smallest too" (job: Job) {
   layout = job.layout()
   swatch = printed(job.motif(), layout, layout.repeat_width(), layout.repeat_height())
   expect recover(swatch, :swatch).layout.area_per_copy() <= layout.area_per_copy()
+}
+
+fn compare_with_plain(artwork: Grid) {
+  bitmap = Bitmap(artwork.width, artwork.height, artwork.pixels)
+  for (found, expected) in [
+    (recover(artwork, :cylinder), plain.recover(bitmap, :cylinder)),
+    (recover(artwork, :swatch), plain.recover(bitmap, :swatch)),
+  ] {
+    expect found.layout == expected.layout and found.broken_period == expected.broken_period
+    expect found.motif.pixels == expected.motif.pixels
+  }
+}
+
+// Tries the artwork as it is, with a stray pixel, and cut off the repeat.
+fn compare_variations(artwork: Grid, seed: u16) {
+  compare_with_plain(artwork)
+  compare_with_plain(with_strays(artwork, 1, seed))
+  (left, top) = (Int(seed) % artwork.width / 2, Int(seed) % artwork.height / 2)
+  compare_with_plain(artwork.window(left, top, artwork.width - left, artwork.height - top))
+}
+
+test "speckled artwork gets the plain version's answer" (job: Job, extra_rows: Start) {
+  compare_variations(job.artwork(job.layout().repeat_height() + extra_rows), job.seed)
+}
+
+test "flat shapes get the plain version's answer" (job: Job, scale: Few, extra_rows: Start) {
+  compare_variations(job.flat_artwork(scale, extra_rows), job.seed)
 }

@@ -15,3 +15,23 @@ pub type Side = Int where 1 <= it <= 70
 pub data Picture { width: Side, height: Side, seed: u16 }
 
 pub fn Picture.grid(self) -> Grid { noise(@width, @height, 256, @seed) }
+
+// A few boxes and wedges in flat colors, on a ground of 0. Some run off the edges.
+pub fn shapes(width: Length, height: Length, seed: Int) -> Grid {
+  var rng = random.new(seed), pixels = List.filled(width * height, u8(0))
+  for _ in 0..=rng.below(4) {
+    (left, top, slope) = (rng.below(width), rng.below(height), rng.below(3))
+    (size, color) = (1 + rng.below(width), u8(1 + rng.below(3)))
+    for y in top..=top + rng.below(height - top) {
+      pixels[y * width + left..y * width + min(left + size + slope * (y - top), width)].fill(color)
+    }
+  }
+
+  Grid(width, height, pixels)
+}
+
+pub fn with_strays(artwork: Grid, count: Int, seed: Int) -> Grid {
+  var rng = random.new(seed), pixels = copy artwork.pixels
+  for _ in 0..count { pixels[rng.below(pixels.size)] = 12 }
+  Grid(artwork.width, artwork.height, pixels)
+}
