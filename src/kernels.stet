@@ -28,7 +28,7 @@ pub simd fn signature(row: [u8]) -> u32 {
   total
 }
 
-inline fn pair_hash(a: u8, b: u8) -> u32 {
+pub inline fn pair_hash(a: u8, b: u8) -> u32 {
   mixed = ((u32(min(a, b)) << 8) | u32(max(a, b))) *% 0x9e37_79b1
   mixed ^ (mixed >> 15)
 }

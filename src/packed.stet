@@ -1,0 +1,129 @@
+// A row of pixels in little memory. Flat shapes take four bytes for each run of one color, and a
+// speckled row keeps a byte for each pixel. Equal rows always pack to equal bytes.
+import masks
+import ./grid { Length }
+import ./kernels
+
+// `bytes` has the pixels themselves if it's as long as the line, and otherwise its runs.
+pub data Line { bytes: [u8], width: Length }
+
+// A run lasts from the end of the one before it. Its color is stored in the low byte.
+data Run { end: Size, color: u8 }
+
+const run_bytes = 4
+const max_run_end = (1 << 24) - 1
+
+// Runs that are shorter than this on average save little, and are slow to unpack.
+const min_mean_run = 8
+
+// The pixels that one pass of a vector loop looks at, or paints.
+const block = 64
+
+// Returns scratch space for packing rows of this width.
+pub fn scratch_for(width: Length) -> List<u8> {
+  List.filled(run_bytes * (min(width, max_run_end) / min_mean_run + block), u8(0))
+}
+
+// Writes the row's runs to `scratch` and returns their size, unless it's best left as pixels.
+pub simd fn pack(row: [u8], edit scratch: [u8]) -> Size? {
+  if not min_mean_run <= row.size <= max_run_end { return none }
+  max_size = run_bytes * (row.size / min_mean_run)
+  var size: Size = 0
+  for left in 0..row.size by block {
+    var ends = run_ends(row[left..])
+    while ends != 0 {
+      x = left + masks.first_set_bit(ends)
+      scratch.store_le32(size, u32((x + 1) * 256 + row[x]))
+      size += run_bytes
+      ends = masks.clear_first_set_bit(ends)
+    }
+
+    if size > max_size { return none }
+  }
+
+  size
+}
+
+// Returns a bit for each pixel of the first block that's the last of its run.
+inline fn run_ends(pixels: [u8]) -> u64 {
+  if pixels.size > block { return masks.bitmask_x64(k => pixels[k] != pixels[k + 1]) }
+
+  var ends: u64 = 0
+  for k in 0..pixels.size {
+    if k + 1 == pixels.size or pixels[k] != pixels[k + 1] { ends |= u64(1) << k }
+  }
+
+  ends
+}
+
+fn Line.has_runs(self) -> Bool { @bytes.size != @width }
+
+fn Line.run_count(self) -> Size { @bytes.size / run_bytes }
+
+inline fn Line.run(self, index: Size) -> Run {
+  word = @bytes.load_le32(run_bytes * index)
+  Run { end: word >> 8, color: u8.wrap(word) }
+}
+
+fn Line.run_index_at(self, x: Int) -> Size {
+  var first: Size = 0, count = @run_count()
+  while count > 1 {
+    half = count / 2
+    first += half * Int(@run(first + half - 1).end <= x)
+    count -= half
+  }
+
+  first
+}
+
+pub fn Line.at(self, x: Int) -> u8 {
+  require 0 <= x < @width
+
+  if @has_runs() { @run(@run_index_at(x)).color } else { @bytes[x] }
+}
+
+// Fills `out` with the pixels from `left` on.
+pub simd fn Line.unpack(self, left: Size, edit out: [u8]) {
+  require left + out.size <= @width
+
+  if not @has_runs() {
+    out.copy_from(@bytes[left..left + out.size])
+    return
+  }
+
+  var index = if left == 0 { 0 } else { @run_index_at(left) }, done: Size = 0
+  while done < out.size {
+    run = @run(index)
+    end = min(run.end - left, out.size)
+
+    // Whole blocks are quickest, and the next run paints over what they spill.
+    while done < end and done + block <= out.size {
+      for k in 0..block { out[done + k] = run.color }
+      done += block
+    }
+
+    if done < end { out[done..end].fill(run.color) }
+    (index, done) = (index + 1, end)
+  }
+}
+
+// Returns the line's color if it has only one.
+pub fn Line.plain_color(self) -> u8? {
+  is_plain = if @has_runs() { @run_count() == 1 } else { @bytes[1..] == @bytes[..@width - 1] }
+  if is_plain { @at(0) } else { none }
+}
+
+// This is `kernels.signature` of the line's pixels.
+pub fn Line.signature(self) -> u32 {
+  if not @has_runs() { return kernels.signature(@bytes) }
+
+  var total: u32 = 0, before = Run { ..@run(@run_count() - 1), end: 0 }
+  for index in 0..@run_count() {
+    run = @run(index)
+    inside = u32(run.end - before.end - 1) *% kernels.pair_hash(run.color, run.color)
+    total = total +% inside +% kernels.pair_hash(before.color, run.color)
+    before = run
+  }
+
+  total
+}

@@ -1,0 +1,50 @@
+data Stripe { extra_width: u8, color: u8 }
+
+fn striped(first: Stripe, rest: [Stripe]) -> List<u8> {
+  var row = List.filled(1 + Int(first.extra_width), first.color)
+  for stripe in rest { row.grow_by(1 + Int(stripe.extra_width), stripe.color) }
+  row
+}
+
+fn packed_bytes(row: [u8]) -> List<u8> {
+  var scratch = scratch_for(row.size)
+  if pack(row, edit scratch) is some(size) { copy scratch[..size] } else { copy row }
+}
+
+fn check_line(row: [u8], left: Size, count: Size) {
+  bytes = packed_bytes(row)
+  line = Line { bytes, width: row.size }
+  var out = List.filled(count, u8(99))
+  line.unpack(left, edit out)
+  expect out == row[left..left + count]
+  expect row.size.all_below(x => line.at(x) == row[x])
+  expect line.signature() == kernels.signature(row)
+  expect line.plain_color() == if row.all(color => color == row[0]) { row[0] } else { none }
+}
+
+test "a packed line answers as its pixels do" (
+  first: Stripe,
+  rest: List<Stripe>,
+  start: u16,
+  count: u16,
+) {
+  row = striped(first, rest)
+  left = Int(start) % row.size
+  check_line(row, left, Int(count) % (row.size - left + 1))
+  check_line(row, 0, row.size)
+}
+
+test "a run may end anywhere in a block" {
+  width = each(1, 7, 8, 63, 64, 65, 128, 129, 200)
+  for x in 0..width {
+    var row = List.filled(width, u8(3))
+    row[x] = 4
+    check_line(row, 0, width)
+  }
+}
+
+test "a row is kept as runs only if they're long enough" {
+  expect packed_bytes(List.filled_by(160, x => u8(x / 8))).size == 80
+  expect packed_bytes(List.filled_by(160, x => u8((x + 1) / 8))).size == 160
+  expect packed_bytes(List.filled_by(160, x => u8(x))).size == 160
+}
