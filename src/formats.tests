@@ -7,7 +7,7 @@ test "a file of several batches reads back the same" {
     each(Format.all),
     700,
     400,
-    (y, edit row) => row.copy_from(original.row(y)),
+    (y, edit row) => row.copy_from(original.row(y).pixels()),
     piece => {
       file.extend(piece)
       pieces += 1

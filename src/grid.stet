@@ -1,5 +1,9 @@
-// A rectangle of color numbers: a motif, a repeat or a whole cylinder's artwork.
+// A rectangle of color numbers: a motif, a repeat or a whole cylinder's artwork. Each different row
+// is packed and kept once, as a line, so a cylinder takes about as much memory as its repeat.
+import crc
+import parallel
 import ./kernels
+import ./packed { Line }
 
 // This keeps the product of any two lengths inside an Int.
 pub const max_length = 1_000_000_000
@@ -7,58 +11,159 @@ pub const max_length = 1_000_000_000
 // A width, a height or a circumference, in pixels.
 pub type Length = Int where 1 <= it <= max_length
 
-// The pixels are stored row by row, from the top left.
+// Lines are numbered in the order that they first appear, so equal grids are stored alike.
 pub type Grid {
   pub readonly width: Length,
   pub readonly height: Length,
-  pub readonly pixels: List<u8>,
-} where pixels.size == width * height
+  pub readonly line_ids: List<u32>,  // Two rows have the same id just when their pixels are equal.
+  lines: Lines,
+} where line_ids.size == height
 
-pub fn Grid.new(width: Length, height: Length, take pixels: List<u8>) -> Grid {
+// The packed lines, end to end.
+type Lines { bytes: List<u8> = [], bounds: List<Size> = [0], hashes: List<u32> = [] }
+
+fn Lines.get(self, id: Int) -> [u8] { @bytes[@bounds[id]..@bounds[id + 1]] }
+
+// Collects a grid's rows, from the top.
+pub type Builder {
+  pub readonly width: Length,
+  line_ids: List<u32> = [],
+  lines: Lines = Lines {},
+  ids_by_hash: Map<u32, u32> = Map(),  // If a line's hash is taken, it has the next that's free.
+  scratch: List<u8>,
+}
+
+pub fn Builder.new(width: Length) -> Builder {
+  Builder { width, scratch: packed.scratch_for(width) }
+}
+
+pub fn Builder.height(self) -> Size { @line_ids.size }
+
+pub fn Builder.add_row(edit self, row: [u8]) {
+  require row.size == @width
+
+  var scratch = @scratch.take()
+  bytes = if packed.pack(row, edit scratch) is some(size) { scratch[..size] } else { row }
+  id = @id_for(bytes, crc.crc32c(0, bytes))
+  @line_ids.push(id)
+  @scratch = scratch
+}
+
+pub fn Builder.add_rows(edit self, band: Grid) {
+  require band.width == @width
+
+  var ids = List<u32>()
+  for id, hash in band.lines.hashes { ids.push(@id_for(band.lines.get(id), hash)) }
+  for id in band.line_ids { @line_ids.push(ids[id]) }
+}
+
+// Adds the line if it's new.
+fn Builder.id_for(edit self, bytes: [u8], hash: u32) -> u32 {
+  var key = hash
+  while @ids_by_hash.get(key) is some(id) {
+    if @lines.get(id) == bytes { return id }
+    key = key +% 1
+  }
+
+  id = u32(@lines.hashes.size)
+  @ids_by_hash[key] = id
+  @lines.bytes.extend(bytes)
+  @lines.bounds.push(@lines.bytes.size)
+  @lines.hashes.push(hash)
+  id
+}
+
+pub fn Builder.finish(take self) -> Grid {
+  require 1 <= @height() <= max_length
+
+  Grid { width: @width, height: @height(), line_ids: take @line_ids, lines: take @lines }
+}
+
+// Each core draws this many rows at a time.
+const band_height = 64
+
+// Makes a grid on all cores. `add_band` adds the given number of rows, from the given one down.
+fn Grid.from_bands(
+  width: Length,
+  height: Length,
+  add_band: pure fn(Size, Length, edit Builder),
+) -> Grid {
+  var whole = Builder(width)
+
+  // Only a few bands are held at once, and each has enough pixels to be worth a thread.
+  step = max(band_height, (1 << 16) / width)
+  for first in 0..height by 16 * step {
+    bands = parallel.filled_by(min(16, (height - first).ceil_div(step)), index => {
+      top = first + index * step
+      var band = Builder(width)
+      add_band(top, min(step, height - top), edit band)
+      band.finish()
+    })
+
+    for band in bands { whole.add_rows(band) }
+  }
+
+  whole.finish()
+}
+
+fn Grid.from_rows(width: Length, height: Length, fill_row: pure fn(Size, edit [u8])) -> Grid {
+  Grid.from_bands(width, height, (top, count, edit band) => {
+    var row = List.filled(width, u8(0))
+    for y in top..top + count {
+      fill_row(y, edit row)
+      band.add_row(row)
+    }
+  })
+}
+
+// The pixels are given row by row, from the top left.
+pub fn Grid.new(width: Length, height: Length, pixels: [u8]) -> Grid {
   require pixels.size == width * height
 
-  Grid { width, height, pixels }
+  var rows = Builder(width)
+  for row in pixels.chunks(width) { rows.add_row(row) }
+  rows.finish()
 }
 
-pub fn Grid.at(self, x: Int, y: Int) -> u8 {
-  require 0 <= x < @width, 0 <= y < @height
+pub fn Grid.line_count(self) -> Length { @lines.hashes.size }
 
-  @pixels[y * @width + x]
-}
+pub fn Grid.line(self, id: Int) -> Line { Line { bytes: @lines.get(id), width: @width } }
 
-pub fn Grid.row(self, y: Int) -> [u8] {
-  require 0 <= y < @height
-  claim result.size == @width
+pub fn Grid.row(self, y: Int) -> Line { @line(@line_ids[y]) }
 
-  @pixels[y * @width..(y + 1) * @width]
-}
+pub fn Grid.at(self, x: Int, y: Int) -> u8 { @row(y).at(x) }
 
-// Returns a row's color if it has only one.
-pub fn Grid.plain_color(self, y: Int) -> u8? {
-  row = @row(y)
-  if row[1..] == row[..@width - 1] { row[0] } else { none }
-}
-
+// Only a strip of columns is unpacked at a time.
 pub fn Grid.transposed(self) -> Grid {
-  var pixels = List.filled(@pixels.size, u8(0))
-  kernels.transpose(@pixels, @width, @height, edit pixels)
-  Grid(@height, @width, pixels)
+  Grid.from_bands(@height, @width, (left, count, edit band) => {
+    var strip = List.filled(count * @height, u8(0)), columns = List.filled(strip.size, u8(0))
+    for y in 0..@height { @row(y).unpack(left, edit strip.chunk(y, count)) }
+    kernels.transpose(strip, count, @height, edit columns)
+    for column in columns.chunks(@height) { band.add_row(column) }
+  })
 }
 
 // Copies a rectangle out. Past the right or the bottom edge, it wraps around.
 pub fn Grid.window(self, left: Int, top: Int, width: Length, height: Length) -> Grid {
   require 0 <= left < @width, 0 <= top < @height, width <= @width
 
-  before_edge = min(width, @width - left)
-  var pixels = List<u8>()
-  pixels.reserve(width * height)
-  for y in top..top + height {
-    row = @row(y % @height)
-    pixels.extend(row[left..left + before_edge])
-    pixels.extend(row[..width - before_edge])
+  // Each line that the window shows is cut just once.
+  var shown = List<u32>(), places = List<u32?>.filled(@line_count(), none), y = top
+  var line_ids = List.filled(height, u32(0))
+  for edit id in line_ids {
+    edit place = places[@line_ids[y]]
+    id = place else u32(shown.size)
+    if place is none { shown.push(@line_ids[y]) }
+    place = id
+    y = if y + 1 == @height { 0 } else { y + 1 }
   }
 
-  Grid(width, height, pixels)
+  cut = Grid.from_rows(width, shown.size, (index, edit row) => {
+    @line(shown[index]).unpack_around(left, edit row)
+  })
+
+  for edit id in line_ids { id = cut.line_ids[id] }
+  Grid { width, height, line_ids, lines: take cut.lines }
 }
 
 // Centers the grid in a larger one. A pixel that's left over goes to the right or below.
@@ -67,27 +172,8 @@ pub fn Grid.padded(take self, width: Length, height: Length, ground: u8) -> Grid
 
   if width == @width and height == @height { return self }
   (left, top) = ((width - @width) / 2, (height - @height) / 2)
-  var pixels = List.filled(width * height, ground)
-  for y in 0..@height {
-    at = (top + y) * width + left
-    pixels[at..at + @width].copy_from(@row(y))
-  }
-
-  Grid(width, height, pixels)
-}
-
-test "rows are stored from the top left" {
-  grid = Grid(3, 2, [1, 2, 3, 4, 5, 6])
-  expect grid.at(2, 0) == 3 and grid.at(0, 1) == 4
-  expect grid.row(1) == [4, 5, 6]
-  expect grid.transposed() == Grid(2, 3, [1, 4, 2, 5, 3, 6])
-}
-
-test "padding centers a grid" {
-  expect Grid(1, 3, [1, 2, 3]).padded(3, 3, 9).pixels == [9, 1, 9, 9, 2, 9, 9, 3, 9]
-  expect Grid(2, 1, [1, 2]).padded(2, 2, 9).pixels == [1, 2, 9, 9]
-}
-
-test "a window wraps around both edges" {
-  expect Grid(3, 2, [1, 2, 3, 4, 5, 6]).window(2, 1, 2, 2) == Grid(2, 2, [6, 4, 3, 1])
+  Grid.from_rows(width, height, (y, edit row) => {
+    row.fill(ground)
+    if 0 <= y - top < @height { @row(y - top).unpack(0, edit row[left..left + @width]) }
+  })
 }

@@ -1,4 +1,4 @@
-import ./samples { Picture, noise }
+import ./samples { Picture, noise, pixels_of }
 
 fn plain_transpose(from: [u8], width: Length, height: Length) -> List<u8> {
   var to = List<u8>()
@@ -24,20 +24,20 @@ test "a row is reversed and rotated" {
 }
 
 test "a transpose matches a plain one" (picture: Picture) {
-  check_transpose(picture.grid().pixels, picture.width, picture.height)
+  check_transpose(pixels_of(picture.grid()), picture.width, picture.height)
 }
 
 test "a transpose is right on each side of a tile's and a band's edge" {
   width = each(1, 15, 16, 17, 32, 47)
   height = each(1, 15, 16, 17, 63, 64, 65, 130)
-  check_transpose(noise(width, height, 256, 1).pixels, width, height)
+  check_transpose(pixels_of(noise(width, height, 256, 1)), width, height)
 }
 
 test "a signature survives a reversal and a rotation, but not a new color" (
   picture: Picture,
   distance: u8,
 ) {
-  var row = copy picture.grid().row(0)
+  var row = picture.grid().row(0).pixels()
   before = signature(row)
   row.rotate_left(Int(distance) % row.size)
   expect signature(row) == before and signature(row.reversed()) == before

@@ -182,7 +182,7 @@ fn recover_motif(file: cli.FileOrDash, options: RecoverOptions) {
   output.write(
     found.motif.width,
     found.motif.height,
-    (y, edit row) => row.copy_from(found.motif.row(y)),
+    (y, edit row) => found.motif.row(y).unpack(0, edit row),
   )
   io.print_error(report.recovered(found, artwork))
 }

@@ -161,7 +161,10 @@ test "artwork that breaks at the join gets a warning, and can be read as a swatc
 
 fn as_text(artwork: Grid) -> Text {
   List
-    .filled_by(artwork.height, y => artwork.row(y).map(color => "{color}").join(" ") + "\n")
+    .filled_by(
+      artwork.height,
+      y => artwork.row(y).pixels().map(color => "{color}").join(" ") + "\n",
+    )
     .join("")
 }
 

@@ -2,7 +2,8 @@
 // goes by the arrangement's name, and uses none of the program's tables or kernels.
 import ./grid { Grid, Length }
 import ./layout { Axis, Layout }
-import ./samples { named, noise, shapes }
+import ./plain/bitmap { Bitmap }
+import ./samples { as_bitmap, named, noise, shapes }
 
 pub table Kind     | title: Str         | columns: Int | drop_steps: Int = 0 {
   straight         | "straight"         | 1
@@ -20,21 +21,21 @@ pub table Kind     | title: Str         | columns: Int | drop_steps: Int = 0 {
   quarter_turn     | "quarter-turn"     | 2
 }
 
-fn drawn(width: Length, height: Length, color: fn(Int, Int) -> u8) -> Grid {
-  Grid(width, height, List.filled_by(width * height, i => color(i % width, i / width)))
+fn drawn(width: Length, height: Length, color: fn(Int, Int) -> u8) -> Bitmap {
+  Bitmap(width, height, List.filled_by(width * height, i => color(i % width, i / width)))
 }
 
-fn mirrored(motif: Grid) -> Grid {
+fn mirrored(motif: Bitmap) -> Bitmap {
   drawn(motif.width, motif.height, (x, y) => motif.at(motif.width - 1 - x, y))
 }
 
-fn turned_clockwise(motif: Grid, times: Int) -> Grid {
+fn turned_clockwise(motif: Bitmap, times: Int) -> Bitmap {
   if times == 0 { return motif }
   once = drawn(motif.height, motif.width, (x, y) => motif.at(y, motif.height - 1 - x))
   turned_clockwise(once, times - 1)
 }
 
-fn stamp(kind: Kind, motif: Grid, is_odd_column: Bool, is_odd_row: Bool) -> Grid {
+fn stamp(kind: Kind, motif: Bitmap, is_odd_column: Bool, is_odd_row: Bool) -> Bitmap {
   match kind {
     :mirror | :half_drop_mirror if is_odd_column => mirrored(motif)
     :half_turn | :half_drop_turn if is_odd_column => turned_clockwise(motif, 2)
@@ -53,6 +54,7 @@ pub fn printed(motif: Grid, layout: Layout, circumference: Length, height: Lengt
   kind = known else :straight
   steps = known?.drop_steps else layout.arrangement.drop.steps
   parts = known?.columns else layout.arrangement.drop.parts
+  bitmap = as_bitmap(motif)
   pitch_x = motif.width + layout.across.spacing
   pitch_y = motif.height + layout.down.spacing
   var pixels = List.filled(circumference * height, layout.ground)
@@ -61,7 +63,7 @@ pub fn printed(motif: Grid, layout: Layout, circumference: Length, height: Lengt
     for row in -first_top / pitch_y - 1..(height - first_top) / pitch_y + 1 {
       shift = if kind is :brick and row % 2 != 0 { pitch_x / 2 } else { 0 }
       left = layout.across.start + column * pitch_x + shift
-      shown = stamp(kind, motif, column % 2 != 0, row % 2 != 0)
+      shown = stamp(kind, bitmap, column % 2 != 0, row % 2 != 0)
       for i, color in shown.pixels {
         y = first_top + row * pitch_y + i / shown.width
         if 0 <= y < height {

@@ -107,6 +107,21 @@ pub simd fn Line.unpack(self, left: Size, edit out: [u8]) {
   }
 }
 
+// Like `unpack`, but past the line's right end it carries on from the left.
+pub fn Line.unpack_around(self, left: Size, edit out: [u8]) {
+  require left < @width, out.size <= @width
+
+  before_end = min(out.size, @width - left)
+  @unpack(left, edit out[..before_end])
+  @unpack(0, edit out[before_end..])
+}
+
+pub fn Line.pixels(self) -> List<u8> {
+  var out = List.filled(@width, u8(0))
+  @unpack(0, edit out)
+  out
+}
+
 // Returns the line's color if it has only one.
 pub fn Line.plain_color(self) -> u8? {
   is_plain = if @has_runs() { @run_count() == 1 } else { @bytes[1..] == @bytes[..@width - 1] }

@@ -4,7 +4,7 @@ import ./grid { Grid, Length }
 // Returns the least shift at which a grid's rows match themselves. The last repeat may be cut
 // short.
 pub fn row_period(artwork: Grid) -> Length {
-  borders = border_sizes(artwork.height, (a, b) => artwork.row(a) == artwork.row(b))
+  borders = border_sizes(artwork.height, (a, b) => artwork.line_ids[a] == artwork.line_ids[b])
   artwork.height - borders[artwork.height - 1]
 }
 

@@ -18,7 +18,6 @@ pub fn is_netpbm(input: [u8]) -> Bool { input.starts_with("P") }
 
 pub fn header(width: Length, height: Length) -> Text { "P5\n{width} {height}\n255\n" }
 
-// The grid keeps the input's memory.
 pub fn parse(take input: List<u8>) -> Grid {
   if not input.starts_with("P5") { fail PgmError.not_binary_pgm }
   var at: Size = 2

@@ -1,4 +1,4 @@
-import ./samples { Picture }
+import ./samples { Picture, pixels_of }
 
 fn parse_bytes(input: [u8]) -> Grid { parse(copy input) }
 
@@ -20,5 +20,5 @@ test "a damaged file is refused" {
 
 test "what's written reads back the same" (picture: Picture) {
   original = picture.grid()
-  expect parse(concat([header(original.width, original.height), original.pixels])) == original
+  expect parse(concat([header(original.width, original.height), pixels_of(original)])) == original
 }

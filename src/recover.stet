@@ -62,7 +62,7 @@ fn likely_periods(length: Length, least_period: Length) -> List<Length> {
 fn improve(edit best: Recovery?, repeat: Grid) {
   var finder = Finder(repeat)
   for arrangement in fitting.arrangements_for(repeat.width, repeat.height) {
-    area_per_copy = repeat.pixels.size / arrangement.copies()
+    area_per_copy = repeat.width * repeat.height / arrangement.copies()
     if best is some(found) and found.layout.area_per_copy() < area_per_copy { return }
 
     for untrimmed in fitting.layouts(repeat, arrangement, edit finder) {

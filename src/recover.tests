@@ -1,8 +1,7 @@
 import ./layout { Axis }
 import ./model { Few, Job, Kind, Start, printed }
-import ./plain/bitmap { Bitmap }
 import ./plain/recover as plain
-import ./samples { named, noise, with_strays }
+import ./samples { as_bitmap, named, noise, pixels_of, with_strays }
 
 // Recovers the artwork, and has the model rebuild it.
 fn checked_recovery(artwork: Grid) -> Recovery {
@@ -64,7 +63,7 @@ test "plain cloth is one pixel" {
 }
 
 test "one wrong pixel is never ignored" {
-  var pixels = copy printed(noise(3, 4, 256, 1), solid("half-drop", 3, 4), 12, 8).pixels
+  var pixels = pixels_of(printed(noise(3, 4, 256, 1), solid("half-drop", 3, 4), 12, 8))
   pixels[each(0..96)] ^= 1
   expect checked_recovery(Grid(12, 8, pixels)).layout.area_per_copy() > 12
 }
@@ -101,13 +100,13 @@ test "a swatch of exactly one repeat shows the smallest too" (job: Job) {
 }
 
 fn compare_with_plain(artwork: Grid) {
-  bitmap = Bitmap(artwork.width, artwork.height, artwork.pixels)
+  bitmap = as_bitmap(artwork)
   for (found, expected) in [
     (recover(artwork, :cylinder), plain.recover(bitmap, :cylinder)),
     (recover(artwork, :swatch), plain.recover(bitmap, :swatch)),
   ] {
     expect found.layout == expected.layout and found.broken_period == expected.broken_period
-    expect found.motif.pixels == expected.motif.pixels
+    expect pixels_of(found.motif) == expected.motif.pixels
   }
 }
 

@@ -52,9 +52,9 @@ fn Renderer.draw_copy(edit self, column: Int, row: Int, line: Int) {
   pose = @layout.arrangement.pose(column, row)
   y = if pose.reverses_y { @motif.height - 1 - line } else { line }
   pixels = if pose.transposes and @transposed is some(turned) {
-    turned.row(y)
+    turned.row(y).pixels()
   } else {
-    @motif.row(y)
+    @motif.row(y).pixels()
   }
 
   if pose.reverses_x { kernels.reverse_row(pixels, edit out) } else { out.copy_from(pixels) }
@@ -77,7 +77,7 @@ pub fn first_mismatch(motif: Grid, layout: Layout, artwork: Grid) -> Point? {
   var renderer = Renderer(motif, layout), row = List.filled(artwork.width, u8(0))
   for y in 0..artwork.height {
     renderer.fill_row(y, edit row)
-    x = row.common_prefix(artwork.row(y)).size
+    x = row.common_prefix(artwork.row(y).pixels()).size
     if x < artwork.width { return Point { x, y } }
   }
 

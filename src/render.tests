@@ -1,7 +1,7 @@
 import ./grid { Length }
 import ./layout { Axis }
 import ./model { Job, Kind, Start, printed }
-import ./samples { named, noise }
+import ./samples { named, noise, pixels_of }
 
 fn rendered(motif: Grid, layout: Layout, circumference: Length, height: Length) -> Grid {
   var renderer = Renderer(motif, layout), pixels = List.filled(circumference * height, u8(0))
@@ -21,7 +21,7 @@ test "the rows match the model's" (job: Job, extra_rows: Start) {
 test "every pixel is the one that the layout defines" (job: Job, extra_rows: Start) {
   (motif, layout) = (job.motif(), job.layout())
   artwork = rendered(motif, layout, job.circumference(), 1 + extra_rows)
-  for i, color in artwork.pixels {
+  for i, color in pixels_of(artwork) {
     source = layout.source(i % artwork.width, i / artwork.width)
     expect color == if source is some(point) { motif.at(point.x, point.y) } else { layout.ground }
   }
@@ -45,8 +45,8 @@ test "the check finds any one wrong pixel" (job: Job, position: u16) {
   artwork = job.artwork(7)
   expect first_mismatch(job.motif(), job.layout(), artwork) is none
 
-  at = Int(position) % artwork.pixels.size
-  var pixels = copy artwork.pixels
+  at = Int(position) % pixels_of(artwork).size
+  var pixels = pixels_of(artwork)
   pixels[at] ^= 1
   expect first_mismatch(job.motif(), job.layout(), Grid(artwork.width, 7, pixels))
     == Point { x: at % artwork.width, y: at / artwork.width }

@@ -2,8 +2,17 @@
 import random
 import ./arrangement { Arrangement }
 import ./grid { Grid, Length }
+import ./plain/bitmap { Bitmap }
 
 pub fn named(name: Str) -> Arrangement { Arrangement.read(name) else panic("no such arrangement") }
+
+pub fn pixels_of(artwork: Grid) -> List<u8> {
+  artwork.line_ids.flat_map(id => artwork.line(id).pixels())
+}
+
+pub fn as_bitmap(artwork: Grid) -> Bitmap {
+  Bitmap(artwork.width, artwork.height, pixels_of(artwork))
+}
 
 pub fn noise(width: Length, height: Length, colors: Int, seed: Int) -> Grid {
   var rng = random.new(seed)
@@ -31,7 +40,7 @@ pub fn shapes(width: Length, height: Length, seed: Int) -> Grid {
 }
 
 pub fn with_strays(artwork: Grid, count: Int, seed: Int) -> Grid {
-  var rng = random.new(seed), pixels = copy artwork.pixels
+  var rng = random.new(seed), pixels = pixels_of(artwork)
   for _ in 0..count { pixels[rng.below(pixels.size)] = 12 }
   Grid(artwork.width, artwork.height, pixels)
 }

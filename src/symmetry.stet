@@ -33,7 +33,7 @@ pub fn Finder.new(repeat: Grid) -> Finder {
 }
 
 fn likely_reflections(lines: Grid) -> List<Int> {
-  signatures = List.filled_by(lines.height, y => kernels.signature(lines.row(y)))
+  signatures = List.filled_by(lines.height, y => lines.row(y).signature())
   periods.reflections(signatures, signatures)
 }
 
@@ -61,7 +61,7 @@ pub fn Finder.half_turns(edit self) -> List<Move> {
   var found = List<Move>()
   for y in copy @row_reflections {
     partner = @repeat.row((y - anchor).floor_mod(@repeat.height))
-    moves = periods.reflections(@repeat.row(anchor), partner)
+    moves = periods.reflections(@repeat.row(anchor).pixels(), partner.pixels())
       .map(x => Move { corner: Point { x, y }, reverses_x: true, reverses_y: true })
     found.append(@symmetries(moves))
   }
@@ -71,7 +71,7 @@ pub fn Finder.half_turns(edit self) -> List<Move> {
 
 fn first_patterned_row(repeat: Grid) -> Int? {
   for y in 0..repeat.height {
-    if repeat.plain_color(y) is none { return y }
+    if repeat.row(y).plain_color() is none { return y }
   }
 
   none
@@ -105,13 +105,13 @@ fn first_changed(move: Move, repeat: Grid) -> Point? {
     // Line the row that this one moves to up with it.
     start = move.apply(Point { x: 0, y }, repeat)
     if move.reverses_x {
-      kernels.reverse_row(repeat.row(start.y), edit reversed)
+      kernels.reverse_row(repeat.row(start.y).pixels(), edit reversed)
       kernels.rotate_row(reversed, (start.x + 1) % width, edit targets)
     } else {
-      kernels.rotate_row(repeat.row(start.y), (width - start.x) % width, edit targets)
+      kernels.rotate_row(repeat.row(start.y).pixels(), (width - start.x) % width, edit targets)
     }
 
-    x = targets.common_prefix(repeat.row(y)).size
+    x = targets.common_prefix(repeat.row(y).pixels()).size
     if x < width { return Point { x, y } }
   }
 

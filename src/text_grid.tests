@@ -27,6 +27,6 @@ test "a row is written with single spaces" {
 test "what's written reads back the same" (picture: Picture) {
   original = picture.grid()
   var text = List<u8>()
-  for y in 0..original.height { append_row(original.row(y), edit text) }
+  for y in 0..original.height { append_row(original.row(y).pixels(), edit text) }
   expect parse(text) == original
 }

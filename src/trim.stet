@@ -48,7 +48,7 @@ fn trim_square(repeat: Grid, layout: Layout) -> Layout {
 // Returns the color of each row that could be ground, which once there's a gap is only its color.
 fn plain_rows(motif: Grid, layout: Layout) -> List<u8?> {
   List.filled_by(motif.height, y => {
-    color = try motif.plain_color(y)
+    color = try motif.row(y).plain_color()
     if color == layout.ground or not has_gaps(layout) { color } else { none }
   })
 }
