@@ -10,10 +10,6 @@ pub fn for_file_name(name: Str) -> Format {
   if name.bytes.ends_with_no_case_ascii(".pgm") { :pgm } else { :text }
 }
 
-pub fn decode(take input: List<u8>) -> Grid {
-  if pgm.is_netpbm(input) { pgm.parse(input) } else { text_grid.parse(input) }
-}
-
 const batch_bytes = 1 << 18
 
 // Passes a file to `add` in pieces, asking `fill_row` for each row in turn.

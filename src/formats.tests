@@ -1,4 +1,8 @@
+import system { FakeDisk, FakeStdin }
+import ./input
 import ./samples { noise }
+
+with Fs, Disk, FileInfo, FileControl = FakeDisk.new(), Stdin = FakeStdin.new("")
 
 test "a file of several batches reads back the same" {
   original = noise(700, 400, 256, 1)
@@ -14,5 +18,6 @@ test "a file of several batches reads back the same" {
     },
   )
 
-  expect pieces > 1 and decode(file) == original
+  Fs.files["art"] = file
+  expect pieces > 1 and input.read_grid("art") == original
 }

@@ -1,15 +1,18 @@
-// The command line. This is the only module that reads or writes files.
+// The command line. This is the only module that writes files.
 import cli
 import io
 import ./arrangement { Arrangement }
 import ./closing { Spacing, SpacingRange }
 import ./formats { Format }
 import ./grid { Grid, Length, max_length }
+import ./input
 import ./layout { Layout, Position }
+import ./pgm
 import ./plan
 import ./recover
 import ./render { Renderer }
 import ./report
+import ./text_grid
 
 const straight = Arrangement { style: :straight }
 const touching = SpacingRange { low: 0, high: 0 }
@@ -76,12 +79,14 @@ table Trouble | exit_code: u8 {
 data Failure { trouble: Trouble, message: Text }
 
 fn read_grid(file: cli.FileOrDash) -> Grid {
-  input = io.reader_or_stdin(file.path()).read_all() catch e {
-    fail Failure { trouble: :bad_input, message: e.unquoted() }
-  }
+  input.read_grid(file.path()) catch e {
+    message = match e {
+      io.Error(cause) => cause.unquoted()
+      pgm.PgmError(cause) => "{file.text()}: {cause}"
+      text_grid.TextError(cause) => "{file.text()}: {cause}"
+    }
 
-  formats.decode(input) catch e {
-    fail Failure { trouble: :bad_input, message: "{file.text()}: {e}" }
+    fail Failure { trouble: :bad_input, message }
   }
 }
 

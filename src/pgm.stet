@@ -1,5 +1,5 @@
 // Binary PGM files, for large artwork. Each gray level stands for the color with that number.
-import ./grid { Grid, Length }
+import ./grid { Builder, Grid, Length }
 
 pub table PgmError | message: LogLine {
   not_binary_pgm   | "of the Netpbm formats, only binary PGM (P5) can be read"
@@ -18,7 +18,10 @@ pub fn is_netpbm(input: [u8]) -> Bool { input.starts_with("P") }
 
 pub fn header(width: Length, height: Length) -> Text { "P5\n{width} {height}\n255\n" }
 
-pub fn parse(take input: List<u8>) -> Grid {
+// `size` is the header's own, in bytes.
+pub data Header { width: Length, height: Length, maximum: u8, size: Size }
+
+pub fn parse_header(input: [u8]) -> Header {
   if not input.starts_with("P5") { fail PgmError.not_binary_pgm }
   var at: Size = 2
   width = read_field(input, edit at)
@@ -28,10 +31,7 @@ pub fn parse(take input: List<u8>) -> Grid {
 
   // Just one byte ends the header, since the first pixels may look like spaces too.
   if not (input.get(at) is some(byte) and blank.has(byte)) { fail PgmError.bad_header }
-  input.remove_range(0, at + 1)
-  if input.size != width * height { fail PgmError.wrong_size }
-  if maximum < 255 and input.any(color => color > maximum) { fail PgmError.above_maximum }
-  Grid(width, height, input)
+  Header { width, height, maximum: u8(maximum), size: at + 1 }
 }
 
 const blank = ascii_set(" \t\r\n")
@@ -51,4 +51,49 @@ fn read_field(input: [u8], edit at: Size) -> Length {
   at = input.skip(start, digits)
   number = input[start..at].parse_digits(10) else fail PgmError.bad_header
   Length.of(number) else fail PgmError.bad_header
+}
+
+// Takes the pixels that follow a header, in pieces that may be cut anywhere.
+pub type Parser {
+  header: Header,
+  rows: Builder,
+  unfinished: List<u8> = [],  // The start of a row that the next piece goes on with.
+  is_above_maximum: Bool = false,
+}
+
+pub fn Parser.new(header: Header) -> Parser { Parser { header, rows: Builder(header.width) } }
+
+pub fn Parser.add(edit self, piece: [u8]) {
+  width = @header.width
+  room = (@header.height - @rows.height()) * width - @unfinished.size
+  if piece.size > room { fail PgmError.wrong_size }
+  if @header.maximum < 255 and highest(piece) > @header.maximum { @is_above_maximum = true }
+
+  var at: Size = 0
+  if not @unfinished.is_empty() {
+    at = min(piece.size, width - @unfinished.size)
+    @unfinished.extend(piece[..at])
+    if @unfinished.size < width { return }
+    @rows.add_row(@unfinished)
+    @unfinished.clear()
+  }
+
+  while at + width <= piece.size {
+    @rows.add_row(piece[at..at + width])
+    at += width
+  }
+
+  @unfinished.extend(piece[at..])
+}
+
+pub fn Parser.finish(take self) -> Grid {
+  if @rows.height() != @header.height { fail PgmError.wrong_size }
+  if @is_above_maximum { fail PgmError.above_maximum }
+  (take @rows).finish()
+}
+
+simd fn highest(colors: [u8]) -> u8 {
+  var found: u8 = 0
+  for color in colors { found = max(found, color) }
+  found
 }

@@ -1,6 +1,11 @@
 import ./samples { Picture, pixels_of }
 
-fn parse_bytes(input: [u8]) -> Grid { parse(copy input) }
+fn parse_bytes(input: [u8], piece_size: Int = 1) -> Grid {
+  found = parse_header(input)
+  var parser = Parser(found)
+  for piece in input[found.size..].chunks(piece_size) { parser.add(piece) }
+  parser.finish()
+}
 
 test "a header may have comments, and the pixels may look like spaces" {
   expect parse_bytes("P5 # from the studio\r\n#\n 3\t1\n40\n\n #") == Grid(3, 1, [10, 32, 35])
@@ -18,7 +23,8 @@ test "a damaged file is refused" {
   expect parse_bytes("P5 1 1 96 a") fails :above_maximum
 }
 
-test "what's written reads back the same" (picture: Picture) {
+test "what's written reads back the same" (picture: Picture, cut: u8) {
   original = picture.grid()
-  expect parse(concat([header(original.width, original.height), pixels_of(original)])) == original
+  file = concat([header(original.width, original.height), pixels_of(original)])
+  expect parse_bytes(file, 1 + Int(cut)) == original
 }

@@ -1,6 +1,7 @@
 // Generated inputs that several modules' tests share.
 import random
 import ./arrangement { Arrangement }
+import ./formats { Format }
 import ./grid { Grid, Length }
 import ./plain/bitmap { Bitmap }
 
@@ -12,6 +13,19 @@ pub fn pixels_of(artwork: Grid) -> List<u8> {
 
 pub fn as_bitmap(artwork: Grid) -> Bitmap {
   Bitmap(artwork.width, artwork.height, pixels_of(artwork))
+}
+
+pub fn encoded(artwork: Grid, format: Format) -> List<u8> {
+  var file = List<u8>()
+  formats.encode(
+    format,
+    artwork.width,
+    artwork.height,
+    (y, edit row) => artwork.row(y).unpack(0, edit row),
+    piece => file.extend(piece),
+  )
+
+  file
 }
 
 pub fn noise(width: Length, height: Length, colors: Int, seed: Int) -> Grid {

@@ -1,5 +1,6 @@
 // Grids as text: a line for each row, with spaces, tabs or commas between its color numbers.
-import ./grid { Grid, Length }
+import masks
+import ./grid { Builder, Grid, Length }
 
 pub type TextError =
   | empty
@@ -22,51 +23,130 @@ pub TextError is Shown {
 
 const byte_order_mark: [u8; 3] = [0xef, 0xbb, 0xbf]
 
-// Blank lines are skipped, and so is the rest of a line after a #.
-pub fn parse(input: [u8]) -> Grid {
-  var pixels = List<u8>(), width = 0, line_number = 0
-  for line in (input.strip_prefix(byte_order_mark) else input).split('\n') {
-    line_number += 1
-    row_start = pixels.size
-    parse_row(line.cut('#').0, line_number, edit pixels)
-    found = pixels.size - row_start
-    if width == 0 { width = found }
-    if found != 0 and found != width { fail TextError.uneven_row(line_number, found, width) }
-  }
-
-  if width == 0 { fail TextError.empty }
-  Grid(
-    Length.of(width) else fail TextError.too_large,
-    Length.of(pixels.size / width) else fail TextError.too_large,
-    pixels,
-  )
+// Returns how many bytes at a file's start aren't part of its first line.
+pub fn header_size(input: [u8]) -> Size {
+  if input.starts_with(byte_order_mark) { byte_order_mark.size } else { 0 }
 }
 
-// A comma has to follow a number, or a spreadsheet's empty cell would shift the rest of its row.
-fn parse_row(line: [u8], line_number: Int, edit pixels: List<u8>) {
-  var at: Size = 0, allows_comma = false
-  while at < line.size {
-    match line[at] {
-      ' ' | '\t' | '\r' => at += 1
-      ',' if allows_comma => {
-        allows_comma = false
-        at += 1
-      }
-      '0'..='9' => {
-        start = at
-        var color = 0
-        while at < line.size and line[at].is_digit() {
-          color = color * 10 + (line[at] - '0')
-          if color > 255 { fail TextError.bad_color(line_number, start + 1) }
-          at += 1
-        }
+// Takes text in pieces that may be cut anywhere.
+pub type Parser {
+  line_number: Int = 0,
+  width: Size = 0,            // The first row's, once there is one.
+  rows: Builder? = none,      // There's none until then, or if that row is too wide.
+  unfinished: List<u8> = [],  // The start of a line that the next piece goes on with.
+  pixels: List<u8> = [],      // Scratch space for a row.
+}
 
-        pixels.push(u8(color))
-        allows_comma = true
+pub fn Parser.new() -> Parser { Parser {} }
+
+pub fn Parser.add(edit self, piece: [u8]) {
+  var at: Size = 0
+  while piece[at..].find('\n') is some(size) {
+    if @unfinished.is_empty() {
+      @add_line(piece[at..at + size])
+    } else {
+      @unfinished.extend(piece[at..at + size])
+      @add_unfinished()
+    }
+
+    at += size + 1
+  }
+
+  @unfinished.extend(piece[at..])
+}
+
+// Returns none if there were no color numbers.
+pub fn Parser.finish(take self) -> Grid? {
+  @add_unfinished()
+  if @width == 0 { return none }
+  rows = @rows.take() else fail TextError.too_large
+  if rows.height() > grid.max_length { fail TextError.too_large }
+  rows.finish()
+}
+
+fn Parser.add_unfinished(edit self) {
+  var line = @unfinished.take()
+  @add_line(line)
+  line.clear()
+  @unfinished = line
+}
+
+// Blank lines are skipped.
+fn Parser.add_line(edit self, line: [u8]) {
+  @line_number += 1
+  @pixels.grow_to(line.size / 2 + 1, 0)
+  found = parse_row(line, @line_number, edit @pixels)
+  if found == 0 { return }
+  if @width == 0 {
+    @width = found
+    @rows = Length.of(found).map(width => Builder(width))
+  }
+
+  if found != @width { fail TextError.uneven_row(@line_number, found, @width) }
+  if edit @rows is some(rows) { rows.add_row(@pixels[..found]) }
+}
+
+// Returns the row's width. The rest of a line after a # is skipped. A comma has to follow a number,
+// or a spreadsheet's empty cell would shift the rest of its row.
+simd fn parse_row(line: [u8], line_number: Int, edit pixels: [u8]) -> Size {
+  require pixels.size > line.size / 2
+
+  var at: Size = 0, count: Size = 0, allows_comma = false
+  while at < line.size {
+    if not line[at].is_digit() {
+      match line[at] {
+        ' ' | '\t' | '\r' => {}
+        ',' if allows_comma => allows_comma = false
+        '#' => break
+        else => fail TextError.bad_color(line_number, at + 1)
       }
-      else => fail TextError.bad_color(line_number, at + 1)
+
+      at += 1
+      continue
+    }
+
+    start = at
+    var color = 0
+    while at < line.size and line[at].is_digit() {
+      color = color * 10 + (line[at] - '0')
+      if color > 255 { fail TextError.bad_color(line_number, start + 1) }
+      at += 1
+    }
+
+    pixels[count] = u8(color)
+    count += 1
+    allows_comma = true
+    if at < line.size and line[at] is ' ' | ',' | '\t' {
+      allows_comma = line[at] != ','
+      at += 1
+
+      // In a flat shape, the same number and separator come again and again.
+      if at + 8 <= line.size and line.load_le64(start) == line.load_le64(at) {
+        word_size = at - start
+        copies =
+          repeated_bytes(line[start..], word_size, u8(color), edit pixels[count..]) / word_size
+        count += copies
+        at += copies * word_size
+      }
     }
   }
+
+  count
+}
+
+// Returns how far the text goes on repeating its first word, short of its last block. It paints at
+// least a pixel for each copy, since no word is under two bytes.
+inline fn repeated_bytes(text: [u8], word_size: Size, color: u8, edit pixels: [u8]) -> Size {
+  var size: Size = 0
+  while size + word_size + 64 <= text.size {
+    edit block = pixels[size / 2..size / 2 + 32]
+    for k in 0..32 { block[k] = color }
+    changes = masks.bitmask_x64(k => text[size + k] != text[size + word_size + k])
+    if changes != 0 { return size + masks.first_set_bit(changes) }
+    size += 64
+  }
+
+  size
 }
 
 // A color's digits and the space after them, packed so that one store writes them all.

@@ -1,4 +1,11 @@
-import ./samples { Picture }
+import ./plain/text_grid as plain
+import ./samples { Picture, as_bitmap }
+
+fn parse(input: [u8], piece_size: Int = 7) -> Grid {
+  var parser = Parser()
+  for piece in input[header_size(input)..].chunks(piece_size) { parser.add(piece) }
+  parser.finish() else fail TextError.empty
+}
 
 test "numbers are separated by spaces, tabs or commas" {
   expected = Grid(3, 2, [0, 17, 255, 4, 5, 6])
@@ -29,4 +36,43 @@ test "what's written reads back the same" (picture: Picture) {
   var text = List<u8>()
   for y in 0..original.height { append_row(original.row(y).pixels(), edit text) }
   expect parse(text) == original
+}
+
+table Digits | text: Str {
+  one        | "7"
+  two        | "11"
+  three      | "255"
+  padded     | "0000000007"
+}
+
+table Separator | text: Str {
+  space         | " "
+  comma         | ","
+  tab           | "\t"
+  comma_space   | ", "
+  space_comma   | " ,"
+  two_spaces    | "  "
+}
+
+table Ending | text: Str {
+  nothing    | ""
+  digit      | "1"
+  comma      | ","
+  comment    | "# 1"
+  letter     | "x"
+}
+
+data Stretch { digits: Digits, separator: Separator, count: u8 }
+
+test "runs of a number read as the plain version reads them" (
+  stretches: List<Stretch>,
+  ending: Ending,
+  cut: u8,
+) {
+  line =
+    stretches.map(each => "{each.digits.text}{each.separator.text}".repeat(each.count)).join("")
+  for text in ["{line}{ending.text}\n{line}", "{line}{ending.text}{line}"] {
+    found = as_bitmap(parse(text, 1 + 9 * Int(cut))).described() catch e { "{e}" }
+    expect found == (plain.parse(text).described() catch e { "{e}" })
+  }
 }

@@ -1,4 +1,5 @@
 // A rectangle of color numbers: a motif, a repeat or a whole cylinder's artwork.
+import codec
 import ../grid { Length }
 import ../kernels
 
@@ -55,3 +56,5 @@ pub fn Bitmap.window(self, left: Int, top: Int, width: Length, height: Length) -
 
   Bitmap(width, height, pixels)
 }
+
+pub fn Bitmap.described(self) -> Text { "{@width} x {@height}: {codec.hex(@pixels)}" }

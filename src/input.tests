@@ -1,0 +1,62 @@
+import random
+import system { FakeDisk, FakeStdin }
+import ./formats { Format }
+import ./plain/pgm as plain_pgm
+import ./plain/text_grid as plain_text
+import ./samples { Picture, as_bitmap, encoded, shapes }
+
+with Fs, Disk, FileInfo, FileControl = FakeDisk.new(), Stdin = FakeStdin.new("")
+
+// The grid that's read, or else the complaint, has to be the plain version's.
+fn compare_with_plain(file: [u8], band_bytes: Size) {
+  Fs.files["art"] = copy file
+  found = "{as_bitmap(read_grid("art", band_bytes)).described()}" catch e { "{e}" }
+  expected = {
+    bitmap = if file.starts_with("P") { plain_pgm.parse(copy file) } else { plain_text.parse(file) }
+    bitmap.described()
+  } catch e {
+    "{e}"
+  }
+
+  expect found == expected
+}
+
+test "a file reads the same in bands, damaged or not" (picture: Picture, format: Format, band: u8) {
+  var rng = random.new(picture.seed)
+  for original in [picture.grid(), shapes(3 * picture.width, picture.height, picture.seed)] {
+    var file = encoded(original, format)
+    band_bytes = 1 + 8 * Int(band)
+    for _ in 0..3 {
+      compare_with_plain(file, band_bytes)
+      compare_with_plain(file[..rng.below(file.size)], band_bytes)
+      file[rng.below(file.size)] = " ,\n#x9"[rng.below(6)]
+    }
+  }
+}
+
+test "bands may be cut anywhere" {
+  for file in [
+    "\u{feff}1 2\r\n\n\n# only a comment\n\n3,4\n5 6",
+    "1 2\n\u{feff}3 4\n",
+    "1 2\n3 4\n5\n6\n7 x\n",
+    "\n\n# nothing\n\n",
+    "P5 2 3 98 abbaab",
+    "P5 2 3 98 abbacb",
+    "P5 2 3 98 abcaabab",
+  ] {
+    for band_bytes in 1..file.size { compare_with_plain(file, band_bytes) }
+  }
+}
+
+test "a sound file is read in bands, with no help from the reader" {
+  Fs.files["art"] = copy "1 2\n\n\n# a comment\n3 4\n1 2".bytes
+  whole = Span { start: 0, end: 25 }
+  expect read_bands(io.open("art"), :text, whole, each(1..9)) == Grid(2, 3, [1, 2, 3, 4, 1, 2])
+}
+
+test "a header may be longer than the first read" {
+  for padding in [240, 241, 242, 243, 244, 4080, 4081, 4082, 4083, 4084, 4085, 9000] {
+    compare_with_plain("P5 #{"-".repeat(padding)}\n2 1 255 ab", 1)
+    compare_with_plain("P5 #{"-".repeat(padding)}\n2 1 99999999999 ab", 1)
+  }
+}
