@@ -2,8 +2,9 @@
 // is packed and kept once, as a line, so a cylinder takes about as much memory as its repeat.
 import crc
 import parallel
+import ./bands
 import ./kernels
-import ./packed { Line }
+import ./packed { ColumnHashes, Line }
 
 // This keeps the product of any two lengths inside an Int.
 pub const max_length = 1_000_000_000
@@ -79,9 +80,6 @@ pub fn Builder.finish(take self) -> Grid {
   Grid { width: @width, height: @height(), line_ids: take @line_ids, lines: take @lines }
 }
 
-// Each core draws this many rows at a time.
-const band_height = 64
-
 // Makes a grid on all cores. `add_band` adds the given number of rows, from the given one down.
 fn Grid.from_bands(
   width: Length,
@@ -90,17 +88,17 @@ fn Grid.from_bands(
 ) -> Grid {
   var whole = Builder(width)
 
-  // Only a few bands are held at once, and each has enough pixels to be worth a thread.
-  step = max(band_height, (1 << 16) / width)
+  // Only a few bands are held at once.
+  step = bands.height_for(width)
   for first in 0..height by 16 * step {
-    bands = parallel.filled_by(min(16, (height - first).ceil_div(step)), index => {
+    drawn = parallel.filled_by(min(16, (height - first).ceil_div(step)), index => {
       top = first + index * step
       var band = Builder(width)
       add_band(top, min(step, height - top), edit band)
       band.finish()
     })
 
-    for band in bands { whole.add_rows(band) }
+    for band in drawn { whole.add_rows(band) }
   }
 
   whole.finish()
@@ -133,6 +131,47 @@ pub fn Grid.row(self, y: Int) -> Line { @line(@line_ids[y]) }
 
 pub fn Grid.at(self, x: Int, y: Int) -> u8 { @row(y).at(x) }
 
+// Returns the row in which each line first appears.
+pub fn Grid.first_rows(self) -> List<u32> {
+  var rows = List<u32>()
+  for y, id in @line_ids {
+    if id == rows.size { rows.push(u32(y)) }
+  }
+
+  rows
+}
+
+// Hashes each column's colors, with a salt for each line. The lines' order makes no difference.
+pub fn Grid.column_hashes(self, salts: [u32]) -> List<u32> {
+  parallel
+    .fold(
+      @line_count(),
+      min(4, 1 + @lines.bytes.size / (1 << 20)),
+      ColumnHashes(@width),
+      (edit hashes, id) => hashes.add(@line(id), salts[id]),
+      (edit hashes, take more) => hashes.merge(more),
+    )
+    .finish()
+}
+
+// Returns the color of each column that has only one.
+pub fn Grid.plain_columns(self) -> List<u8?> {
+  top = @line(0).pixels()
+  var row = List.filled(@width, u8(0)), changes = List.filled(@width, u8(0))
+  for id in 1..@line_count() {
+    @line(id).unpack(0, edit row)
+    kernels.mark_changes(top, row, edit changes)
+  }
+
+  List.filled_by(@width, x => if changes[x] == 0 { top[x] } else { none })
+}
+
+// Returns the color of each row that has only one.
+pub fn Grid.plain_rows(self) -> List<u8?> {
+  colors = List.filled_by(@line_count(), id => @line(id).plain_color())
+  @line_ids.map(id => colors[id])
+}
+
 // Only a strip of columns is unpacked at a time.
 pub fn Grid.transposed(self) -> Grid {
   Grid.from_bands(@height, @width, (left, count, edit band) => {
@@ -146,6 +185,8 @@ pub fn Grid.transposed(self) -> Grid {
 // Copies a rectangle out. Past the right or the bottom edge, it wraps around.
 pub fn Grid.window(self, left: Int, top: Int, width: Length, height: Length) -> Grid {
   require 0 <= left < @width, 0 <= top < @height, width <= @width
+
+  if (left, top, width, height) == (0, 0, @width, @height) { return self }
 
   // Each line that the window shows is cut just once.
   var shown = List<u32>(), places = List<u32?>.filled(@line_count(), none), y = top

@@ -27,7 +27,10 @@ test "lines with the same hash are kept apart" {
 
 fn compare_with_bitmap(grid: Grid, left: Int, top: Int, width: Length, height: Length) {
   bitmap = as_bitmap(grid)
-  expect grid.transposed() == Grid(grid.height, grid.width, bitmap.transposed().pixels)
+  columns = bitmap.transposed()
+  expect grid.plain_rows() == List.filled_by(grid.height, y => bitmap.plain_color(y))
+  expect grid.plain_columns() == List.filled_by(grid.width, x => columns.plain_color(x))
+  expect grid.transposed() == Grid(grid.height, grid.width, columns.pixels)
   expect grid.window(left, top, width, height)
     == Grid(width, height, bitmap.window(left, top, width, height).pixels)
 }

@@ -18,6 +18,13 @@ pub simd fn rotate_row(from: [u8], distance: Int, edit to: [u8]) {
   to[..distance].copy_from(from[kept..])
 }
 
+// Sets some bit of `changes` wherever the two rows differ.
+pub simd fn mark_changes(before: [u8], after: [u8], edit changes: [u8]) {
+  require before.size == changes.size, after.size == changes.size
+
+  for x in 0..changes.size { changes[x] |= before[x] ^ after[x] }
+}
+
 // Hashes a row so that reversing or rotating it makes no difference. It adds up a hash of each two
 // neighbors, in either order, counting the two ends as neighbors.
 pub simd fn signature(row: [u8]) -> u32 {
@@ -28,8 +35,10 @@ pub simd fn signature(row: [u8]) -> u32 {
   total
 }
 
-pub inline fn pair_hash(a: u8, b: u8) -> u32 {
-  mixed = ((u32(min(a, b)) << 8) | u32(max(a, b))) *% 0x9e37_79b1
+pub inline fn pair_hash(a: u8, b: u8) -> u32 { scrambled((u32(min(a, b)) << 8) | u32(max(a, b))) }
+
+pub inline fn scrambled(bits: u32) -> u32 {
+  mixed = bits *% 0x9e37_79b1
   mixed ^ (mixed >> 15)
 }
 

@@ -131,8 +131,13 @@ fn write_cylinder(
 ) {
   proved require layout.closes(circumference)
 
-  var renderer = Renderer(motif, layout)
-  output.write(circumference, height, (y, edit row) => renderer.fill_row(y, edit row))
+  renderer = Renderer(motif, layout)
+  var unrotated = renderer.blank_repeat()
+  output.write(
+    circumference,
+    height,
+    (y, edit row) => renderer.fill_row(y, edit unrotated, edit row),
+  )
 }
 
 fn BuildOptions.request(self) -> plan.Request {

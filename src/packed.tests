@@ -11,6 +11,14 @@ fn packed_bytes(row: [u8]) -> List<u8> {
   if pack(row, edit scratch) is some(size) { copy scratch[..size] } else { copy row }
 }
 
+fn column_hashes(line: Line) -> List<u32> {
+  var total = ColumnHashes(line.width), part = ColumnHashes(line.width)
+  total.add(line, 12_345)
+  part.add(line, 678)
+  total.merge(part)
+  total.finish()
+}
+
 fn check_line(row: [u8], left: Size, count: Size) {
   bytes = packed_bytes(row)
   line = Line { bytes, width: row.size }
@@ -19,6 +27,7 @@ fn check_line(row: [u8], left: Size, count: Size) {
   expect out == row[left..left + count]
   expect row.size.all_below(x => line.at(x) == row[x])
   expect line.signature() == kernels.signature(row)
+  expect column_hashes(line) == column_hashes(Line { bytes: row, width: row.size })
   expect line.plain_color() == if row.all(color => color == row[0]) { row[0] } else { none }
 }
 

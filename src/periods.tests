@@ -25,6 +25,10 @@ test "the periods are the least that trying every shift finds" {
     size = items.size
     period = row_period(Grid(1, size, items))
     expect period == least_shift(size, shift => items[shift..] == items[..size - shift])
+    expect column_period(Grid(size, 1, items)) == period
+
+    // Hashes that all collide only make the search longer.
+    expect least_true_period(Grid(size, 1, items), List.filled(size, u32(0))) == period
     expect whole_period(size, period)
       == least_shift(size, shift => items[shift..].list() + items[..shift].list() == items)
   }

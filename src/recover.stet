@@ -27,7 +27,7 @@ pub fn recover(artwork: Grid, source: Source = :cylinder) -> Recovery {
   claim if source is :cylinder { result.layout.closes(artwork.width) }
 
   row_period = periods.row_period(artwork)
-  column_period = periods.row_period(artwork.window(0, 0, artwork.width, row_period).transposed())
+  column_period = periods.column_period(artwork)
   widths = match source {
     :cylinder => [periods.whole_period(artwork.width, column_period)].list()
     :swatch => likely_periods(artwork.width, column_period)
@@ -36,7 +36,11 @@ pub fn recover(artwork: Grid, source: Source = :cylinder) -> Recovery {
   var best: Recovery? = none
   for width in widths {
     for height in likely_periods(artwork.height, row_period) {
-      improve(edit best, artwork.window(0, 0, width, height))
+      if (width, height) == (artwork.width, artwork.height) {
+        improve(edit best, artwork)  // A window would be a copy.
+      } else {
+        improve(edit best, artwork.window(0, 0, width, height))
+      }
     }
   }
 

@@ -4,9 +4,10 @@ import ./model { Job, Kind, Start, printed }
 import ./samples { named, noise, pixels_of }
 
 fn rendered(motif: Grid, layout: Layout, circumference: Length, height: Length) -> Grid {
-  var renderer = Renderer(motif, layout), pixels = List.filled(circumference * height, u8(0))
+  renderer = Renderer(motif, layout)
+  var unrotated = renderer.blank_repeat(), pixels = List.filled(circumference * height, u8(0))
   for y in 0..height {
-    renderer.fill_row(y, edit pixels[y * circumference..(y + 1) * circumference])
+    renderer.fill_row(y, edit unrotated, edit pixels[y * circumference..(y + 1) * circumference])
   }
 
   Grid(circumference, height, pixels)
@@ -50,4 +51,16 @@ test "the check finds any one wrong pixel" (job: Job, position: u16) {
   pixels[at] ^= 1
   expect first_mismatch(job.motif(), job.layout(), Grid(artwork.width, 7, pixels))
     == Point { x: at % artwork.width, y: at / artwork.width }
+}
+
+// The check passes over rows that it has seen, so they're where a mistake could hide.
+test "the check finds a row that belongs somewhere else" (job: Job, from: u8, to: u8) {
+  artwork = job.artwork(40)
+  (width, y) = (artwork.width, Int(to) % 40)
+  misplaced = artwork.row(Int(from) % 40).pixels()
+  var pixels = pixels_of(artwork)
+  pixels.chunk(y, width).copy_from(misplaced)
+  x = misplaced.common_prefix(artwork.row(y).pixels()).size
+  expect first_mismatch(job.motif(), job.layout(), Grid(width, 40, pixels))
+    == if x < width { Point { x, y } } else { none }
 }

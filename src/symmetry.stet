@@ -1,6 +1,7 @@
 // Finds the moves that leave one repeat unchanged. A repeat wraps around at all four of its edges.
+import ./bands
 import ./grid { Grid }
-import ./kernels
+import ./kernels { scrambled }
 import ./layout { Point }
 import ./periods
 
@@ -15,6 +16,7 @@ fn Move.apply(self, point: Point, repeat: Grid) -> Point {
 
 pub type Finder {
   repeat: read Grid,
+  first_rows: List<u32>,
   // The pixels can only have a reflection that their lines' signatures have too, and there are
   // seldom more than a few of those.
   column_reflections: List<Int>,
@@ -25,16 +27,21 @@ pub type Finder {
 }
 
 pub fn Finder.new(repeat: Grid) -> Finder {
+  lines = List.filled_by(repeat.line_count(), id => repeat.line(id).signature())
+  rows = repeat.line_ids.map(id => lines[id])
+
+  // A symmetry takes each line to one that has the same signature and is in as many rows. So with
+  // salts that depend on nothing else, it takes each column to one that has the same hash.
+  var counts = List.filled(lines.size, u32(0))
+  for id in repeat.line_ids { counts[id] += 1 }
+  salts = List.filled_by(lines.size, id => scrambled(lines[id] +% scrambled(counts[id])))
+  columns = repeat.column_hashes(salts)
   Finder {
     repeat,
-    column_reflections: likely_reflections(repeat.transposed()),
-    row_reflections: likely_reflections(repeat),
+    first_rows: repeat.first_rows(),
+    column_reflections: periods.reflections(columns, columns),
+    row_reflections: periods.reflections(rows, rows),
   }
-}
-
-fn likely_reflections(lines: Grid) -> List<Int> {
-  signatures = List.filled_by(lines.height, y => lines.row(y).signature())
-  periods.reflections(signatures, signatures)
 }
 
 // Each of the next four methods returns the moves of its kind that leave the repeat unchanged.
@@ -81,7 +88,7 @@ fn Finder.symmetries(edit self, moves: [Move]) -> List<Move> {
   var found = List<Move>()
   for move in moves {
     if @probes.any(probe => changes(move, probe, @repeat)) { continue }
-    if first_changed(move, @repeat) is some(point) {
+    if first_changed(move, @repeat, @first_rows) is some(point) {
       // Either of the two pixels that disagree may be the unusual one.
       @probes.extend([point, move.apply(point, @repeat)])
     } else {
@@ -98,22 +105,33 @@ fn changes(move: Move, point: Point, repeat: Grid) -> Bool {
 }
 
 // Returns the first pixel that the move takes to one of another color.
-fn first_changed(move: Move, repeat: Grid) -> Point? {
+fn first_changed(move: Move, repeat: Grid, first_rows: [u32]) -> Point? {
   width = repeat.width
-  var reversed = List.filled(width, u8(0)), targets = List.filled(width, u8(0))
-  for y in 0..repeat.height {
-    // Line the row that this one moves to up with it.
-    start = move.apply(Point { x: 0, y }, repeat)
-    if move.reverses_x {
-      kernels.reverse_row(repeat.row(start.y).pixels(), edit reversed)
-      kernels.rotate_row(reversed, (start.x + 1) % width, edit targets)
-    } else {
-      kernels.rotate_row(repeat.row(start.y).pixels(), (width - start.x) % width, edit targets)
+  bands.first_found<Point>(width, repeat.height, (top, end) => {
+    var row = List.filled(width, u8(0)), targets = List.filled(width, u8(0))
+    for y in top..end {
+      // An earlier row may stand for this one, if the same two lines meet there.
+      earlier = first_rows[repeat.line_ids[y]]
+      target = move.target_line(y, repeat)
+      if earlier < y and move.target_line(earlier, repeat) == target { continue }
+
+      // Line the row that this one moves to up with it.
+      if move.reverses_x {
+        repeat.line(target).unpack_around((move.corner.x + 1).floor_mod(width), edit row)
+        kernels.reverse_row(row, edit targets)
+      } else {
+        repeat.line(target).unpack_around(move.corner.x.floor_mod(width), edit targets)
+      }
+
+      repeat.row(y).unpack(0, edit row)
+      if row != targets { return Point { x: row.common_prefix(targets).size, y } }
     }
 
-    x = targets.common_prefix(repeat.row(y).pixels()).size
-    if x < width { return Point { x, y } }
-  }
+    none
+  })
+}
 
-  none
+// Returns the id of the line that the move takes row y to.
+fn Move.target_line(self, y: Int, repeat: Grid) -> u32 {
+  repeat.line_ids[@apply(Point { x: 0, y }, repeat).y]
 }

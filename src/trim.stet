@@ -20,13 +20,13 @@ pub fn trimmed(repeat: Grid, layout: Layout) -> Layout {
 fn has_gaps(layout: Layout) -> Bool { layout.across.spacing > 0 or layout.down.spacing > 0 }
 
 fn trim_columns(repeat: Grid, layout: Layout) -> Layout {
-  columns = plain_rows(cut_motif(repeat, layout).transposed(), layout)
+  columns = possible_ground(cut_motif(repeat, layout).plain_columns(), layout)
   gap = widest_gap(columns, layout.arrangement.style.reverses_x()) else return layout
   Layout { ..layout, across: gap.taken_from(layout.across, repeat.width), ground: gap.color }
 }
 
 fn trim_rows(repeat: Grid, layout: Layout) -> Layout {
-  rows = plain_rows(cut_motif(repeat, layout), layout)
+  rows = possible_ground(cut_motif(repeat, layout).plain_rows(), layout)
   gap = widest_gap(rows, layout.arrangement.style.reverses_y()) else return layout
   Layout { ..layout, down: gap.taken_from(layout.down, repeat.height), ground: gap.color }
 }
@@ -34,8 +34,8 @@ fn trim_rows(repeat: Grid, layout: Layout) -> Layout {
 // The motif has to stay square, so it loses the same border on all four sides.
 fn trim_square(repeat: Grid, layout: Layout) -> Layout {
   motif = cut_motif(repeat, layout)
-  beside = margins(plain_rows(motif.transposed(), layout)) else return layout
-  above = margins(plain_rows(motif, layout)) else return layout
+  beside = margins(possible_ground(motif.plain_columns(), layout)) else return layout
+  above = margins(possible_ground(motif.plain_rows(), layout)) else return layout
   gap = if beside.size < above.size { beside } else { above }
   Layout {
     ..layout,
@@ -45,12 +45,9 @@ fn trim_square(repeat: Grid, layout: Layout) -> Layout {
   }
 }
 
-// Returns the color of each row that could be ground, which once there's a gap is only its color.
-fn plain_rows(motif: Grid, layout: Layout) -> List<u8?> {
-  List.filled_by(motif.height, y => {
-    color = try motif.row(y).plain_color()
-    if color == layout.ground or not has_gaps(layout) { color } else { none }
-  })
+// Keeps the plain lines that could be ground, which once there's a gap are only those of its color.
+fn possible_ground(lines: [u8?], layout: Layout) -> List<u8?> {
+  lines.map(color => if color == layout.ground or not has_gaps(layout) { color } else { none })
 }
 
 // A run of plain lines, which may wrap around. The motif begins again at the line `end`.
