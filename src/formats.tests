@@ -1,6 +1,6 @@
 import system { FakeDisk, FakeStdin }
 import ./input
-import ./samples { noise }
+import ./samples { Picture, noise, shapes }
 
 with Fs, Disk, FileInfo, FileControl = FakeDisk.new(), Stdin = FakeStdin.new("")
 
@@ -10,6 +10,7 @@ test "a file of several batches reads back the same" {
   encode(
     each(Format.all),
     700,
+    1,
     400,
     (y, edit row) => row.copy_from(original.row(y).pixels()),
     piece => {
@@ -20,4 +21,50 @@ test "a file of several batches reads back the same" {
 
   Fs.files["art"] = file
   expect pieces > 1 and input.read_grid("art") == original
+}
+
+fn plain_file(format: Format, repeat: Grid, repeats: Length) -> List<u8> {
+  var file = List<u8>()
+  if format is :pgm {
+    file.extend("P5\n{repeats * repeat.width} {repeat.height}\n255\n")
+  }
+
+  for y in 0..repeat.height {
+    row = repeat.row(y).pixels().repeat(repeats)
+    match format {
+      :text => file.extend(row.map(color => "{color}").join(" ") + "\n")
+      :pgm => file.extend(row)
+    }
+  }
+
+  file
+}
+
+fn compare_with_plain(format: Format, repeat: Grid, repeats: Length) {
+  var file = List<u8>()
+  encode(
+    format,
+    repeat.width,
+    repeats,
+    repeat.height,
+    (y, edit row) => row.copy_from(repeat.row(y).pixels().repeat(row.size / repeat.width)),
+    piece => file.extend(piece),
+  )
+
+  expect file == plain_file(format, repeat, repeats)
+}
+
+test "repeats are written as they would be pixel by pixel" (picture: Picture, more: u8) {
+  for format in Format.all {
+    compare_with_plain(format, noise(picture.width, 2, 256, picture.seed), 1 + Int(more))
+    compare_with_plain(format, shapes(2 * picture.width, 3, picture.seed), 1 + Int(more))
+  }
+}
+
+test "a run of any color is spelled out" {
+  compare_with_plain(:text, Grid(37, 256, List.filled_by(37 * 256, i => u8(i / 37))), 1)
+}
+
+test "a line may end just where a batch does" {
+  compare_with_plain(:text, Grid(1, 2, [100, 7]), batch_bytes / 4)
 }

@@ -112,11 +112,17 @@ fn refuse_overwrite(input: cli.FileOrDash, out: cli.File?) {
 data Output { file: cli.File?, format: Format? }
 
 // A file is replaced only once all of its rows are written.
-fn Output.write(self, width: Length, height: Length, fill_row: fn(Position, edit [u8])) {
+fn Output.write(
+  self,
+  repeat_width: Length,
+  repeats: Length,
+  height: Length,
+  fill_row: fn(Position, edit [u8]),
+) {
   format = @format else formats.for_file_name(@file?.text() else "")
   io.save_or_print(
     @file?.path(),
-    add => formats.encode(format, width, height, fill_row, add),
+    add => formats.encode(format, repeat_width, repeats, height, fill_row, add),
   ) catch e {
     fail Failure { trouble: :lost_output, message: e.unquoted() }
   }
@@ -134,7 +140,8 @@ fn write_cylinder(
   renderer = Renderer(motif, layout)
   var unrotated = renderer.blank_repeat()
   output.write(
-    circumference,
+    layout.repeat_width(),
+    circumference / layout.repeat_width(),
     height,
     (y, edit row) => renderer.fill_row(y, edit unrotated, edit row),
   )
@@ -191,6 +198,7 @@ fn recover_motif(file: cli.FileOrDash, options: RecoverOptions) {
   output = Output { file: options.out, format: options.format }
   output.write(
     found.motif.width,
+    1,
     found.motif.height,
     (y, edit row) => found.motif.row(y).unpack(0, edit row),
   )

@@ -20,6 +20,7 @@ pub fn encoded(artwork: Grid, format: Format) -> List<u8> {
   formats.encode(
     format,
     artwork.width,
+    1,
     artwork.height,
     (y, edit row) => artwork.row(y).unpack(0, edit row),
     piece => file.extend(piece),

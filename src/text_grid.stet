@@ -149,27 +149,40 @@ inline fn repeated_bytes(text: [u8], word_size: Size, color: u8, edit pixels: [u
   size
 }
 
-// A color's digits and the space after them, packed so that one store writes them all.
-data Word { bytes: u32, size: u8 }
+// The pixels that are spelled at once, if they have the same color.
+const group = 16
+const max_word_size = 4
+const group_bytes = group * max_word_size
 
-fn word_for(color: Int) -> Word {
-  text = "{color} "
-  Word { bytes: u32(text.bytes.load_le64_padded()), size: u8(text.size) }
+// A color's digits and the space after them, over and over.
+data Words { bytes: [u8; group_bytes], word_size: u8 }
+
+fn words_for(color: Int) -> Words {
+  word = "{color} "
+  var bytes = [u8(0); group_bytes]
+  for k in 0..group_bytes { bytes[k] = word[k % word.size] }
+  Words { bytes, word_size: u8(word.size) }
 }
 
-const words: List<Word> = List.filled_by(256, word_for)
+const words_by_color: List<Words> = List.filled_by(256, words_for)
 
-pub fn append_row(row: [u8], edit out: List<u8>) {
-  require row.size > 0
-
-  var end = out.size
-  out.grow_by(4 * row.size, 0)
-  for color in row {
-    word = words[color]
-    out.store_le32(end, word.bytes)
-    end += word.size
+// Writes each number and a space at the start of `out`, and returns how many bytes that took.
+pub simd fn spell(pixels: [u8], edit out: List<u8>) -> Size {
+  out.grow_to(max_word_size * pixels.size, 0)
+  var end: Size = 0
+  for left in 0..pixels.size by group {
+    colors = pixels[left..min(left + group, pixels.size)]
+    if colors.size == group and masks.bitmask_x16(k => colors[k] != colors[0]) == 0 {
+      words = words_by_color[colors[0]]
+      out[end..end + group_bytes].copy_from(words.bytes)
+      end += group * Int(words.word_size)
+    } else {
+      for color in colors {
+        out.store_le32(end, words_by_color[color].bytes.load_le32(0))
+        end += words_by_color[color].word_size
+      }
+    }
   }
 
-  out[end - 1] = '\n'
-  out.truncate(end)
+  end
 }

@@ -1,5 +1,5 @@
 import ./plain/text_grid as plain
-import ./samples { Picture, as_bitmap }
+import ./samples { Picture, as_bitmap, encoded }
 
 fn parse(input: [u8], piece_size: Int = 7) -> Grid {
   var parser = Parser()
@@ -25,17 +25,13 @@ test "a mistake is reported with its place" {
 }
 
 test "a row is written with single spaces" {
-  var text = List<u8>()
-  append_row([255, 100, 10, 0], edit text)
-  append_row([7], edit text)
+  text = encoded(Grid(4, 1, [255, 100, 10, 0]), :text) + encoded(Grid(1, 1, [7]), :text)
   expect text == "255 100 10 0\n7\n".bytes
 }
 
 test "what's written reads back the same" (picture: Picture) {
   original = picture.grid()
-  var text = List<u8>()
-  for y in 0..original.height { append_row(original.row(y).pixels(), edit text) }
-  expect parse(text) == original
+  expect parse(encoded(original, :text)) == original
 }
 
 table Digits | text: Str {
