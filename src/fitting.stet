@@ -1,4 +1,5 @@
 // Finds the layouts that fill one repeat exactly.
+import random
 import ./arrangement { Arrangement, Drop, catalog }
 import ./grid { Grid, Length }
 import ./layout { Axis, Layout, is_exact }
@@ -29,8 +30,13 @@ pub fn cut_motif(repeat: Grid, layout: Layout) -> Grid {
   repeat.window(layout.across.start, layout.down.start, layout.across.size, layout.down.size)
 }
 
-// Returns the ways in which an arrangement fills the repeat. It has to be one that divides it.
-pub fn layouts(repeat: Grid, arrangement: Arrangement, edit finder: Finder) -> List<Layout> {
+pub fn fills(repeat: Grid, layout: Layout) -> Bool {
+  render.first_mismatch(cut_motif(repeat, layout), layout, repeat) is none
+}
+
+// Returns all the ways in which an arrangement fills the repeat, and perhaps some in which it
+// nearly does, which `fills` tells apart. It has to be an arrangement that divides the repeat.
+pub fn likely_layouts(repeat: Grid, arrangement: Arrangement, edit finder: Finder) -> List<Layout> {
   style = arrangement.style
   pitch_x = repeat.width / arrangement.columns()
   pitch_y = repeat.height / style.rows
@@ -78,7 +84,7 @@ fn axes(is_reversed: Bool, sum: Int, pitch: Length, period: Length) -> List<Axis
   found
 }
 
-// Returns the layout with these axes, if it rebuilds the repeat.
+// Returns the layout with these axes, unless a sample of the pixels rules it out.
 fn fitted(repeat: Grid, arrangement: Arrangement, across: Axis, down: Axis) -> Layout? {
   if not is_exact(arrangement, across, down) { return none }
 
@@ -86,6 +92,22 @@ fn fitted(repeat: Grid, arrangement: Arrangement, across: Axis, down: Axis) -> L
   right = (across.start + across.pitch() - 1) % repeat.width
   bottom = (down.start + down.pitch() - 1) % repeat.height
   layout = Layout { arrangement, across, down, ground: repeat.at(right, bottom) }
-  mismatch = render.first_mismatch(cut_motif(repeat, layout), layout, repeat)
-  if mismatch is none { layout } else { none }
+  var rng = random.new(0)
+  for _ in 0..min(sample_size, repeat.width * repeat.height) {
+    (x, y) = (rng.below(repeat.width), rng.below(repeat.height))
+    if repeat.at(x, y) != rebuilt_color(repeat, layout, x, y) { return none }
+  }
+
+  layout
+}
+
+// This only affects the time, and not the answer.
+const sample_size = 200
+
+fn rebuilt_color(repeat: Grid, layout: Layout, x: Int, y: Int) -> u8 {
+  point = layout.source(x, y) else return layout.ground
+  repeat.at(
+    (layout.across.start + point.x) % repeat.width,
+    (layout.down.start + point.y) % repeat.height,
+  )
 }

@@ -44,10 +44,13 @@ pub fn Builder.add_row(edit self, row: [u8]) {
   require row.size == @width
 
   var scratch = @scratch.take()
-  bytes = if packed.pack(row, edit scratch) is some(size) { scratch[..size] } else { row }
+  @add_packed(if packed.pack(row, edit scratch) is some(size) { scratch[..size] } else { row })
+  @scratch = scratch
+}
+
+fn Builder.add_packed(edit self, bytes: [u8]) {
   id = @id_for(bytes, crc.crc32c(0, bytes))
   @line_ids.push(id)
-  @scratch = scratch
 }
 
 pub fn Builder.add_rows(edit self, band: Grid) {
@@ -98,20 +101,10 @@ fn Grid.from_bands(
       band.finish()
     })
 
-    for band in drawn { whole.add_rows(band) }
+    for band in take drawn { whole.add_rows(band) }
   }
 
   whole.finish()
-}
-
-fn Grid.from_rows(width: Length, height: Length, fill_row: pure fn(Size, edit [u8])) -> Grid {
-  Grid.from_bands(width, height, (top, count, edit band) => {
-    var row = List.filled(width, u8(0))
-    for y in top..top + count {
-      fill_row(y, edit row)
-      band.add_row(row)
-    }
-  })
 }
 
 // The pixels are given row by row, from the top left.
@@ -199,8 +192,17 @@ pub fn Grid.window(self, left: Int, top: Int, width: Length, height: Length) -> 
     y = if y + 1 == @height { 0 } else { y + 1 }
   }
 
-  cut = Grid.from_rows(width, shown.size, (index, edit row) => {
-    @line(shown[index]).unpack_around(left, edit row)
+  cut = Grid.from_bands(width, shown.size, (first, count, edit band) => {
+    var runs = packed.scratch_for(width), row = List<u8>()
+    for id in shown[first..first + count] {
+      if @line(id).pack_part(left, width, edit runs) is some(size) {
+        band.add_packed(runs[..size])
+      } else {
+        row.grow_to(width, 0)
+        @line(id).unpack_around(left, edit row)
+        band.add_row(row)
+      }
+    }
   })
 
   for edit id in line_ids { id = cut.line_ids[id] }
@@ -213,8 +215,12 @@ pub fn Grid.padded(take self, width: Length, height: Length, ground: u8) -> Grid
 
   if width == @width and height == @height { return self }
   (left, top) = ((width - @width) / 2, (height - @height) / 2)
-  Grid.from_rows(width, height, (y, edit row) => {
-    row.fill(ground)
-    if 0 <= y - top < @height { @row(y - top).unpack(0, edit row[left..left + @width]) }
+  Grid.from_bands(width, height, (first, count, edit band) => {
+    var row = List.filled(width, ground)
+    for y in first - top..first - top + count {
+      edit middle = row[left..left + @width]
+      if 0 <= y < @height { @row(y).unpack(0, edit middle) } else { middle.fill(ground) }
+      band.add_row(row)
+    }
   })
 }

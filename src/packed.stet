@@ -10,30 +10,38 @@ pub data Line { bytes: [u8], width: Length }
 // A run lasts from the end of the one before it. Its color is stored in the low byte.
 data Run { end: Size, color: u8 }
 
+inline fn Run.word(self) -> u32 { u32(@end * 256 + @color) }
+
 const run_bytes = 4
 const max_run_end = (1 << 24) - 1
 
 // Runs that are shorter than this on average save little, and are slow to unpack.
 const min_mean_run = 8
 
-// The pixels that one pass of a vector loop looks at, or paints.
+// The pixels that one pass of a vector loop looks at, and that one paints.
 const block = 64
+const brush = 32
 
-// Returns scratch space for packing rows of this width.
+// Returns the most bytes that a line of this width may take as runs.
+fn max_runs_size(width: Size) -> Size {
+  if width > max_run_end { 0 } else { run_bytes * (width / min_mean_run) }
+}
+
+// Returns scratch space for packing rows of this width, with room for a block's runs too many.
 pub fn scratch_for(width: Length) -> List<u8> {
-  List.filled(run_bytes * (min(width, max_run_end) / min_mean_run + block), u8(0))
+  List.filled(max_runs_size(width) + run_bytes * block, u8(0))
 }
 
 // Writes the row's runs to `scratch` and returns their size, unless it's best left as pixels.
 pub simd fn pack(row: [u8], edit scratch: [u8]) -> Size? {
-  if not min_mean_run <= row.size <= max_run_end { return none }
-  max_size = run_bytes * (row.size / min_mean_run)
+  max_size = max_runs_size(row.size)
+  if max_size == 0 { return none }
   var size: Size = 0
   for left in 0..row.size by block {
     var ends = run_ends(row[left..])
     while ends != 0 {
       x = left + masks.first_set_bit(ends)
-      scratch.store_le32(size, u32((x + 1) * 256 + row[x]))
+      scratch.store_le32(size, Run { end: x + 1, color: row[x] }.word())
       size += run_bytes
       ends = masks.clear_first_set_bit(ends)
     }
@@ -96,10 +104,10 @@ pub simd fn Line.unpack(self, left: Size, edit out: [u8]) {
     run = @run(index)
     end = min(run.end - left, out.size)
 
-    // Whole blocks are quickest, and the next run paints over what they spill.
-    while done < end and done + block <= out.size {
-      for k in 0..block { out[done + k] = run.color }
-      done += block
+    // Whole vectors are quickest, and the next run paints over what they spill.
+    while done < end and done + brush <= out.size {
+      for k in 0..brush { out[done + k] = run.color }
+      done += brush
     }
 
     if done < end { out[done..end].fill(run.color) }
@@ -114,6 +122,31 @@ pub fn Line.unpack_around(self, left: Size, edit out: [u8]) {
   before_end = min(out.size, @width - left)
   @unpack(left, edit out[..before_end])
   @unpack(0, edit out[before_end..])
+}
+
+// Packs the pixels that `unpack_around` would give, straight from the line's runs. Returns none if
+// it has none, or if they're too many for that width.
+pub fn Line.pack_part(self, left: Size, width: Length, edit scratch: [u8]) -> Size? {
+  require left < @width, width <= @width
+
+  if not @has_runs() { return none }
+  var index = @run_index_at(left), shift = -left, size: Size = 0, end = 0
+  while end < width {
+    if index == @run_count() {
+      // The last run and the first become one if they have the same color.
+      if @run(index - 1).color == @run(0).color { size -= run_bytes }
+      (index, shift) = (0, shift + @width)
+    }
+
+    if size == max_runs_size(width) { return none }
+    run = @run(index)
+    end = min(run.end + shift, width)
+    scratch.store_le32(size, Run { ..run, end }.word())
+    size += run_bytes
+    index += 1
+  }
+
+  size
 }
 
 pub fn Line.pixels(self) -> List<u8> {

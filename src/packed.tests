@@ -25,6 +25,15 @@ fn check_line(row: [u8], left: Size, count: Size) {
   var out = List.filled(count, u8(99))
   line.unpack(left, edit out)
   expect out == row[left..left + count]
+  var scratch = scratch_for(row.size)
+  for width in [max(1, count), row.size] {
+    part = row.repeat(2)[left..left + width].list()
+    size = line.pack_part(left, width, edit scratch)
+    if line.has_runs() {
+      expect (size.map(n => scratch[..n].list()) else part) == packed_bytes(part)
+    }
+  }
+
   expect row.size.all_below(x => line.at(x) == row[x])
   expect line.signature() == kernels.signature(row)
   expect column_hashes(line) == column_hashes(Line { bytes: row, width: row.size })

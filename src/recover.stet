@@ -69,10 +69,14 @@ fn improve(edit best: Recovery?, repeat: Grid) {
     area_per_copy = repeat.width * repeat.height / arrangement.copies()
     if best is some(found) and found.layout.area_per_copy() < area_per_copy { return }
 
-    for untrimmed in fitting.layouts(repeat, arrangement, edit finder) {
-      layout = trim.trimmed(repeat, untrimmed)
-      if best is some(found) and rank(found.layout) <= rank(layout) { continue }
-      best = Recovery { motif: fitting.cut_motif(repeat, layout), layout }
+    // Checking a layout takes longer than trimming it, so only one that would win is checked.
+    candidates = fitting.likely_layouts(repeat, arrangement, edit finder)
+      .map(untrimmed => (untrimmed, trim.trimmed(repeat, untrimmed)))
+    for (untrimmed, layout) in candidates.sorted_by(((_, trimmed)) => rank(trimmed)) {
+      if best is some(found) and rank(found.layout) <= rank(layout) { break }
+      if fitting.fills(repeat, untrimmed) {
+        best = Recovery { motif: fitting.cut_motif(repeat, layout), layout }
+      }
     }
   }
 }
