@@ -120,7 +120,12 @@ pub fn Grid.line_count(self) -> Length { @lines.hashes.size }
 
 pub fn Grid.line(self, id: Int) -> Line { Line { bytes: @lines.get(id), width: @width } }
 
-pub fn Grid.row(self, y: Int) -> Line { @line(@line_ids[y]) }
+pub fn Grid.row(self, y: Int) -> Line {
+  require 0 <= y < @height
+  claim result.width == @width
+
+  @line(@line_ids[y])
+}
 
 pub fn Grid.at(self, x: Int, y: Int) -> u8 { @row(y).at(x) }
 

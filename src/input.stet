@@ -10,7 +10,7 @@ type Body = text | pgm(pgm.Header)
 
 // Reads standard input if there's no path. A large file is cut into bands of whole rows, of about
 // `band_bytes` each, which are read on all cores.
-pub fn read_grid(path: Path?, band_bytes: Size = 1 << 21) -> Grid {
+pub fn read_grid(path: Path?, band_bytes: Size = 1 << 20) -> Grid {
   opened = if path is some(name) { io.open(name) } else { io.open_stdin() }
   var reader = if opened is some(file) { file.reader() } else { io.stdin() }
   body = read_header(edit reader)

@@ -54,6 +54,15 @@ test "a sound file is read in bands, with no help from the reader" {
   expect read_bands(io.open("art"), :text, whole, each(1..9)) == Grid(2, 3, [1, 2, 3, 4, 1, 2])
 }
 
+test "in whatever order the bands are read, and whichever reads fail, no grid is wrong" {
+  original = shapes(40, 12, 3)
+  Fs.files["art"] = encoded(original, each(Format.all))
+  simulate(() => {
+    found = read_grid("art", 100) catch io.Error(_) { return }
+    expect found == original
+  })
+}
+
 test "a header may be longer than the first read" {
   for padding in [240, 241, 242, 243, 244, 4080, 4081, 4082, 4083, 4084, 4085, 9000] {
     compare_with_plain("P5 #{"-".repeat(padding)}\n2 1 255 ab", 1)

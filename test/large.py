@@ -57,6 +57,30 @@ for y in range(side):
 fabric("build", "motif.pgm", "-c", "6400", "--height", "2000", "-s", "9", "-a", "brick", "-o", "cloth.txt")
 assert recover("cloth.txt") == f"brick, motif {side} x {side}, repeat 800 x 1600"
 
+# Flat shapes are kept as runs. This cloth is drawn here, so it doesn't depend on how they're packed.
+wedge = [(b"\1" * (y + 1) + b"\13" * (y // 3 + 5)).ljust(1599, b"\0") + b"\2" for y in range(1000)]
+cloth = bytearray(b"".join((row + row[::-1]) * 4 for row in wedge) * 8)
+save("flat.pgm", 12800, 8000, cloth)
+assert recover("flat.pgm") == "mirror, motif 1600 x 1000, repeat 3200 x 1000"
+piped = subprocess.run([os.environ["PROGRAM"], "recover", "-", "--format", "pgm"],
+                       input=read("flat.pgm"), capture_output=True, timeout=50)
+assert piped.stdout == read("found.pgm")
+
+fabric("build", "flat.pgm", "-c", "12800", "--height", "1000", "-o", "flat.txt")
+for y, line in enumerate(read("flat.txt").splitlines()):
+    assert line == " ".join(map(str, cloth[y * 12800:(y + 1) * 12800])).encode()
+assert recover("flat.txt") == "mirror, motif 1600 x 1000, repeat 3200 x 1000"
+
+cloth[5] = cloth[4000 * 12800 + 7000] = cloth[-9] = 12
+save("strays.pgm", 12800, 8000, cloth)
+assert recover("strays.pgm").endswith("repeat 12800 x 8000")
+
+# These are the widest row that can be kept as runs, and the narrowest that's too wide.
+for width in [2**24 - 1, 2**24]:
+    save("wide.pgm", width, 1, bytes(width - 1) + b"\7")
+    fabric("build", "wide.pgm", "-c", str(width), "-o", "cloth.pgm")
+    assert read("cloth.pgm") == read("wide.pgm")
+
 save("noise.pgm", 6400, 4000, random.randbytes(6400 * 4000))
 assert recover("noise.pgm") == "straight, motif 6400 x 4000, repeat 6400 x 4000"
 
