@@ -28,19 +28,67 @@ pub fn design_for(motif: Grid, arrangement: Arrangement) -> Design {
   }
 }
 
+spec fn is_tightest(spacing: Int, motif: Grid, request: Request) -> Bool {
+  design = design_for(motif, request.arrangement)
+  request.spacing.low <= spacing <= request.spacing.high
+    and design.closes(spacing, request.circumference)
+    and every tighter in request.spacing.low..spacing {
+      not design.closes(tighter, request.circumference)
+    }
+}
+
+// With this gap between rows, each column drops by a whole number of pixels.
+spec fn drops_evenly(height: Int, row_spacing: Int, request: Request) -> Bool {
+  (height + row_spacing) % request.arrangement.drop.parts == 0
+}
+
+spec fn is_next_even_drop(row_spacing: Int, least: Int, height: Int, request: Request) -> Bool {
+  row_spacing >= least and drops_evenly(height, row_spacing, request) and every gap in least..row_spacing {
+    not drops_evenly(height, gap, request)
+  }
+}
+
 // Uses the tightest spacing that closes. The motif has to be padded to the layout's size.
 pub fn choose_layout(motif: Grid, request: Request) -> Layout {
+  spec is_turned = request.arrangement.style is :quarter_turn
   claim if succeeds {
-    result.closes(request.circumference)
-      and request.spacing.low <= result.across.spacing <= request.spacing.high
-      and result.across.size >= motif.width
-      and result.down.size >= motif.height
+    result.closes(request.circumference) and is_tightest(result.across.spacing, motif, request)
   }
 
+  claim if succeeds {
+    result.arrangement == request.arrangement
+      and result.ground == request.ground
+      and result.across.start == request.start_x
+      and result.down.start == request.start_y
+  }
+
+  // A copy's place is the motif's size, or for a quarter turn, the least square that holds it.
+  spec side = max(motif.width, motif.height)
+  claim if succeeds {
+    result.across.size == if is_turned { side } else { motif.width }
+      and result.down.size == if is_turned { side } else { motif.height }
+  }
+
+  claim if succeeds {
+    match request.row_spacing {
+      some(given) => result.down.spacing == given
+      none => is_next_even_drop(result.down.spacing, result.across.spacing, result.down.size, request)
+    }
+  }
+
+  // Each refusal has its reason, so any other request gets a layout.
   claim (fails Refusal.nothing_closes)
     == every spacing in request.spacing.low..=request.spacing.high {
       not design_for(motif, request.arrangement).closes(spacing, request.circumference)
     }
+
+  claim if fails Refusal.fractional_drop(next) {
+    request.row_spacing is some(given) and next > given and is_next_even_drop(next, given, motif.height, request)
+  }
+
+  claim if fails Refusal.unequal_spacings(spacing) {
+    is_turned and is_tightest(spacing, motif, request) and request.row_spacing is some(given) and given != spacing
+  }
 
   design = design_for(motif, request.arrangement)
   spacings = design.closing_spacings(request.spacing, request.circumference)
