@@ -49,10 +49,29 @@ type Tile = [[u8; tile_side]; tile_side]
 // before it's evicted.
 const band_height = 64
 
+// The pixel in column x and row y of `from` is in row x and column y of `to`.
+spec fn is_moved(from: [u8], to: [u8], width: Length, height: Length, x: Int, y: Int) -> Bool {
+  opaque
+  to.get(x * height + y) == from.get(y * width + x)
+}
+
+spec fn are_moved(
+  from: [u8],
+  to: [u8],
+  width: Length,
+  height: Length,
+  right: Int,
+  bottom: Int,
+) -> Bool {
+  every y in 0..min(bottom, height) {
+    every x in 0..min(right, width) { is_moved(from, to, width, height, x, y) }
+  }
+}
+
 // `from` has `height` rows of `width` pixels, and `to` gets its columns as rows.
 pub simd fn transpose(from: [u8], width: Length, height: Length, edit to: [u8]) {
   require from.size == width * height, to.size == from.size
-  tested claim every y in 0..height {
+  claim every y in 0..height {
     every x in 0..width { to[x * height + y] == from[y * width + x] }
   }
 
@@ -66,26 +85,89 @@ pub simd fn transpose(from: [u8], width: Length, height: Length, edit to: [u8]) 
 
   // The last tile of a row or column is moved back to fit, and overlaps the one before it.
   for band in 0..height by band_height {
+    invariant are_moved(from, to, width, height, width, band)
+
     for left in 0..width by tile_side {
+      invariant are_moved(from, to, width, height, width, band)
+      invariant are_moved(from, to, width, height, left, band + band_height)
+
       x = min(left, width - tile_side)
       for top in band..min(band + band_height, height) by tile_side {
-        y = min(top, height - tile_side)
-        tile = load_tile(from[y * width + x..], width)
-        store_tile(transposed_tile(tile), edit to[x * height + y..], height)
+        invariant are_moved(from, to, width, height, width, band)
+        invariant are_moved(from, to, width, height, left, band + band_height)
+        invariant are_moved(from, to, width, height, left + tile_side, top)
+
+        move_tile(from, width, height, x, min(top, height - tile_side), edit to)
       }
     }
   }
+
+  prove every y in 0..height {
+    every x in 0..width { to[x * height + y] == from[y * width + x] }
+  } by {
+    prove is_moved(from, to, width, height, x, y)
+    unfold is_moved(from, to, width, height, x, y)
+  }
+}
+
+inline fn move_tile(
+  from: [u8],
+  width: Length,
+  height: Length,
+  left: Size,
+  top: Size,
+  edit to: [u8],
+) {
+  require from.size == width * height, to.size == from.size
+  require left + tile_side <= width, top + tile_side <= height
+  claim every y in 0..height {
+    every x in 0..width {
+      if (left <= x < left + tile_side and top <= y < top + tile_side)
+          or is_moved(from, old to, width, height, x, y) {
+        is_moved(from, to, width, height, x, y)
+      }
+    }
+  } by {
+    unfold is_moved(from, to, width, height, x, y)
+    unfold is_moved(from, old to, width, height, x, y)
+    prove x * height + y < to.size and y * width + x < from.size
+    at = (x - left) * height + (y - top)
+    prove x * height + y == left * height + top + at
+    if left <= x < left + tile_side and top <= y < top + tile_side {
+      prove at / height == x - left and at % height == y - top
+      prove y * width + x == top * width + left + (y - top) * width + (x - left)
+    } else if at >= 0 {
+      if y >= top {
+        prove at / height == x - left and at % height == y - top
+      } else {
+        prove at / height == x - left - 1 and at % height == height + y - top
+      }
+    }
+  }
+
+  tile = load_tile(from[top * width + left..], width)
+  store_tile(transposed_tile(tile), edit to[left * height + top..], height)
 }
 
 // A pixel's place in a tile is four bits of row and four of column. Each interleave rotates those
 // eight bits by one, so four of them swap the row and the column.
 inline fn transposed_tile(tile: Tile) -> Tile {
+  claim every row in 0..tile_side {
+    every k in 0..tile_side { result[row][k] == tile[k][row] }
+  }
+
   interleave(interleave(interleave(interleave(tile))))
 }
 
 // Zips each row of the top half with its partner in the bottom half. Each inner loop compiles to
 // one unpack instruction.
 inline fn interleave(tile: Tile) -> Tile {
+  claim every row in 0..tile_side {
+    every k in 0..tile_side {
+      result[row][k] == tile[row / 2 + 8 * (k % 2)][k / 2 + 8 * (row % 2)]
+    }
+  }
+
   var zipped = [[u8(0); tile_side]; tile_side]
   for row in 0..8 {
     for k in 0..16 {
@@ -106,6 +188,9 @@ inline fn interleave(tile: Tile) -> Tile {
 
 inline fn load_tile(pixels: [u8], stride: Length) -> Tile {
   require 15 * stride + tile_side <= pixels.size
+  claim every row in 0..tile_side {
+    every k in 0..tile_side { result[row][k] == pixels[row * stride + k] }
+  }
 
   var tile = [[u8(0); tile_side]; tile_side]
   for row in 0..tile_side {
@@ -115,10 +200,36 @@ inline fn load_tile(pixels: [u8], stride: Length) -> Tile {
   tile
 }
 
+// The tile's first `rows` rows have been stored, and nothing else has changed.
+spec fn is_stored(tile: Tile, before: [u8], after: [u8], stride: Length, rows: Int) -> Bool {
+  after.size == before.size and every at in 0..after.size {
+    (row, k) = (at / stride, at % stride)
+    after[at]
+      == if row < min(rows, tile_side) and k < tile_side { tile[row][k] } else { before[at] }
+  }
+}
+
 inline fn store_tile(tile: Tile, edit pixels: [u8], stride: Length) {
-  require 15 * stride + tile_side <= pixels.size
+  require 15 * stride + tile_side <= pixels.size, stride >= tile_side
+  claim is_stored(tile, old pixels, pixels, stride, tile_side)
 
   for row in 0..tile_side {
+    invariant is_stored(tile, old pixels, pixels, stride, row)
+
+    spec before = pixels
     for k in 0..tile_side { pixels[row * stride + k] = tile[row][k] }
+    prove every at in 0..pixels.size {
+      pixels[at]
+        == if row * stride <= at < row * stride + tile_side {
+          tile[row][at - row * stride]
+        } else {
+          before[at]
+        }
+    }
+
+    prove every at in 0..pixels.size {
+      (row * stride <= at < row * stride + tile_side)
+        == (at / stride == row and at % stride < tile_side)
+    }
   }
 }

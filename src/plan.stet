@@ -43,9 +43,9 @@ spec fn drops_evenly(height: Int, row_spacing: Int, request: Request) -> Bool {
 }
 
 spec fn is_next_even_drop(row_spacing: Int, least: Int, height: Int, request: Request) -> Bool {
-  row_spacing >= least and drops_evenly(height, row_spacing, request) and every gap in least..row_spacing {
-    not drops_evenly(height, gap, request)
-  }
+  row_spacing >= least
+    and drops_evenly(height, row_spacing, request)
+    and every gap in least..row_spacing { not drops_evenly(height, gap, request) }
 }
 
 // Uses the tightest spacing that closes. The motif has to be padded to the layout's size.
@@ -72,7 +72,8 @@ pub fn choose_layout(motif: Grid, request: Request) -> Layout {
   claim if succeeds {
     match request.row_spacing {
       some(given) => result.down.spacing == given
-      none => is_next_even_drop(result.down.spacing, result.across.spacing, result.down.size, request)
+      none =>
+        is_next_even_drop(result.down.spacing, result.across.spacing, result.down.size, request)
     }
   }
 
@@ -83,11 +84,16 @@ pub fn choose_layout(motif: Grid, request: Request) -> Layout {
     }
 
   claim if fails Refusal.fractional_drop(next) {
-    request.row_spacing is some(given) and next > given and is_next_even_drop(next, given, motif.height, request)
+    request.row_spacing is some(given)
+      and next > given
+      and is_next_even_drop(next, given, motif.height, request)
   }
 
   claim if fails Refusal.unequal_spacings(spacing) {
-    is_turned and is_tightest(spacing, motif, request) and request.row_spacing is some(given) and given != spacing
+    is_turned
+      and is_tightest(spacing, motif, request)
+      and request.row_spacing is some(given)
+      and given != spacing
   }
 
   design = design_for(motif, request.arrangement)
