@@ -1,7 +1,9 @@
 // A row of pixels in little memory. Flat shapes take four bytes for each run of one color, and a
 // speckled row keeps a byte for each pixel. Equal rows always pack to equal bytes.
+part proofs/packed
+
 import masks
-import ./grid { Length }
+import ./grid { Length, max_length }
 import ./kernels
 
 // `bytes` has the pixels themselves if it's as long as the line, and otherwise its runs.
@@ -27,6 +29,62 @@ fn max_runs_size(width: Size) -> Size {
   if width > max_run_end { 0 } else { run_bytes * (width / min_mean_run) }
 }
 
+// The runs that end in the row's first `count` pixels.
+spec fn runs_before(row: [u8], count: Int) -> [Run] {
+  if count <= 0 or count > row.size or count > max_run_end { return [] }
+  x = count - 1
+  runs_before(row, x) + if ends_run(row, x) { [Run { end: count, color: row[x] }] } else { [] }
+}
+
+spec fn ends_run(row: [u8], x: Int) -> Bool { row.get(x + 1) != row.get(x) }
+
+// The runs that these bytes store.
+spec fn runs_in(bytes: [u8]) -> [Run] {
+  opaque
+
+  claim result.size == bytes.size / run_bytes
+
+  range_list(0, bytes.size / run_bytes).map(index => stored_run(bytes, index))
+}
+
+spec fn stored_run(bytes: [u8], index: Int) -> Run {
+  require 0 <= index < bytes.size / run_bytes
+
+  at = run_bytes * index
+  Run {
+    end: bytes[at + 1] + 256 * Int(bytes[at + 2]) + 65_536 * Int(bytes[at + 3]),
+    color: bytes[at],
+  }
+}
+
+spec fn suits_runs(row: [u8]) -> Bool {
+  0 < row.size <= max_run_end and runs_before(row, row.size).size <= row.size / min_mean_run
+}
+
+// These bytes are the row's packed form.
+pub spec fn packs(bytes: [u8], row: [u8]) -> Bool {
+  opaque
+  if suits_runs(row) {
+    bytes.size % run_bytes == 0 and runs_in(bytes) == runs_before(row, row.size)
+  } else {
+    bytes == row
+  }
+}
+
+// The pixels that a line's bytes stand for.
+pub spec fn unpacked(bytes: [u8], width: Length) -> [u8] {
+  opaque
+
+  claim result.size == width
+
+  if bytes.size == width { return bytes }
+  range_list(0, width).map(x => color_at(runs_in(bytes), x))
+}
+
+spec fn color_at(runs: [Run], x: Int) -> u8 {
+  if runs.find_where(run => run.end > x) is some(index) { runs[index].color } else { 0 }
+}
+
 // Returns scratch space for packing rows of this width, with room for a block's runs too many.
 pub fn scratch_for(width: Length) -> List<u8> {
   List.filled(max_runs_size(width) + run_bytes * block, u8(0))
@@ -34,30 +92,74 @@ pub fn scratch_for(width: Length) -> List<u8> {
 
 // Writes the row's runs to `scratch` and returns their size, unless it's best left as pixels.
 pub simd fn pack(row: [u8], edit scratch: [u8]) -> Size? {
+  claim match result {
+    some(size) => size <= scratch.size and packs(scratch[..size], row)
+    none => packs(row, row)
+  }
+
   max_size = max_runs_size(row.size)
   if max_size == 0 { return none }
   var size: Size = 0
   for left in 0..row.size by block {
+    invariant size <= max_size and holds(scratch, size, runs_before(row, min(left, row.size)))
+
     var ends = run_ends(row[left..])
+    spec var done = left
+    spec block_end = min(left + block, row.size)
     while ends != 0 {
+      invariant left <= done <= block_end and holds(scratch, size, runs_before(row, done))
+      invariant every k in 0..block {
+        has_bit(ends, k) == (done <= left + k < block_end and ends_run(row, left + k))
+      }
+
       x = left + masks.first_set_bit(ends)
-      scratch.store_le32(size, Run { end: x + 1, color: row[x] }.word())
+      prove every between in done..x { not ends_run(row, between) } by {
+        prove not has_bit(ends, between - left)
+      }
+
+      proof no_run_ends(row, done, x)
+      store_run(Run { end: x + 1, color: row[x] }, size, edit scratch)
       size += run_bytes
       ends = masks.clear_first_set_bit(ends)
+      spec done = x + 1
     }
 
+    prove every between in done..block_end { not ends_run(row, between) } by {
+      prove not has_bit(ends, between - left)
+    }
+
+    proof no_run_ends(row, done, block_end)
+    proof runs_only_grow(row, block_end, row.size)
     if size > max_size { return none }
   }
 
   size
 }
 
+// The first `size` bytes store these runs.
+spec fn holds(bytes: [u8], size: Int, runs: [Run]) -> Bool {
+  size == run_bytes * runs.size and size <= bytes.size and runs_in(bytes[..size]) == runs
+}
+
+inline fn store_run(run: Run, at: Size, edit bytes: [u8]) {
+  proved require at % run_bytes == 0
+  claim holds(bytes, at + run_bytes, runs_in((old bytes)[..at]) + [run])
+
+  bytes.store_le32(at, run.word())
+}
+
 // Returns a bit for each pixel of the first block that's the last of its run.
 inline fn run_ends(pixels: [u8]) -> u64 {
+  claim every k in 0..block {
+    has_bit(result, k) == (k < pixels.size and ends_run(pixels, k))
+  }
+
   if pixels.size > block { return masks.bitmask_x64(k => pixels[k] != pixels[k + 1]) }
 
   var ends: u64 = 0
   for k in 0..pixels.size {
+    invariant every i in 0..block { has_bit(ends, i) == (i < k and ends_run(pixels, i)) }
+
     if k + 1 == pixels.size or pixels[k] != pixels[k + 1] { ends |= u64(1) << k }
   }
 
