@@ -4,7 +4,7 @@ import crc
 import parallel
 import ./bands
 import ./kernels
-import ./packed { ColumnHashes, Line }
+import ./packed { ColumnHashes, Line, is_line, unpacked }
 
 // This keeps the product of any two lengths inside an Int.
 pub const max_length = 1_000_000_000
@@ -16,14 +16,68 @@ pub type Length = Int where 1 <= it <= max_length
 pub type Grid {
   pub readonly width: Length,
   pub readonly height: Length,
-  pub readonly line_ids: List<u32>,  // Two rows have the same id just when their pixels are equal.
+  pub readonly line_ids: List<u32>,
   lines: Lines,
 } where line_ids.size == height
+  claim are_different_lines(@lines.all(), @width) and are_hashed(@lines)
+  claim every id in @line_ids { id < @lines.all().size }
+
+// The pixels that a grid stands for, row by row.
+pub spec fn Grid.rows(self) -> [List<u8>] {
+  claim result.size == @height and every row in result { row.size == @width }
+
+  @line_ids.map(id => @colors_of(id))
+}
+
+pub spec fn Grid.colors_of(self, id: Int) -> [u8] { unpacked(@lines.all().get(id) else [], @width) }
+
+// Two rows have the same id just when their pixels are equal.
+pub proof fn ids_tell_rows_apart(grid: Grid, y: Int, other: Int) {
+  require 0 <= y < grid.height, 0 <= other < grid.height
+  claim (grid.line_ids[y] == grid.line_ids[other]) == (grid.rows()[y] == grid.rows()[other])
+
+  lines = grid.lines.all()
+  if grid.rows()[y] == grid.rows()[other] {
+    packed.equal_rows_pack_alike(
+      lines[grid.line_ids[y]],
+      lines[grid.line_ids[other]],
+      grid.rows()[y],
+    )
+  }
+}
+
+spec fn are_different_lines(lines: [List<u8>], width: Length) -> Bool {
+  (every line in lines { is_line(line, width) }) and every id in 0..lines.size {
+    every earlier in 0..id { lines[earlier] != lines[id] }
+  }
+}
 
 // The packed lines, end to end.
 type Lines { bytes: List<u8> = [], bounds: List<Size> = [0], hashes: List<u32> = [] }
+  claim @bounds.size == @hashes.size + 1 and @bounds[@hashes.size] == @bytes.size
+  claim every id in 1..@bounds.size { @bounds[id - 1] <= @bounds[id] <= @bytes.size }
 
-fn Lines.get(self, id: Int) -> [u8] { @bytes[@bounds[id]..@bounds[id + 1]] }
+spec fn Lines.all(self) -> [List<u8>] {
+  opaque
+
+  claim result.size == @hashes.size
+
+  range_list(0, @hashes.size).map(id => @bytes[@bounds[id]..@bounds[id + 1]])
+}
+
+fn Lines.get(self, id: Int) -> [u8] {
+  claim 0 <= id < @all().size and result == @all()[id]
+
+  @bytes[@bounds[id]..@bounds[id + 1]]
+}
+
+fn Lines.push(edit self, bytes: [u8], hash: u32) {
+  claim @all() == (old self).all() + [bytes] and @hashes == old @hashes + [hash]
+
+  @bytes.extend(bytes)
+  @bounds.push(@bytes.size)
+  @hashes.push(hash)
+}
 
 // Collects a grid's rows, from the top.
 pub type Builder {
@@ -31,10 +85,41 @@ pub type Builder {
   line_ids: List<u32> = [],
   lines: Lines = Lines {},
   ids_by_hash: Map<u32, u32> = Map(),  // If a line's hash is taken, it has the next that's free.
+  keys: ProofOnly<List<u32>> = proof_only([]),  // Each line's key in that map.
   scratch: List<u8>,
+}
+  claim are_different_lines(@lines.all(), @width) and are_hashed(@lines)
+  claim every id in @line_ids { id < @lines.all().size }
+  // A search from a line's hash reaches that line before it reaches a free key.
+  claim @keys.size == @lines.hashes.size
+  claim every id, key in @keys { @ids_by_hash.get(key) is some(found) and found == id }
+  claim every id, key in @keys { are_taken(@ids_by_hash, @lines.hashes[id], key) }
+
+spec fn are_hashed(lines: Lines) -> Bool {
+  every id, line in lines.all() { lines.hashes[id] == hash_of(line) }
+}
+
+spec fn hash_of(line: [u8]) -> u32 {
+  opaque
+  crc.crc32c_of(0, line)
+}
+
+// The keys wrap around, so `end` may be below `first`.
+spec fn are_taken(ids: Map<u32, u32>, first: u32, end: u32) -> Bool {
+  every key: u32 {
+    if key -% first < end -% first { ids.has(key) }
+  }
+}
+
+pub spec fn Builder.rows(self) -> [List<u8>] {
+  claim result.size == @height()
+
+  @line_ids.map(id => unpacked(@lines.all()[id], @width))
 }
 
 pub fn Builder.new(width: Length) -> Builder {
+  claim result.width == width and result.rows().is_empty()
+
   Builder { width, scratch: packed.scratch_for(width) }
 }
 
@@ -42,43 +127,71 @@ pub fn Builder.height(self) -> Size { @line_ids.size }
 
 pub fn Builder.add_row(edit self, row: [u8]) {
   require row.size == @width
+  claim @width == old @width and @rows() == (old self).rows() + [row]
 
   var scratch = @scratch.take()
-  @add_packed(if packed.pack(row, edit scratch) is some(size) { scratch[..size] } else { row })
+  bytes = if packed.pack(row, edit scratch) is some(size) { scratch[..size] } else { row }
+  proof packed.unpacks_to_the_row(bytes, row)
+  @add_packed(bytes)
   @scratch = scratch
 }
 
 fn Builder.add_packed(edit self, bytes: [u8]) {
+  proved require is_line(bytes, @width)
+  claim @width == old @width and @rows() == (old self).rows() + [unpacked(bytes, @width)]
+
   id = @id_for(bytes, crc.crc32c(0, bytes))
   @line_ids.push(id)
 }
 
 pub fn Builder.add_rows(edit self, band: Grid) {
   require band.width == @width
+  claim @width == old @width and @rows() == (old self).rows() + band.rows()
 
   var ids = List<u32>()
-  for id, hash in band.lines.hashes { ids.push(@id_for(band.lines.get(id), hash)) }
-  for id in band.line_ids { @line_ids.push(ids[id]) }
+  for id, hash in band.lines.hashes {
+    invariant @width == old @width and @line_ids == old @line_ids and @rows() == (old self).rows()
+    invariant ids.size == id
+      and every done in 0..id { @lines.all().get(ids[done]) == band.lines.all()[done] }
+
+    ids.push(@id_for(band.lines.get(id), hash))
+  }
+
+  for y, id in band.line_ids {
+    invariant @rows() == (old self).rows() + band.rows()[..y]
+
+    @line_ids.push(ids[id])
+  }
 }
 
 // Adds the line if it's new.
 fn Builder.id_for(edit self, bytes: [u8], hash: u32) -> u32 {
+  proved require is_line(bytes, @width), hash == hash_of(bytes)
+  claim result < @lines.all().size and @lines.all()[result] == bytes
+  claim @lines.all() == (old @lines).all() or @lines.all() == (old @lines).all() + [bytes]
+  claim @width == old @width and @line_ids == old @line_ids and @rows() == (old self).rows()
+
   var key = hash
   while @ids_by_hash.get(key) is some(id) {
+    invariant are_taken(@ids_by_hash, hash, key)
+    invariant every same, line in @lines.all() {
+      if line == bytes { key -% hash <= @keys[same] -% hash }
+    }
+
     if @lines.get(id) == bytes { return id }
     key = key +% 1
   }
 
   id = u32(@lines.hashes.size)
   @ids_by_hash[key] = id
-  @lines.bytes.extend(bytes)
-  @lines.bounds.push(@lines.bytes.size)
-  @lines.hashes.push(hash)
+  @keys = proof_only(@keys + [key])
+  @lines.push(bytes, hash)
   id
 }
 
 pub fn Builder.finish(take self) -> Grid {
   require 1 <= @height() <= max_length
+  claim result.width == @width and result.rows() == @rows()
 
   Grid { width: @width, height: @height(), line_ids: take @line_ids, lines: take @lines }
 }
@@ -110,27 +223,47 @@ fn Grid.from_bands(
 // The pixels are given row by row, from the top left.
 pub fn Grid.new(width: Length, height: Length, pixels: [u8]) -> Grid {
   require pixels.size == width * height
+  claim result.width == width and result.height == height
+  claim every y in 0..height { result.rows()[y] == pixels[y * width..(y + 1) * width] }
 
   var rows = Builder(width)
-  for row in pixels.chunks(width) { rows.add_row(row) }
+  for y in 0..height {
+    invariant rows.width == width and rows.height() == y
+    invariant every above in 0..y {
+      rows.rows()[above] == pixels[above * width..(above + 1) * width]
+    }
+
+    rows.add_row(pixels.chunk(y, width))
+  }
+
   rows.finish()
 }
 
 pub fn Grid.line_count(self) -> Length { @lines.hashes.size }
 
-pub fn Grid.line(self, id: Int) -> Line { Line { bytes: @lines.get(id), width: @width } }
+pub fn Grid.line(self, id: Int) -> Line {
+  claim result.width == @width and result.colors() == @colors_of(id)
+
+  Line(@lines.get(id), @width)
+}
 
 pub fn Grid.row(self, y: Int) -> Line {
   require 0 <= y < @height
-  claim result.width == @width
+  claim result.colors() == @rows()[y]
 
   @line(@line_ids[y])
 }
 
-pub fn Grid.at(self, x: Int, y: Int) -> u8 { @row(y).at(x) }
+pub fn Grid.at(self, x: Int, y: Int) -> u8 {
+  claim 0 <= y < @height and 0 <= x < @width and result == @rows()[y][x]
+
+  @row(y).at(x)
+}
 
 // Returns the row in which each line first appears.
 pub fn Grid.first_rows(self) -> List<u32> {
+  claim every id, y in result { y < @height and @line_ids[y] == id }
+
   var rows = List<u32>()
   for y, id in @line_ids {
     if id == rows.size { rows.push(u32(y)) }
@@ -201,6 +334,10 @@ pub fn Grid.window(self, left: Int, top: Int, width: Length, height: Length) -> 
     var runs = packed.scratch_for(width), row = List<u8>()
     for id in shown[first..first + count] {
       if @line(id).pack_part(left, width, edit runs) is some(size) {
+        proof packed.unpacks_to_the_row(
+          runs[..size],
+          packed.part_around(@colors_of(id), left, width),
+        )
         band.add_packed(runs[..size])
       } else {
         row.grow_to(width, 0)

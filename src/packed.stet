@@ -7,7 +7,16 @@ import ./grid { Length, max_length }
 import ./kernels
 
 // `bytes` has the pixels themselves if it's as long as the line, and otherwise its runs.
-pub data Line { bytes: [u8], width: Length }
+pub type Line { bytes: [u8], pub readonly width: Length }
+  claim is_line(@bytes, @width)
+
+pub fn Line.new(bytes: [u8], width: Length) -> Line {
+  proved require is_line(bytes, width)
+
+  Line { bytes, width }
+}
+
+pub spec fn Line.colors(self) -> [u8] { unpacked(@bytes, @width) }
 
 // A run lasts from the end of the one before it. Its color is stored in the low byte.
 data Run { end: Size, color: u8 }
@@ -80,6 +89,8 @@ pub spec fn unpacked(bytes: [u8], width: Length) -> [u8] {
   if bytes.size == width { return bytes }
   range_list(0, width).map(x => color_at(runs_in(bytes), x))
 }
+
+pub spec fn is_line(bytes: [u8], width: Length) -> Bool { packs(bytes, unpacked(bytes, width)) }
 
 spec fn color_at(runs: [Run], x: Int) -> u8 {
   if runs.find_where(run => run.end > x) is some(index) { runs[index].color } else { 0 }
@@ -171,13 +182,23 @@ fn Line.has_runs(self) -> Bool { @bytes.size != @width }
 fn Line.run_count(self) -> Size { @bytes.size / run_bytes }
 
 inline fn Line.run(self, index: Size) -> Run {
+  claim index < runs_in(@bytes).size and result == runs_in(@bytes)[index]
+
   word = @bytes.load_le32(run_bytes * index)
   Run { end: word >> 8, color: u8.wrap(word) }
 }
 
 fn Line.run_index_at(self, x: Int) -> Size {
+  proved require @has_runs(), 0 <= x < @width
+  spec runs = runs_in(@bytes)
+  claim result < runs.size and start_of(runs, result) <= x < runs[result].end
+
+  proof runs_cover_the_row(@bytes, @colors())
   var first: Size = 0, count = @run_count()
   while count > 1 {
+    invariant count > 0 and first + count <= runs.size
+    invariant start_of(runs, first) <= x < start_of(runs, first + count)
+
     half = count / 2
     first += half * Int(@run(first + half - 1).end <= x)
     count -= half
@@ -188,26 +209,42 @@ fn Line.run_index_at(self, x: Int) -> Size {
 
 pub fn Line.at(self, x: Int) -> u8 {
   require 0 <= x < @width
+  claim result == @colors()[x]
 
+  proof if @has_runs() { runs_cover_the_row(@bytes, @colors()) }
   if @has_runs() { @run(@run_index_at(x)).color } else { @bytes[x] }
 }
 
 // Fills `out` with the pixels from `left` on.
 pub simd fn Line.unpack(self, left: Size, edit out: [u8]) {
   require left + out.size <= @width
+  claim out == @colors()[left..left + out.size]
 
   if not @has_runs() {
     out.copy_from(@bytes[left..left + out.size])
     return
   }
 
+  if out.is_empty() { return }
+  spec runs = runs_in(@bytes)
+  proof runs_cover_the_row(@bytes, @colors())
   var index = if left == 0 { 0 } else { @run_index_at(left) }, done: Size = 0
   while done < out.size {
+    invariant done <= out.size and every x in 0..done { out[x] == @colors()[left + x] }
+    invariant if done < out.size {
+      0 <= index < runs.size and start_of(runs, index) <= left + done < runs[index].end
+    }
+
     run = @run(index)
     end = min(run.end - left, out.size)
 
     // Whole vectors are quickest, and the next run paints over what they spill.
+    spec start = done
+    prove every x in start..end { @colors()[left + x] == run.color }
     while done < end and done + brush <= out.size {
+      invariant start <= done <= out.size
+        and every x in 0..min(done, end) { out[x] == @colors()[left + x] }
+
       for k in 0..brush { out[done + k] = run.color }
       done += brush
     }
@@ -217,9 +254,18 @@ pub simd fn Line.unpack(self, left: Size, edit out: [u8]) {
   }
 }
 
+// `count` of a row's pixels, from `left` on. Past its right end, they carry on from the left.
+pub spec fn part_around(row: [u8], left: Int, count: Int) -> [u8] {
+  require 0 <= left < row.size, 0 <= count <= row.size
+  claim result.size == count
+
+  (row + row)[left..left + count]
+}
+
 // Like `unpack`, but past the line's right end it carries on from the left.
 pub fn Line.unpack_around(self, left: Size, edit out: [u8]) {
   require left < @width, out.size <= @width
+  claim out == part_around(@colors(), left, out.size)
 
   before_end = min(out.size, @width - left)
   @unpack(left, edit out[..before_end])
@@ -230,20 +276,49 @@ pub fn Line.unpack_around(self, left: Size, edit out: [u8]) {
 // it has none, or if they're too many for that width.
 pub fn Line.pack_part(self, left: Size, width: Length, edit scratch: [u8]) -> Size? {
   require left < @width, width <= @width
+  spec part = part_around(@colors(), left, width)
+  claim if result is some(size) { size <= scratch.size and packs(scratch[..size], part) }
 
   if not @has_runs() { return none }
+  spec runs = runs_in(@bytes)
+  proof runs_cover_the_row(@bytes, @colors())
   var index = @run_index_at(left), shift = -left, size: Size = 0, end = 0
   while end < width {
+    invariant 0 <= end <= width and size <= max_runs_size(width)
+    invariant if end == 0 {
+      size == 0
+    } else {
+      holds(scratch, size, runs_before(part, end - 1) + [Run { end, color: part[end - 1] }])
+    }
+
+    invariant if 0 < end < width and index != runs.size { ends_run(part, end - 1) }
+    invariant shift == -left or shift == @width - left
+    invariant end > 0 or index < runs.size
+    invariant if end < width {
+      if index == runs.size {
+        shift == -left and end == @width - left
+      } else {
+        0 <= index < runs.size and start_of(runs, index) <= end - shift < runs[index].end
+      }
+    }
+
     if index == @run_count() {
       // The last run and the first become one if they have the same color.
       if @run(index - 1).color == @run(0).color { size -= run_bytes }
       (index, shift) = (0, shift + @width)
     }
 
+    prove holds(scratch, size, runs_before(part, end))
     if size == max_runs_size(width) { return none }
     run = @run(index)
+    spec start = end
     end = min(run.end + shift, width)
-    scratch.store_le32(size, Run { ..run, end }.word())
+    prove every x in start..end { part[x] == run.color } by {
+      prove part[x] == @colors()[x - shift]
+    }
+
+    proof no_run_ends(part, start, end - 1)
+    store_run(Run { ..run, end }, size, edit scratch)
     size += run_bytes
     index += 1
   }
@@ -252,6 +327,8 @@ pub fn Line.pack_part(self, left: Size, width: Length, edit scratch: [u8]) -> Si
 }
 
 pub fn Line.pixels(self) -> List<u8> {
+  claim result == @colors()
+
   var out = List.filled(@width, u8(0))
   @unpack(0, edit out)
   out
