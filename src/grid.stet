@@ -4,7 +4,7 @@ import crc
 import parallel
 import ./bands
 import ./kernels
-import ./packed { ColumnHashes, Line, is_line, unpacked }
+import ./packed { ColumnHashes, Line, is_line, part_around, unpacked }
 
 // This keeps the product of any two lengths inside an Int.
 pub const max_length = 1_000_000_000
@@ -196,25 +196,40 @@ pub fn Builder.finish(take self) -> Grid {
   Grid { width: @width, height: @height(), line_ids: take @line_ids, lines: take @lines }
 }
 
-// Makes a grid on all cores. `add_band` adds the given number of rows, from the given one down.
+// Makes a grid on all cores. `draw_band` returns the given number of rows, from the given one down,
+// and `rows` says what they'll be.
 fn Grid.from_bands(
   width: Length,
   height: Length,
-  add_band: pure fn(Size, Length, edit Builder),
+  rows: ProofOnly<List<List<u8>>>,
+  draw_band: pure fn(Size, Length) -> Grid,
 ) -> Grid {
+  proved require rows.size == height
+  proved require every top in 0..height {
+    every count in 1..=height - top {
+      if draw_band(top, count) returns band { band.rows() == rows[top..top + count] }
+    }
+  }
+
+  claim result.width == width and result.rows() == rows
+
   var whole = Builder(width)
 
   // Only a few bands are held at once.
   step = bands.height_for(width)
   for first in 0..height by 16 * step {
+    invariant whole.width == width and whole.rows() == rows[..min(first, height)]
+
     drawn = parallel.filled_by(min(16, (height - first).ceil_div(step)), index => {
       top = first + index * step
-      var band = Builder(width)
-      add_band(top, min(step, height - top), edit band)
-      band.finish()
+      draw_band(top, min(step, height - top))
     })
 
-    for band in take drawn { whole.add_rows(band) }
+    for index, band in drawn {
+      invariant whole.width == width and whole.rows() == rows[..min(first + index * step, height)]
+
+      whole.add_rows(band)
+    }
   }
 
   whole.finish()
@@ -303,26 +318,67 @@ pub fn Grid.plain_rows(self) -> List<u8?> {
   @line_ids.map(id => colors[id])
 }
 
-// Only a strip of columns is unpacked at a time.
+pub spec fn Grid.columns(self) -> [List<u8>] {
+  opaque
+
+  claim result.size == @width
+  claim every x, column in result {
+    column.size == @height and every y in 0..@height { column[y] == @rows()[y][x] }
+  }
+
+  range_list(0, @width).map(x => @rows().map(row => row[x]))
+}
+
 pub fn Grid.transposed(self) -> Grid {
-  Grid.from_bands(@height, @width, (left, count, edit band) => {
-    var strip = List.filled(count * @height, u8(0)), columns = List.filled(strip.size, u8(0))
-    for y in 0..@height { @row(y).unpack(left, edit strip.chunk(y, count)) }
-    kernels.transpose(strip, count, @height, edit columns)
-    for column in columns.chunks(@height) { band.add_row(column) }
-  })
+  claim result.width == @height and result.rows() == @columns()
+
+  Grid.from_bands(
+    @height,
+    @width,
+    proof_only(@columns()),
+    (left, count) => @transposed_strip(left, count),
+  )
+}
+
+// Only a strip of columns is unpacked at a time.
+fn Grid.transposed_strip(self, left: Size, count: Length) -> Grid {
+  require left + count <= @width
+  claim result.rows() == @columns()[left..left + count]
+
+  var strip = List.filled(count * @height, u8(0)), columns = List.filled(strip.size, u8(0))
+  for y in 0..@height {
+    invariant every above in 0..y {
+      every x in 0..count { strip[above * count + x] == @rows()[above][left + x] }
+    }
+
+    @row(y).unpack(left, edit strip.chunk(y, count))
+  }
+
+  kernels.transpose(strip, count, @height, edit columns)
+  Grid(@height, count, columns)
 }
 
 // Copies a rectangle out. Past the right or the bottom edge, it wraps around.
 pub fn Grid.window(self, left: Int, top: Int, width: Length, height: Length) -> Grid {
   require 0 <= left < @width, 0 <= top < @height, width <= @width
+  claim result.width == width and result.height == height
+  claim every y, row in result.rows() {
+    row == part_around(@rows()[(top + y) % @height], left, width)
+  }
 
   if (left, top, width, height) == (0, 0, @width, @height) { return self }
 
   // Each line that the window shows is cut just once.
   var shown = List<u32>(), places = List<u32?>.filled(@line_count(), none), y = top
   var line_ids = List.filled(height, u32(0))
-  for edit id in line_ids {
+  for done, edit id in line_ids {
+    invariant y == (top + done) % @height
+    invariant every line, place in places {
+      if place is some(at) { shown.get(at) is some(found) and found == line }
+    }
+
+    invariant every row in 0..done { shown.get(line_ids[row]) == @line_ids[(top + row) % @height] }
+
     edit place = places[@line_ids[y]]
     id = place else u32(shown.size)
     if place is none { shown.push(@line_ids[y]) }
@@ -330,39 +386,103 @@ pub fn Grid.window(self, left: Int, top: Int, width: Length, height: Length) -> 
     y = if y + 1 == @height { 0 } else { y + 1 }
   }
 
-  cut = Grid.from_bands(width, shown.size, (first, count, edit band) => {
-    var runs = packed.scratch_for(width), row = List<u8>()
-    for id in shown[first..first + count] {
-      if @line(id).pack_part(left, width, edit runs) is some(size) {
-        proof packed.unpacks_to_the_row(
-          runs[..size],
-          packed.part_around(@colors_of(id), left, width),
-        )
-        band.add_packed(runs[..size])
-      } else {
-        row.grow_to(width, 0)
-        @line(id).unpack_around(left, edit row)
-        band.add_row(row)
-      }
-    }
-  })
+  cut = Grid.from_bands(
+    width,
+    shown.size,
+    proof_only(@parts_of(shown, left, width)),
+    (first, count) => @cut_lines(shown[first..first + count], left, width),
+  )
 
-  for edit id in line_ids { id = cut.line_ids[id] }
+  spec positions = line_ids
+  for done, edit id in line_ids {
+    invariant every row in 0..height {
+      line_ids[row] == if row < done { cut.line_ids[positions[row]] } else { positions[row] }
+    }
+
+    id = cut.line_ids[id]
+  }
+
   Grid { width, height, line_ids, lines: take cut.lines }
 }
 
-// Centers the grid in a larger one. A pixel that's left over goes to the right or below.
-pub fn Grid.padded(take self, width: Length, height: Length, ground: u8) -> Grid {
-  require width >= @width, height >= @height
+spec fn Grid.parts_of(self, ids: [u32], left: Int, width: Length) -> [List<u8>] {
+  require 0 <= left < @width, width <= @width
 
-  if width == @width and height == @height { return self }
-  (left, top) = ((width - @width) / 2, (height - @height) / 2)
-  Grid.from_bands(width, height, (first, count, edit band) => {
-    var row = List.filled(width, ground)
-    for y in first - top..first - top + count {
-      edit middle = row[left..left + @width]
-      if 0 <= y < @height { @row(y).unpack(0, edit middle) } else { middle.fill(ground) }
+  ids.map(id => part_around(@colors_of(id), left, width))
+}
+
+// Returns a row for each of these lines, with `width` of its pixels.
+fn Grid.cut_lines(self, ids: [u32], left: Size, width: Length) -> Grid {
+  require left < @width, width <= @width
+  claim result.rows() == @parts_of(ids, left, width)
+
+  var band = Builder(width), runs = packed.scratch_for(width), row = List<u8>()
+  for done, id in ids {
+    invariant band.width == width and band.rows() == @parts_of(ids[..done], left, width)
+
+    if @line(id).pack_part(left, width, edit runs) is some(size) {
+      proof packed.unpacks_to_the_row(runs[..size], part_around(@colors_of(id), left, width))
+      band.add_packed(runs[..size])
+    } else {
+      row.grow_to(width, 0)
+      @line(id).unpack_around(left, edit row)
       band.add_row(row)
     }
-  })
+  }
+
+  band.finish()
+}
+
+// The grid's rows, in the center of a larger grid. A pixel that's left over goes to the right or
+// below.
+pub spec fn Grid.centered(self, width: Length, height: Length, ground: u8) -> [List<u8>] {
+  (left, top) = ((width - @width) / 2, (height - @height) / 2)
+  range_list(0, height).map(y => range_list(0, width).map(x => {
+    if 0 <= y - top < @height and 0 <= x - left < @width {
+      @rows()[y - top][x - left]
+    } else {
+      ground
+    }
+  }))
+}
+
+pub fn Grid.padded(take self, width: Length, height: Length, ground: u8) -> Grid {
+  require width >= @width, height >= @height
+  claim result.width == width and result.rows() == @centered(width, height, ground)
+
+  if width == @width and height == @height { return self }
+  Grid.from_bands(
+    width,
+    height,
+    proof_only(@centered(width, height, ground)),
+    (first, count) => @padded_band(width, height, ground, first, count),
+  )
+}
+
+fn Grid.padded_band(
+  self,
+  width: Length,
+  height: Length,
+  ground: u8,
+  first: Size,
+  count: Length,
+) -> Grid {
+  require width >= @width, height >= @height, first + count <= height
+  spec rows = @centered(width, height, ground)
+  claim result.rows() == rows[first..first + count]
+
+  (left, top) = ((width - @width) / 2, (height - @height) / 2)
+  var band = Builder(width), row = List.filled(width, ground)
+  for y in first..first + count {
+    invariant band.width == width and band.rows() == rows[first..y]
+    invariant row.size == width
+      and every x in 0..width { left <= x < left + @width or row[x] == ground }
+
+    edit middle = row[left..left + @width]
+    if 0 <= y - top < @height { @row(y - top).unpack(0, edit middle) } else { middle.fill(ground) }
+    prove row == rows[y]
+    band.add_row(row)
+  }
+
+  band.finish()
 }
