@@ -86,6 +86,46 @@ fn Layout.posed_source(self, pose: Pose, inside: Point) -> Point {
   if pose.transposes { Point { x: y, y: x } } else { Point { x, y } }
 }
 
+// What row y shows of a column, at this distance from the left edge of its copies.
+pub spec fn Layout.column_source(self, column: Position, offset: Int, y: Position) -> Point? {
+  along_column = y - @column_start(column)
+  depth = along_column.floor_mod(@down.pitch())
+  if not (0 <= offset < @across.size and depth < @down.size) { return none }
+  pose = @arrangement.pose(column, along_column.floor_div(@down.pitch()))
+  @posed_source(pose, Point { x: offset, y: depth })
+}
+
+// A row of the pattern is its first repeat's columns over and over, from where its first copy
+// begins.
+pub proof fn shows_the_first_repeat(layout: Layout, x: Position, y: Position) {
+  spec start = layout.row_start((y - layout.down.start).floor_div(layout.down.pitch()))
+  spec at = (x - start).floor_mod(layout.repeat_width())
+  spec pitch = layout.across.pitch()
+  claim at / pitch < layout.arrangement.columns()
+    and layout.source(x, y) == layout.column_source(at / pitch, at % pitch, y)
+
+  repeats = (x - start).floor_div(layout.repeat_width())
+  columns = repeats * layout.arrangement.columns()
+  column = at / pitch
+  prove x - start == at + columns * pitch
+  adding_a_multiple(at, columns, pitch)
+  columns_come_round(layout, column, repeats, layout.place(x, y).row)
+  prove layout.place(x, y).column == column + columns and layout.place(x, y).inside.x == at % pitch
+}
+
+// Moving whole repeats along leaves the drop and the pose as they were.
+proof fn columns_come_round(layout: Layout, column: Int, repeats: Int, row: Int) {
+  spec moved = column + repeats * layout.arrangement.columns()
+  spec parts = layout.arrangement.drop.parts
+
+  require Int.min_value() <= moved <= Int.max_value()
+
+  claim moved.floor_mod(parts) == column.floor_mod(parts)
+  claim layout.arrangement.pose(moved, row) == layout.arrangement.pose(column, row)
+
+  adding_a_multiple(column, repeats, layout.arrangement.columns())
+}
+
 // Going once around a cylinder that closes leads back to the same pixel of the motif.
 pub proof fn continues_across_the_join(layout: Layout, circumference: Length, x: Int, y: Int) {
   require layout.closes(circumference), 0 <= x <= max_length, 0 <= y <= max_length

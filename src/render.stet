@@ -1,40 +1,141 @@
 // Builds the pattern a row at a time, so that a cylinder never has to fit in memory.
 import ./arrangement { Pose }
 import ./bands
-import ./grid { Grid }
+import ./grid { Grid, Length, max_length }
 import ./kernels
-import ./layout { Layout, Point, Position }
+import ./layout { Layout, Point, Position, continues_across_the_join, shows_the_first_repeat }
+
+// The color that the pattern has at (x, y). This is what build has to write.
+pub spec fn color_at(motif: Grid, layout: Layout, x: Int, y: Int) -> u8 {
+  opaque
+  if not (0 <= x <= 2 * max_length and 0 <= y <= max_length) { return layout.ground }
+  color_of(layout.source(x, y), motif, layout)
+}
+
+spec fn color_of(source: Point?, motif: Grid, layout: Layout) -> u8 {
+  if source is some(point) and 0 <= point.x < motif.width and 0 <= point.y < motif.height {
+    motif.rows()[point.y][point.x]
+  } else {
+    layout.ground
+  }
+}
+
+// On a cylinder that closes, the colors that follow the join are those that the row began with.
+pub proof fn colors_cross_the_join(
+  motif: Grid,
+  layout: Layout,
+  circumference: Length,
+  x: Position,
+  y: Position,
+) {
+  require layout.closes(circumference)
+  claim color_at(motif, layout, x + circumference, y) == color_at(motif, layout, x, y)
+
+  continues_across_the_join(layout, circumference, x, y)
+  unfold color_at(motif, layout, x + circumference, y)
+  unfold color_at(motif, layout, x, y)
+}
 
 pub type Renderer {
-  layout: Layout,
-  motif: read Grid,
+  pub readonly layout: Layout,
+  pub readonly motif: read Grid,
   transposed: Grid?,  // The motif's columns, if some copies are turned onto their sides.
 }
+  claim @motif.width == @layout.across.size and @motif.height == @layout.down.size
+  claim (@transposed is not none) == (@layout.arrangement.style is :quarter_turn)
+  claim if @transposed is some(turned) {
+    turned.width == @motif.height and turned.rows() == @motif.columns()
+  }
 
 pub fn Renderer.new(motif: Grid, layout: Layout) -> Renderer {
   require motif.width == layout.across.size, motif.height == layout.down.size
+  claim result.motif == motif and result.layout == layout
 
   is_turned = layout.arrangement.style.poses.any(pose => pose.transposes)
   Renderer { layout, motif, transposed: if is_turned { motif.transposed() } else { none } }
 }
 
+pub spec fn Renderer.has_blank_gaps(self, unrotated: [u8]) -> Bool {
+  unrotated.size == @layout.repeat_width() and every at, color in unrotated {
+    at % @layout.across.pitch() < @motif.width or color == @layout.ground
+  }
+}
+
 // Returns scratch space for `fill_row`: one repeat of a row, from its first copy's left edge. The
 // gaps beside the copies are never drawn over.
 pub fn Renderer.blank_repeat(self) -> List<u8> {
+  claim @has_blank_gaps(result)
+
   List.filled(@layout.repeat_width(), @layout.ground)
 }
 
 // Fills `out` with row y of the pattern, starting at the join. It has to hold at least one repeat.
 pub fn Renderer.fill_row(self, y: Position, edit unrotated: [u8], edit out: [u8]) {
-  require out.size >= unrotated.size
+  require unrotated.size <= out.size <= max_length
+  proved require @has_blank_gaps(unrotated)
+  claim every x, color in out { color == color_at(@motif, @layout, x, y) }
+  claim @has_blank_gaps(unrotated)
 
+  spec pitch = @layout.across.pitch()
   for column in 0..@layout.arrangement.columns() {
+    invariant @has_blank_gaps(unrotated)
+    invariant every at, color in unrotated {
+      if at / pitch < column { color == @unrotated_color(at, y) }
+    }
+
     left = column * @layout.across.pitch()
+    spec before = unrotated
     @draw(@stroke(column, y), edit unrotated[left..left + @motif.width], edit out[..@motif.width])
+    prove every at, color in unrotated {
+      if at / pitch == column { color == @unrotated_color(at, y) } else { color == before[at] }
+    } by {
+      prove (at / pitch == column) == (left <= at < left + pitch)
+      prove if at / pitch == column { at % pitch == at - left }
+    }
   }
 
   kernels.rotate_row(unrotated, @rotation(y), edit out[..unrotated.size])
   repeat_start(edit out, unrotated.size)
+  prove every x, color in out { color == color_at(@motif, @layout, x, y) } by {
+    draws_the_pattern(self, x, y)
+    size = unrotated.size
+    prove (x % size - @rotation(y)).floor_mod(size) == (x - @rotation(y)).floor_mod(size)
+  }
+}
+
+spec fn Renderer.unrotated_color(self, at: Int, y: Position) -> u8 {
+  require 0 <= at < @layout.repeat_width()
+
+  pitch = @layout.across.pitch()
+  @stroke_color(@stroke(at / pitch, y), at % pitch)
+}
+
+spec fn Renderer.stroke_color(self, stroke: Stroke, offset: Int) -> u8 {
+  opaque
+  :line(id, pose) = stroke else return @layout.ground
+  colors = @lines_for(pose).colors_of(id)
+  colors.get(if pose.reverses_x { colors.size - 1 - offset } else { offset }) else @layout.ground
+}
+
+// A row's rotation and its strokes decide all of its colors.
+proof fn draws_the_pattern(renderer: Renderer, x: Position, y: Position) {
+  spec layout = renderer.layout
+  spec at = (x - renderer.rotation(y)).floor_mod(layout.repeat_width())
+  claim color_at(renderer.motif, layout, x, y) == renderer.unrotated_color(at, y)
+
+  unfold color_at(renderer.motif, layout, x, y)
+  shows_the_first_repeat(layout, x, y)
+  start = layout.row_start((y - layout.down.start).floor_div(layout.down.pitch()))
+  prove at == (x - start).floor_mod(layout.repeat_width())
+  strokes_show_the_column(renderer, at / layout.across.pitch(), at % layout.across.pitch(), y)
+}
+
+proof fn strokes_show_the_column(renderer: Renderer, column: Position, offset: Size, y: Position) {
+  spec layout = renderer.layout
+  claim renderer.stroke_color(renderer.stroke(column, y), offset)
+    == color_of(layout.column_source(column, offset, y), renderer.motif, layout)
+
+  unfold renderer.stroke_color(renderer.stroke(column, y), offset)
 }
 
 // What a row shows of one column: a line of the motif or its transpose, or the gap below a copy.
@@ -60,6 +161,9 @@ fn Renderer.rotation(self, y: Position) -> Int {
 }
 
 fn Renderer.draw(self, stroke: Stroke, edit out: [u8], edit scratch: [u8]) {
+  proved require out.size == @motif.width, scratch.size == out.size
+  claim every offset, color in out { color == @stroke_color(stroke, offset) }
+
   match stroke {
     :gap => out.fill(@layout.ground)
     :line(id, pose) if pose.reverses_x => {
@@ -79,11 +183,16 @@ fn Renderer.draws_alike(self, y: Position, other: Position) -> Bool {
 // Fills `row` with copies of its first `width` pixels, doubling what's done at each pass.
 fn repeat_start(edit row: [u8], width: Size) {
   require 0 < width <= row.size
+  claim every x, color in row { color == (old row)[x % width] }
 
   var done = width
   while done < row.size {
+    invariant width <= done <= row.size and (done == row.size or done % width == 0)
+    invariant every x in 0..done { row[x] == (old row)[x % width] }
+
     count = min(done, row.size - done)
     row.copy_items(0, done, count)
+    prove every x in done..done + count { (x - done) % width == x % width }
     done += count
   }
 }

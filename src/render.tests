@@ -1,4 +1,3 @@
-import ./grid { Length }
 import ./layout { Axis }
 import ./model { Job, Kind, Start, printed }
 import ./samples { named, noise, pixels_of }
@@ -18,7 +17,6 @@ test "the rows match the model's" (job: Job, extra_rows: Start) {
   expect rendered(job.motif(), job.layout(), job.circumference(), height) == job.artwork(height)
 }
 
-// The proofs are about `source`, so this is what ties them to the pixels that are written.
 test "every pixel is the one that the layout defines" (job: Job, extra_rows: Start) {
   (motif, layout) = (job.motif(), job.layout())
   artwork = rendered(motif, layout, job.circumference(), 1 + extra_rows)
