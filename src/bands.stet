@@ -6,16 +6,17 @@ import ./grid { Length }
 pub fn height_for(width: Length) -> Length { max(64, (1 << 16) / width) }
 
 // Returns what `search` finds in the first band that has anything. It's given the band's first row,
-// and the one after its last. Most searches end at once, so each round takes more bands.
+// and the one after its last.
 pub fn first_found<T: Plain>(
   width: Length,
   height: Length,
   search: pure fn(Size, Size) -> T?,
 ) -> T? {
   step = height_for(width)
-  var first: Size = 0, count = 1
+  var first: Size = 0
   while first < height {
-    results = parallel.filled_by(min(count, (height - first).ceil_div(step)), index => {
+    count = round_size(first, step, height)
+    results = parallel.filled_by(count, index => {
       top = first + index * step
       search(top, min(top + step, height))
     })
@@ -25,10 +26,18 @@ pub fn first_found<T: Plain>(
     }
 
     first += count * step
-    count = min(8 * count, 256)
   }
 
   none
+}
+
+// Returns how many bands to search at once, from the row `first` down. Most searches end at once,
+// so each round takes more.
+pub fn round_size(first: Size, step: Length, height: Length) -> Size {
+  require first < height
+  claim result > 0 and first + (result - 1) * step < height
+
+  min(min(1 + 7 * (first / step), 256), (height - first).ceil_div(step))
 }
 
 test "the first row that's wanted is found, in any round" {

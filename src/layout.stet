@@ -146,6 +146,21 @@ pub proof fn continues_across_the_join(layout: Layout, circumference: Length, x:
   prove layout.arrangement.pose(column + columns, row) == layout.arrangement.pose(column, row)
 }
 
+// The pattern starts again after a repeat's height.
+pub proof fn repeats_downward(layout: Layout, x: Position, y: Position) {
+  require y >= layout.repeat_height()
+  claim layout.source(x, y) == layout.source(x, y - layout.repeat_height())
+
+  (rows, pitch) = (layout.arrangement.style.rows, layout.down.pitch())
+  above = y - layout.repeat_height()
+  place = layout.place(x, above)
+  adding_a_multiple(above - layout.down.start, rows, pitch)
+  adding_a_multiple(above - layout.column_start(place.column), rows, pitch)
+  prove layout.place(x, y) == Place { ..place, row: place.row + rows }
+  prove layout.arrangement.pose(place.column, place.row + rows)
+    == layout.arrangement.pose(place.column, place.row)
+}
+
 // Every copy shows all of its pixels, so none covers another.
 pub proof fn every_copy_is_whole(layout: Layout, column: Int, row: Int, inside: Point, at: Point) {
   require 0 <= at.x <= max_length, 0 <= at.y <= max_length

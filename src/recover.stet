@@ -18,12 +18,14 @@ pub data Recovery {
 }
 
 pub fn Recovery.rebuilds(self, artwork: Grid) -> Bool {
+  claim result == render.shows_pattern(artwork, artwork.height, @motif, @layout)
+
   render.first_mismatch(@motif, @layout, artwork) is none
 }
 
 // The artwork's top and bottom may be cut anywhere.
 pub fn recover(artwork: Grid, source: Source = :cylinder) -> Recovery {
-  claim result.rebuilds(artwork)
+  claim render.shows_pattern(artwork, artwork.height, result.motif, result.layout)
   claim if source is :cylinder { result.layout.closes(artwork.width) }
 
   row_period = periods.row_period(artwork)

@@ -1,9 +1,12 @@
 // Builds the pattern a row at a time, so that a cylinder never has to fit in memory.
+import parallel
 import ./arrangement { Pose }
 import ./bands
 import ./grid { Grid, Length, max_length }
 import ./kernels
-import ./layout { Layout, Point, Position, continues_across_the_join, shows_the_first_repeat }
+import ./layout {
+  Layout, Point, Position, continues_across_the_join, repeats_downward, shows_the_first_repeat,
+}
 
 // The color that the pattern has at (x, y). This is what build has to write.
 pub spec fn color_at(motif: Grid, layout: Layout, x: Int, y: Int) -> u8 {
@@ -176,6 +179,19 @@ fn Renderer.draw(self, stroke: Stroke, edit out: [u8], edit scratch: [u8]) {
 
 // Returns true if two rows are drawn in just the same way.
 fn Renderer.draws_alike(self, y: Position, other: Position) -> Bool {
+  claim if result {
+    every x in 0..=max_length {
+      color_at(@motif, @layout, x, y) == color_at(@motif, @layout, x, other)
+    }
+  } by {
+    prove every x in 0..=max_length {
+      color_at(@motif, @layout, x, y) == color_at(@motif, @layout, x, other)
+    } by {
+      draws_the_pattern(self, x, y)
+      draws_the_pattern(self, x, other)
+    }
+  }
+
   @rotation(y) == @rotation(other) and @layout.arrangement.columns()
     .all_below(column => { @stroke(column, y) == @stroke(column, other) })
 }
@@ -197,24 +213,93 @@ fn repeat_start(edit row: [u8], width: Size) {
   }
 }
 
+// The artwork's first `height` rows are the pattern's, pixel for pixel.
+pub spec fn shows_pattern(artwork: Grid, height: Int, motif: Grid, layout: Layout) -> Bool {
+  every y in 0..min(height, artwork.height) {
+    every x in 0..artwork.width { artwork.rows()[y][x] == color_at(motif, layout, x, y) }
+  }
+}
+
+spec fn differs_at(point: Point, artwork: Grid, motif: Grid, layout: Layout) -> Bool {
+  0 <= point.x < artwork.width
+    and 0 <= point.y < artwork.height
+    and artwork.rows()[point.y][point.x] != color_at(motif, layout, point.x, point.y)
+}
+
 // Rebuilds the artwork, and returns the first pixel that comes out differently.
 pub fn first_mismatch(motif: Grid, layout: Layout, artwork: Grid) -> Point? {
+  claim motif.width == layout.across.size and motif.height == layout.down.size
+  claim match result {
+    some(point) => differs_at(point, artwork, motif, layout)
+    none => shows_pattern(artwork, artwork.height, motif, layout)
+  }
+
   renderer = Renderer(motif, layout)
   first_rows = artwork.first_rows()
-  bands.first_found<Point>(artwork.width, artwork.height, (top, end) => {
-    var built = List.filled(artwork.width, u8(0)), row = List.filled(artwork.width, u8(0))
-    var unrotated = renderer.blank_repeat()
-    for y in top..end {
-      // An earlier row stands for this one if they're the same, both in the artwork and as drawn.
-      id = artwork.line_ids[y]
-      if artwork.line_ids.get(y - layout.repeat_height()) == id { continue }
-      if first_rows[id] < y and renderer.draws_alike(y, first_rows[id]) { continue }
+  step = bands.height_for(artwork.width)
+  var first: Size = 0
+  while first < artwork.height {
+    invariant shows_pattern(artwork, first, motif, layout)
 
-      renderer.fill_row(y, edit unrotated, edit built)
-      artwork.line(id).unpack(0, edit row)
-      if built != row { return Point { x: built.common_prefix(row).size, y } }
+    results = parallel.filled_by(bands.round_size(first, step, artwork.height), band => {
+      top = first + band * step
+      renderer.first_mismatch_in(artwork, first_rows, top, min(top + step, artwork.height))
+    })
+
+    for band, found in results {
+      invariant shows_pattern(artwork, first + band * step, motif, layout)
+
+      if found is not none { return found }
     }
 
-    none
-  })
+    first += results.size * step
+  }
+
+  none
+}
+
+// Looks at the rows from `top` to just before `end`, and relies on those above being right.
+fn Renderer.first_mismatch_in(
+  self,
+  artwork: Grid,
+  first_rows: [u32],
+  top: Size,
+  end: Size,
+) -> Point? {
+  proved require every id, y in first_rows { y < artwork.height and artwork.line_ids[y] == id }
+  spec is_right_above = shows_pattern(artwork, top, @motif, @layout)
+  claim match result {
+    some(point) => differs_at(point, artwork, @motif, @layout)
+    none => if is_right_above { shows_pattern(artwork, end, @motif, @layout) }
+  }
+
+  var built = List.filled(artwork.width, u8(0)), row = List.filled(artwork.width, u8(0))
+  var unrotated = @blank_repeat()
+  for y in top..end {
+    invariant @has_blank_gaps(unrotated)
+    invariant if is_right_above { shows_pattern(artwork, y, @motif, @layout) }
+
+    // An earlier row stands for this one if they're the same, both in the artwork and as drawn.
+    id = artwork.line_ids[y]
+    if artwork.line_ids.get(y - @layout.repeat_height()) == id {
+      spec above = y - @layout.repeat_height()
+      prove every x in 0..artwork.width {
+        color_at(@motif, @layout, x, y) == color_at(@motif, @layout, x, above)
+      } by {
+        repeats_downward(@layout, x, y)
+        unfold color_at(@motif, @layout, x, y)
+        unfold color_at(@motif, @layout, x, above)
+      }
+
+      continue
+    }
+
+    if first_rows[id] < y and @draws_alike(y, first_rows[id]) { continue }
+
+    @fill_row(y, edit unrotated, edit built)
+    artwork.line(id).unpack(0, edit row)
+    if built != row { return Point { x: built.common_prefix(row).size, y } }
+  }
+
+  none
 }
