@@ -1,6 +1,7 @@
 // Grids as text: a line for each row, with spaces, tabs or commas between its color numbers.
 import masks
 import ./grid { Builder, Grid, Length }
+import ./sequences { copies, copies_cycle }
 
 pub type TextError =
   | empty
@@ -123,10 +124,10 @@ simd fn parse_row(line: [u8], line_number: Int, edit pixels: [u8]) -> Size {
       // In a flat shape, the same number and separator come again and again.
       if at + 8 <= line.size and line.load_le64(start) == line.load_le64(at) {
         word_size = at - start
-        copies =
+        words =
           repeated_bytes(line[start..], word_size, u8(color), edit pixels[count..]) / word_size
-        count += copies
-        at += copies * word_size
+        count += words
+        at += words * word_size
       }
     }
   }
@@ -149,6 +150,30 @@ inline fn repeated_bytes(text: [u8], word_size: Size, color: u8, edit pixels: [u
   size
 }
 
+// A color's digits, and the space after them.
+spec fn word_for(color: u8) -> [u8] {
+  opaque
+
+  claim 2 <= result.size <= max_word_size and result[result.size - 1] == ' '
+
+  signed_decimal(color) + " "
+}
+
+pub spec fn spelled(pixels: [u8]) -> [u8] { pixels.flat_map(color => word_for(color)) }
+
+pub proof fn spelling_copies(unit: [u8], count: Int) {
+  claim spelled(copies(unit, count)) == copies(spelled(unit), count)
+
+  if count > 0 { spelling_copies(unit, count - 1) }
+}
+
+proof fn spelling_one_color(pixels: [u8], color: u8) {
+  require every pixel in pixels { pixel == color }
+  claim spelled(pixels) == copies(word_for(color), pixels.size)
+
+  if pixels.size > 0 { spelling_one_color(pixels[..pixels.size - 1], color) }
+}
+
 // The pixels that are spelled at once, if they have the same color.
 const group = 16
 const max_word_size = 4
@@ -157,29 +182,53 @@ const group_bytes = group * max_word_size
 // A color's digits and the space after them, over and over.
 data Words { bytes: [u8; group_bytes], word_size: u8 }
 
-fn words_for(color: Int) -> Words {
+spec fn Words.spell(self, color: u8) -> Bool {
+  @word_size == word_for(color).size
+    and every k in 0..group_bytes { @bytes[k] == word_for(color)[k % @word_size] }
+}
+
+fn words_for(color: u8) -> Words {
+  claim result.spell(color)
+
   word = "{color} "
   var bytes = [u8(0); group_bytes]
   for k in 0..group_bytes { bytes[k] = word[k % word.size] }
   Words { bytes, word_size: u8(word.size) }
 }
 
-const words_by_color: List<Words> = List.filled_by(256, words_for)
+type WordTable { by_color: List<Words> }
+  claim @by_color.size == 256 and every color: u8 { @by_color[color].spell(color) }
+
+fn WordTable.new() -> WordTable {
+  WordTable { by_color: List.filled_by(256, color => words_for(u8(color))) }
+}
+
+const word_table = WordTable()
 
 // Writes each number and a space at the start of `out`, and returns how many bytes that took.
 pub simd fn spell(pixels: [u8], edit out: List<u8>) -> Size {
+  claim result <= out.size and out[..result] == spelled(pixels)
+
   out.grow_to(max_word_size * pixels.size, 0)
   var end: Size = 0
   for left in 0..pixels.size by group {
+    invariant end <= out.size and out[..end] == spelled(pixels[..min(left, pixels.size)])
+
     colors = pixels[left..min(left + group, pixels.size)]
     if colors.size == group and masks.bitmask_x16(k => colors[k] != colors[0]) == 0 {
-      words = words_by_color[colors[0]]
+      words = word_table.by_color[colors[0]]
+      prove words.spell(colors[0])
+      proof spelling_one_color(colors, colors[0])
+      proof copies_cycle(word_for(colors[0]), group)
       out[end..end + group_bytes].copy_from(words.bytes)
       end += group * Int(words.word_size)
     } else {
-      for color in colors {
-        out.store_le32(end, words_by_color[color].bytes.load_le32(0))
-        end += words_by_color[color].word_size
+      for done, color in colors {
+        invariant end <= out.size and out[..end] == spelled(pixels[..left + done])
+
+        prove word_table.by_color[color].spell(color)
+        out.store_le32(end, word_table.by_color[color].bytes.load_le32(0))
+        end += word_table.by_color[color].word_size
       }
     }
   }
