@@ -1,23 +1,17 @@
 import system { FakeDisk, FakeStdin }
 import ./input
-import ./samples { Picture, noise, shapes }
+import ./layout { Axis }
+import ./samples { Picture, named, noise, shapes }
 
 with Fs, Disk, FileInfo, FileControl = FakeDisk.new(), Stdin = FakeStdin.new("")
 
 test "a file of several batches reads back the same" {
   original = noise(700, 400, 256, 1)
   var file = List<u8>(), pieces = 0
-  encode(
-    each(Format.all),
-    700,
-    1,
-    400,
-    (y, edit row) => row.copy_from(original.row(y).pixels()),
-    piece => {
-      file.extend(piece)
-      pieces += 1
-    },
-  )
+  _ = encode_grid(each(Format.all), original, piece => {
+    file.extend(piece)
+    pieces += 1
+  })
 
   Fs.files["art"] = file
   expect pieces > 1 and input.read_grid("art") == original
@@ -42,15 +36,20 @@ fn plain_file(format: Format, repeat: Grid, repeats: Length) -> List<u8> {
 
 fn compare_with_plain(format: Format, repeat: Grid, repeats: Length) {
   var file = List<u8>()
-  encode(
+  layout = Layout {
+    arrangement: named("straight"),
+    across: Axis { size: repeat.width },
+    down: Axis { size: repeat.height },
+  }
+
+  _ = encode_cylinder(
     format,
-    repeat.width,
-    repeats,
+    repeat,
+    layout,
+    repeats * repeat.width,
     repeat.height,
-    (y, edit row) => row.copy_from(repeat.row(y).pixels().repeat(row.size / repeat.width)),
     piece => file.extend(piece),
   )
-
   expect file == plain_file(format, repeat, repeats)
 }
 

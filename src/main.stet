@@ -10,7 +10,6 @@ import ./layout { Layout, Position }
 import ./pgm
 import ./plan
 import ./recover
-import ./render { Renderer }
 import ./report
 import ./text_grid
 
@@ -112,18 +111,9 @@ fn refuse_overwrite(input: cli.FileOrDash, out: cli.File?) {
 data Output { file: cli.File?, format: Format? }
 
 // A file is replaced only once all of its rows are written.
-fn Output.write(
-  self,
-  repeat_width: Length,
-  repeats: Length,
-  height: Length,
-  fill_row: fn(Position, edit [u8]),
-) {
+fn Output.write(self, encode: fn(Format, fn([u8]) fails io.Error) fails io.Error) {
   format = @format else formats.for_file_name(@file?.text() else "")
-  io.save_or_print(
-    @file?.path(),
-    add => formats.encode(format, repeat_width, repeats, height, fill_row, add),
-  ) catch e {
+  io.save_or_print(@file?.path(), add => encode(format, add)) catch e {
     fail Failure { trouble: :lost_output, message: e.unquoted() }
   }
 }
@@ -137,14 +127,9 @@ fn write_cylinder(
 ) {
   proved require layout.closes(circumference)
 
-  renderer = Renderer(motif, layout)
-  var unrotated = renderer.blank_repeat()
-  output.write(
-    layout.repeat_width(),
-    circumference / layout.repeat_width(),
-    height,
-    (y, edit row) => renderer.fill_row(y, edit unrotated, edit row),
-  )
+  output.write((format, add) => {
+    _ = formats.encode_cylinder(format, motif, layout, circumference, height, add)
+  })
 }
 
 fn BuildOptions.request(self) -> plan.Request {
@@ -196,12 +181,7 @@ fn recover_motif(file: cli.FileOrDash, options: RecoverOptions) {
   refuse_overwrite(file, options.out)
   found = recover.recover(artwork, if options.swatch { :swatch } else { :cylinder })
   output = Output { file: options.out, format: options.format }
-  output.write(
-    found.motif.width,
-    1,
-    found.motif.height,
-    (y, edit row) => found.motif.row(y).unpack(0, edit row),
-  )
+  output.write((format, add) => { _ = formats.encode_grid(format, found.motif, add) })
   io.print_error(report.recovered(found, artwork))
 }
 

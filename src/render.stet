@@ -7,6 +7,7 @@ import ./kernels
 import ./layout {
   Layout, Point, Position, continues_across_the_join, repeats_downward, shows_the_first_repeat,
 }
+import ./sequences { copies, copies_cycle }
 
 // The color that the pattern has at (x, y). This is what build has to write.
 pub spec fn color_at(motif: Grid, layout: Layout, x: Int, y: Int) -> u8 {
@@ -20,6 +21,30 @@ spec fn color_of(source: Point?, motif: Grid, layout: Layout) -> u8 {
     motif.rows()[point.y][point.x]
   } else {
     layout.ground
+  }
+}
+
+pub spec fn pattern_row(motif: Grid, layout: Layout, y: Int, width: Int) -> [u8] {
+  range_list(0, width).map(x => color_at(motif, layout, x, y))
+}
+
+// So it's enough to draw one repeat of a row, and copy that.
+pub proof fn rows_are_whole_repeats(motif: Grid, layout: Layout, y: Position, repeats: Length) {
+  spec width = layout.repeat_width()
+
+  require width * repeats <= max_length
+
+  claim pattern_row(motif, layout, y, width * repeats)
+    == copies(pattern_row(motif, layout, y, width), repeats)
+
+  copies_cycle(pattern_row(motif, layout, y, width), repeats)
+  prove every x in 0..width * repeats {
+    color_at(motif, layout, x, y) == color_at(motif, layout, x % width, y)
+  } by {
+    if x >= width {
+      prove layout.closes(x - x % width)
+      colors_cross_the_join(motif, layout, x - x % width, x % width, y)
+    }
   }
 }
 

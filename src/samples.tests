@@ -17,15 +17,7 @@ pub fn as_bitmap(artwork: Grid) -> Bitmap {
 
 pub fn encoded(artwork: Grid, format: Format) -> List<u8> {
   var file = List<u8>()
-  formats.encode(
-    format,
-    artwork.width,
-    1,
-    artwork.height,
-    (y, edit row) => artwork.row(y).unpack(0, edit row),
-    piece => file.extend(piece),
-  )
-
+  _ = formats.encode_grid(format, artwork, piece => file.extend(piece))
   file
 }
 
