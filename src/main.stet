@@ -9,7 +9,7 @@ import ./input
 import ./layout { Layout, Position }
 import ./pgm
 import ./plan
-import ./recover
+import ./recover { Recovery }
 import ./report
 import ./text_grid
 
@@ -22,11 +22,12 @@ const touching = SpacingRange { low: 0, high: 0 }
 // 2/5-drop, brick, mirror, mirror-rows, mirror-both, half-drop-mirror, half-turn, half-drop-turn
 // and quarter-turn. All lengths are in pixels.
 type Command =
-  | build(motif: cli.FileOrDash, BuildOptions)        // cover the cylinder with a motif
-  | spacings(motif: cli.FileOrDash, SpacingsOptions)  // list the spacings that close
-  | recover(artwork: cli.FileOrDash, RecoverOptions)  // find the motif of finished artwork
+  | build(motif: cli.FileOrDash, BuildOptions<cli.File>)  // cover the cylinder with a motif
+  | spacings(motif: cli.FileOrDash, SpacingsOptions)      // list the spacings that close
+  | recover(artwork: cli.FileOrDash, RecoverOptions)      // find the motif of finished artwork
 
-data BuildOptions {
+// `Out` is Text when recover reads back the options that it prints, which name no file.
+data BuildOptions<Out> {
   circumference: Length,                // the distance around the cylinder
   arrangement: Arrangement = straight,  // one of those that `fabric --help` lists
   spacing: SpacingRange = touching,     // the gaps allowed, of which the least that closes is used
@@ -35,7 +36,7 @@ data BuildOptions {
   start_x: Position = 0,                // where the first copy's left edge is
   start_y: Position = 0,                // where the first copy's top edge is
   height: Length?,                      // the rows to write, or else one repeat
-  out: cli.File?,                       // where to write, or else standard output
+  out: Out?,                            // where to write, or else standard output
   format: Format?,                      // text, unless the file's name ends in .pgm
 }
 
@@ -53,7 +54,7 @@ data RecoverOptions {
 
 Command is cli.Cli
 
-BuildOptions is cli.Cli {
+BuildOptions<Out: cli.Cli> is cli.Cli {
   circumference as "-c --circumference N",
   arrangement as "-a --arrangement NAME",
   spacing as "-s --spacing MIN..MAX",
@@ -144,7 +145,7 @@ fn BuildOptions.request(self) -> plan.Request {
   }
 }
 
-fn build(file: cli.FileOrDash, options: BuildOptions) {
+fn build(file: cli.FileOrDash, options: BuildOptions<cli.File>) {
   motif = read_grid(file)
   refuse_overwrite(file, options.out)
   request = options.request()
@@ -180,9 +181,24 @@ fn recover_motif(file: cli.FileOrDash, options: RecoverOptions) {
   artwork = read_grid(file)
   refuse_overwrite(file, options.out)
   found = recover.recover(artwork, if options.swatch { :swatch } else { :cylinder })
+  rebuild = report.rebuild_options(found.layout, artwork)
+  if not rebuilds(rebuild, found, artwork) {
+    panic("the printed command doesn't rebuild the artwork")
+  }
+
   output = Output { file: options.out, format: options.format }
   output.write((format, add) => { _ = formats.encode_grid(format, found.motif, add) })
-  io.print_error(report.recovered(found, artwork))
+  io.print_error(report.recovered(found, artwork, rebuild))
+}
+
+// Reads these options as build would, and returns true if they give the recovered layout, on the
+// least cylinder that holds the artwork.
+fn rebuilds(typed: Str, found: Recovery, artwork: Grid) -> Bool {
+  options = cli.parse<BuildOptions<Text>>("fabric", typed.words().list()) catch _ { return false }
+  layout = plan.choose_layout(found.motif, options.request()) catch _ { return false }
+  layout == found.layout
+    and options.height == artwork.height
+    and 0 <= options.circumference - artwork.width < layout.repeat_width()
 }
 
 fn run(command: Command) {

@@ -1,6 +1,8 @@
 // These tests run the real main on a simulated machine.
 import server/scenarios { CommandResult, check_all_or_nothing, read_file, run_command, write_file }
-import ./model { Job, Start }
+import ./layout { Axis }
+import ./model { Gap, Job, Start, printed }
+import ./samples { named, noise, with_strays }
 
 fn with_tool(scene: fn()) {
   files = [("sprig", "1 2 3\n4 5 6\n"), ("torn", "1 2 3\n4 5\n")]
@@ -181,6 +183,53 @@ test "the command that recover prints rebuilds the artwork" (job: Job, extra_row
   with_tool(() => {
     expect rebuilt(run_command("recover - -o motif", input: artwork)) == artwork
   })
+}
+
+test "the command that's printed for a swatch rebuilds it, at the left of a cylinder" (
+  job: Job,
+  cut: Start,
+  strays: Gap,
+) with scenarios {
+  cloth = with_strays(job.artwork(2 * job.layout().repeat_height()), strays / 2, job.seed)
+  swatch = cloth.window(cut % cloth.width, 0, cloth.width - cut % cloth.width, cloth.height)
+  with_tool(() => {
+    cylinder = rebuilt(run_command("recover - --swatch -o motif", input: as_text(swatch)))
+    expect cylinder.lines().map(line => line.words().list().first_items(swatch.width).join(" "))
+      == as_text(swatch).lines().map(line => "{line}")
+  })
+}
+
+test "any layout's options read back as that layout" (job: Job) {
+  found = Recovery { motif: job.motif(), layout: job.layout() }
+  artwork = job.artwork(3)
+  expect rebuilds(report.rebuild_options(found.layout, artwork), found, artwork)
+}
+
+test "the check of the printed command notices any option that's wrong or left out" {
+  layout = Layout {
+    arrangement: named("half-drop"),
+    across: Axis { size: 3, spacing: 2, start: 1 },
+    down: Axis { size: 2, spacing: 4, start: 2 },
+    ground: 9,
+  }
+
+  found = Recovery { motif: noise(3, 2, 256, 1), layout }
+  artwork = printed(found.motif, layout, 20, 9)
+  typed = "-c 20 --height 9 -a half-drop -s 2 --row-spacing 4 --ground 9 --start-x 1 --start-y 2"
+  expect rebuilds(typed, found, artwork)
+  for option in typed.words().list().chunks(2) {
+    expect not rebuilds(typed.replace(option.join(" "), ""), found, artwork)
+  }
+
+  for (right, wrong) in [
+    ("-c 20", "-c 10"),
+    ("-c 20", "-c 30"),
+    ("height 9", "height 8"),
+    ("drop", "turn"),
+    ("ground", "color"),
+  ] {
+    expect not rebuilds(typed.replace(right, wrong), found, artwork)
+  }
 }
 
 test "bad input exits with 2" with scenarios {

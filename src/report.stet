@@ -60,14 +60,14 @@ pub fn built(layout: Layout, circumference: Length, height: Length) -> Text {
   "{layout.arrangement}, {columns.with_noun("column")}, {spacings}, {circumference} x {height} pixels"
 }
 
-pub fn recovered(found: Recovery, artwork: Grid) -> Text {
+pub fn recovered(found: Recovery, artwork: Grid, rebuild: Str) -> Text {
   layout = found.layout
   motif = "{layout.across.size} x {layout.down.size}"
   repeat = "{layout.repeat_width()} x {layout.repeat_height()}"
   circumference = artwork.width.round_up(layout.repeat_width())
   var lines: List<Text> = [
     "{layout.arrangement}, motif {motif}, repeat {repeat}",
-    "to rebuild: fabric build MOTIF {build_options(layout, circumference, artwork.height)}",
+    "to rebuild: fabric build MOTIF {rebuild}",
   ]
 
   if circumference != artwork.width {
@@ -83,9 +83,10 @@ pub fn recovered(found: Recovery, artwork: Grid) -> Text {
   lines.join("\n")
 }
 
-// Leaves out the options whose defaults are right.
-fn build_options(layout: Layout, circumference: Int, height: Length) -> Text {
-  var options = "-c {circumference} --height {height} -a {layout.arrangement}"
+// Returns build's options for this layout, apart from those whose defaults are right.
+pub fn rebuild_options(layout: Layout, artwork: Grid) -> Text {
+  circumference = artwork.width.round_up(layout.repeat_width())
+  var options = "-c {circumference} --height {artwork.height} -a {layout.arrangement}"
   if layout.across.spacing != 0 { options += " -s {layout.across.spacing}" }
   if layout.down.spacing != layout.across.spacing {
     options += " --row-spacing {layout.down.spacing}"
