@@ -39,5 +39,6 @@
 - In a text grid, blank lines and anything after a `#` are skipped. An empty cell between commas is
   refused.
 - A PGM's gray levels are taken as color numbers, unscaled, and its maximum is written as 255.
-- No length can be over 1,000,000,000 pixels, so that areas fit in 64 bits.
+- No length can be over 1,000,000,000 pixels, so that areas fit in 64 bits. So a swatch comes back
+  at its full width if whole repeats would need a longer cylinder than that to rebuild it.
 - `--out` can't name the input file, and replaces an old file only once the new one is complete.

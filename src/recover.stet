@@ -1,6 +1,6 @@
 // Recovers the motif and its layout from finished artwork.
 import ./fitting
-import ./grid { Grid, Length }
+import ./grid { Grid, Length, max_length }
 import ./layout { Layout }
 import ./periods
 import ./render
@@ -32,7 +32,7 @@ pub fn recover(artwork: Grid, source: Source = :cylinder) -> Recovery {
   column_period = periods.column_period(artwork)
   widths = match source {
     :cylinder => [periods.whole_period(artwork.width, column_period)].list()
-    :swatch => likely_periods(artwork.width, column_period)
+    :swatch => swatch_periods(artwork.width, column_period)
   }
 
   var best: Recovery? = none
@@ -62,6 +62,13 @@ pub fn recover(artwork: Grid, source: Source = :cylinder) -> Recovery {
 fn likely_periods(length: Length, least_period: Length) -> List<Length> {
   whole = periods.whole_period(length, least_period)
   if whole == least_period { [whole] } else { [least_period, whole] }
+}
+
+// A swatch is rebuilt on a cylinder of whole repeats, so that has to be one that build accepts.
+fn swatch_periods(width: Length, least_period: Length) -> List<Length> {
+  claim result.size > 0 and every period in result { width.round_up(period) <= max_length }
+
+  likely_periods(width, least_period).filter(period => width.round_up(period) <= max_length)
 }
 
 // Replaces `best` if this repeat has a better layout.

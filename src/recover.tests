@@ -99,6 +99,12 @@ test "a swatch of exactly one repeat shows the smallest too" (job: Job) {
   expect recover(swatch, :swatch).layout.area_per_copy() <= layout.area_per_copy()
 }
 
+test "a swatch isn't given a repeat that needs a longer cylinder than build accepts" {
+  expect swatch_periods(max_length, 3) == [max_length]
+  expect swatch_periods(max_length - 2, 3) == [3, max_length - 2]
+  expect swatch_periods(max_length, 4) == [4]
+}
+
 fn compare_with_plain(artwork: Grid) {
   bitmap = as_bitmap(artwork)
   for (found, expected) in [
