@@ -41,4 +41,5 @@
 - A PGM's gray levels are taken as color numbers, unscaled, and its maximum is written as 255.
 - No length can be over 1,000,000,000 pixels, so that areas fit in 64 bits. So a swatch comes back
   at its full width if whole repeats would need a longer cylinder than that to rebuild it.
-- `--out` can't name the input file, and replaces an old file only once the new one is complete.
+- `--out` can't name the input file, even one that's read by `- < FILE`. It replaces an old file
+  only once the new one is complete.

@@ -14,7 +14,7 @@ test "a file of several batches reads back the same" {
   })
 
   Fs.files["art"] = file
-  expect pieces > 1 and input.read_grid("art") == original
+  expect pieces > 1 and input.read_grid(input.open("art")) == original
 }
 
 fn plain_file(format: Format, repeat: Grid, repeats: Length) -> List<u8> {

@@ -8,10 +8,14 @@ import ./text_grid
 // What follows a file's header.
 type Body = text | pgm(pgm.Header)
 
-// Reads standard input if there's no path. A large file is cut into bands of whole rows, of about
+// Opens standard input if there's no path. Returns none if that isn't redirected from a file.
+pub fn open(path: Path?) -> io.File? {
+  if path is some(name) { io.open(name) } else { io.open_stdin() }
+}
+
+// Reads standard input if there's no file. A large file is cut into bands of whole rows, of about
 // `band_bytes` each, which are read on all cores.
-pub fn read_grid(path: Path?, band_bytes: Size = 1 << 20) -> Grid {
-  opened = if path is some(name) { io.open(name) } else { io.open_stdin() }
+pub fn read_grid(opened: io.File?, band_bytes: Size = 1 << 20) -> Grid {
   var reader = if opened is some(file) { file.reader() } else { io.stdin() }
   body = read_header(edit reader)
   if opened is some(file) and reader.size() is some(end) and end - reader.position() > band_bytes {

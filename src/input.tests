@@ -10,7 +10,7 @@ with Fs, Disk, FileInfo, FileControl = FakeDisk.new(), Stdin = FakeStdin.new("")
 // The grid that's read, or else the complaint, has to be the plain version's.
 fn compare_with_plain(file: [u8], band_bytes: Size) {
   Fs.files["art"] = copy file
-  found = "{as_bitmap(read_grid("art", band_bytes)).described()}" catch e { "{e}" }
+  found = "{as_bitmap(read_grid(open("art"), band_bytes)).described()}" catch e { "{e}" }
   expected = {
     bitmap = if file.starts_with("P") { plain_pgm.parse(copy file) } else { plain_text.parse(file) }
     bitmap.described()
@@ -58,7 +58,7 @@ test "in whatever order the bands are read, and whichever reads fail, no grid is
   original = shapes(40, 12, 3)
   Fs.files["art"] = encoded(original, each(Format.all))
   simulate(() => {
-    found = read_grid("art", 100) catch io.Error(_) { return }
+    found = read_grid(open("art"), 100) catch io.Error(_) { return }
     expect found == original
   })
 }

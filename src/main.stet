@@ -78,8 +78,12 @@ table Trouble | exit_code: u8 {
 
 data Failure { trouble: Trouble, message: Text }
 
-fn read_grid(file: cli.FileOrDash) -> Grid {
-  input.read_grid(file.path()) catch e {
+// `out` may not be the file that's read, which may be the planner's only copy.
+fn read_grid(file: cli.FileOrDash, out: cli.File?) -> Grid {
+  (grid, is_output) = {
+    opened = input.open(file.path())
+    (input.read_grid(opened), is_named(opened, out))
+  } catch e {
     message = match e {
       io.Error(cause) => cause.unquoted()
       pgm.PgmError(cause) => "{file.text()}: {cause}"
@@ -88,23 +92,24 @@ fn read_grid(file: cli.FileOrDash) -> Grid {
 
     fail Failure { trouble: :bad_input, message }
   }
+
+  if is_output {
+    fail Failure { trouble: :bad_input, message: "--out names the input file" }
+  }
+
+  grid
+}
+
+fn is_named(opened: io.File?, name: cli.File?) -> Bool {
+  opened is some(file)
+    and name is some(given)
+    and io.stat(given.path()) is some(found)
+    and found.is_same_file(file.stat())
 }
 
 fn print(text: Str) {
   io.write_stdout(text) catch e {
     fail Failure { trouble: :lost_output, message: e.unquoted() }
-  }
-}
-
-// An output may not replace the input, which may be the planner's only copy.
-fn refuse_overwrite(input: cli.FileOrDash, out: cli.File?) {
-  (some(from), some(to)) = (input.path(), out) else return
-  is_input = io.is_same_file(from, to.path()) catch e {
-    fail Failure { trouble: :bad_input, message: e.unquoted() }
-  }
-
-  if is_input {
-    fail Failure { trouble: :bad_input, message: "--out names the input file" }
   }
 }
 
@@ -146,8 +151,7 @@ fn BuildOptions.request(self) -> plan.Request {
 }
 
 fn build(file: cli.FileOrDash, options: BuildOptions<cli.File>) {
-  motif = read_grid(file)
-  refuse_overwrite(file, options.out)
+  motif = read_grid(file, options.out)
   request = options.request()
   layout = plan.choose_layout(motif, request) catch refusal {
     trouble: Trouble = if refusal is :nothing_closes { :no_answer } else { :bad_input }
@@ -166,7 +170,7 @@ fn build(file: cli.FileOrDash, options: BuildOptions<cli.File>) {
 }
 
 fn list_spacings(file: cli.FileOrDash, options: SpacingsOptions) {
-  design = plan.design_for(read_grid(file), options.arrangement)
+  design = plan.design_for(read_grid(file, none), options.arrangement)
   allowed = options.spacing else SpacingRange { low: 0, high: max_length }
   spacings = design.closing_spacings(allowed, options.circumference)
   if spacings.is_empty() {
@@ -178,8 +182,7 @@ fn list_spacings(file: cli.FileOrDash, options: SpacingsOptions) {
 }
 
 fn recover_motif(file: cli.FileOrDash, options: RecoverOptions) {
-  artwork = read_grid(file)
-  refuse_overwrite(file, options.out)
+  artwork = read_grid(file, options.out)
   found = recover.recover(artwork, if options.swatch { :swatch } else { :cylinder })
   rebuild = report.rebuild_options(found.layout, artwork)
   if not rebuilds(rebuild, found, artwork) {

@@ -89,7 +89,7 @@ test "a build that fails leaves the files alone" with scenarios {
 test "after a crash or a disk fault, the output is the old one or the new one" with scenarios {
   with_tool(() => {
     write_file("cloth", "old")
-    check_all_or_nothing("build sprig -c 6 -o cloth")
+    check_all_or_nothing(each("build sprig -c 6 -o cloth", "recover sprig -o cloth"))
   })
 }
 

@@ -1,0 +1,27 @@
+#!/bin/sh
+# --out never replaces the input, however that's named. The simulated machine has no `< FILE`.
+set -e
+echo "1 2 1 2" > art
+cp art original
+ln art hard
+ln -s art soft
+
+refused() {
+  code=0
+  "$PROGRAM" "$@" < art 2> message || code=$?
+  [ "$code" = 2 ] && grep -q "names the input file" message && cmp art original || {
+    echo "not refused: $*"
+    exit 1
+  }
+}
+
+for out in art hard soft; do
+  for input in art -; do
+    refused recover "$input" -o "$out"
+    refused build "$input" -c 8 -o "$out"
+  done
+done
+
+# Any other file can still be replaced.
+"$PROGRAM" build - -c 8 -o original < art
+[ "$(cat original)" = "1 2 1 2 1 2 1 2" ]
