@@ -10,8 +10,13 @@ import ./layout { Layout, Position }
 import ./pgm
 import ./plan
 import ./recover { Recovery }
+import ./render
 import ./report
 import ./text_grid
+
+// The only way to change a file is a save that's all or nothing.
+claim never uses files except [files.read, io.save_or_print]
+claim never uses io.save_or_print except [Output.write]
 
 const straight = Arrangement { style: :straight }
 const touching = SpacingRange { low: 0, high: 0 }
@@ -151,6 +156,20 @@ fn BuildOptions.request(self) -> plan.Request {
 }
 
 fn build(file: cli.FileOrDash, options: BuildOptions<cli.File>) {
+  // What's encoded is the motif that was read, in the layout that was chosen for these options.
+  claim before formats.encode_cylinder(_, padded, layout, circumference, height, _) {
+    circumference == options.circumference
+      and height == (options.height else layout.repeat_height())
+      and any plan.choose_layout(motif, request) returned chosen {
+        chosen == layout
+          and request == options.request()
+          and read_grid(file, options.out) returned motif
+          and padded.rows() == motif.centered(layout.across.size, layout.down.size, layout.ground)
+      }
+  }
+
+  claim if succeeds { Output.write returned _ } else { Output.write never returned _ }
+
   motif = read_grid(file, options.out)
   request = options.request()
   layout = plan.choose_layout(motif, request) catch refusal {
@@ -182,6 +201,21 @@ fn list_spacings(file: cli.FileOrDash, options: SpacingsOptions) {
 }
 
 fn recover_motif(file: cli.FileOrDash, options: RecoverOptions) {
+  // The motif that's encoded rebuilds the artwork that was read, by the command that's printed.
+  claim before formats.encode_grid(_, motif, _) {
+    any rebuilds(_, found, artwork) returned true {
+      found.motif == motif
+        and read_grid(file, options.out) returned artwork
+        and render.shows_pattern(artwork, artwork.height, motif, found.layout)
+    }
+  }
+
+  claim before report.recovered(found, artwork, typed) {
+    rebuilds(typed, found, artwork) returned true
+  }
+
+  claim if succeeds { Output.write returned _ } else { Output.write never returned _ }
+
   artwork = read_grid(file, options.out)
   found = recover.recover(artwork, if options.swatch { :swatch } else { :cylinder })
   rebuild = report.rebuild_options(found.layout, artwork)
