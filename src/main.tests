@@ -1,8 +1,10 @@
 // These tests run the real main on a simulated machine.
-import server/scenarios { CommandResult, check_all_or_nothing, read_file, run_command, write_file }
+import server/scenarios {
+  CommandResult, check_all_or_nothing, read_file, read_file_bytes, run_command, write_file,
+}
 import ./layout { Axis }
-import ./model { Gap, Job, Start, printed }
-import ./samples { named, noise, with_strays }
+import ./model { Gap, Job, Kind, Start, printed }
+import ./samples { named, noise, pixels_of, with_strays }
 
 fn with_tool(scene: fn()) {
   files = [("sprig", "1 2 3\n4 5 6\n"), ("torn", "1 2 3\n4 5\n")]
@@ -168,6 +170,72 @@ fn as_text(artwork: Grid) -> Text {
       y => artwork.row(y).pixels().map(color => "{color}").join(" ") + "\n",
     )
     .join("")
+}
+
+// The proofs begin at the options as they're read, so this starts from what's typed.
+test "build writes what the model prints" (job: Job, extra_rows: Start, format: Format)
+    with scenarios {
+  (across, down) = (job.layout().across, job.layout().down)
+  options = [
+    "-a {job.kind.title} -c {job.circumference()} --height {1 + extra_rows} --format {format.name}",
+    "-s {across.spacing} --row-spacing {down.spacing} --ground {job.ground}",
+    "--start-x {job.start_x} --start-y {job.start_y}",
+  ].join(" ")
+  artwork = job.artwork(1 + extra_rows)
+  expected = match format {
+    :text => as_text(artwork).into_bytes()
+    :pgm => concat(["P5\n{artwork.width} {artwork.height}\n255\n", pixels_of(artwork)])
+  }
+
+  with_tool(() => {
+    expect run_command("build - {options} -o cloth", input: as_text(job.motif())).exit_code == 0
+    expect read_file_bytes("cloth") == expected
+  })
+}
+
+// For the sprig, which is three pixels wide.
+fn model_closes(kind: Kind, spacing: Int, circumference: Int) -> Bool {
+  pitch = 3 + spacing
+  circumference % (kind.columns * pitch) == 0 and (kind is not :brick or pitch % 2 == 0)
+}
+
+// Tries these circumferences in order.
+fn first_that_closes(kind: Kind, spacings: [Int], circumferences: [Int]) -> Text {
+  for circumference in circumferences {
+    if spacings.first_where(spacing => model_closes(kind, spacing, circumference))
+        is some(spacing) {
+      return "{circumference}, with spacing {spacing}"
+    }
+  }
+
+  "none"
+}
+
+test "the spacings and circumferences that are reported are those that trying them all finds" (
+  kind: Kind,
+  low: Gap,
+  more: Gap,
+  extra: u8,
+) with scenarios {
+  circumference = 1 + Int(extra)
+  allowed = List.filled_by(more + 1, i => low + i)
+  closing = allowed.filter(spacing => model_closes(kind, spacing, circumference))
+  smaller =
+    first_that_closes(kind, allowed, List.filled_by(circumference - 1, i => circumference - 1 - i))
+  larger = first_that_closes(kind, allowed, List.filled_by(50, i => circumference + 1 + i))
+  options = "sprig -a {kind.title} -c {circumference} -s {low}..{low + more}"
+  with_tool(() => {
+    (listed, built) = (run_command("spacings {options}"), run_command("build {options}"))
+    if closing.first() is some(tightest) {
+      expect listed.stdout.lines()[1..].map(line => line.words().list().join(" "))
+        == closing.map(gap => "{gap} {circumference / (3 + gap)} {kind.columns * (3 + gap)}")
+      expect built.exit_code == 0 and built.stderr.contains(", spacing {tightest},")
+    } else {
+      expect listed.exit_code == 1 and built == listed
+      expect listed.stderr.lines()[1] == "nearest smaller circumference: {smaller}"
+      expect listed.stderr.lines()[2] == "nearest larger circumference: {larger}"
+    }
+  })
 }
 
 // Runs the command that recover printed, on the file "motif".
