@@ -124,8 +124,6 @@ fn Encoder.add_row<E>(
       size = text_grid.spell(pixels, edit @text)
       proof {
         text_grid.spelling_copies(repeat, drawn)
-        text_grid.spelling_copies(repeat, repeats)
-        prove spelled(repeat).size > 0 by { prove repeat == repeat[..1] + repeat[1..] }
         prove size / drawn == spelled(repeat).size
         cycling_copies(spelled(repeat), drawn, repeats)
       }
@@ -134,8 +132,6 @@ fn Encoder.add_row<E>(
       @batch.bytes[@batch.bytes.size - 1] = '\n'
     }
   }
-
-  proof unfold line_for(@format, copies(repeat, repeats))
 }
 
 const batch_bytes = 1 << 18
@@ -168,13 +164,9 @@ inline fn Batch.append_copies<E>(edit self, piece: [u8], size: Size, add: fn([u8
   var missing = size, at: Size = 0
   while missing > 0 {
     invariant 0 <= missing <= size and at == (size - missing) % piece.size
-    invariant @all() == (old self).all() + cycled(piece, size - missing)
 
     if @bytes.size == batch_bytes { @pass_on(add) }
     part = piece[at..].first_items(min(missing, batch_bytes - @bytes.size))
-    spec done = size - missing
-    prove every k in 0..part.size { (done + k) % piece.size == at + k }
-    prove cycled(piece, done + part.size) == cycled(piece, done) + part
     @bytes.extend(part)
     missing -= part.size
     at = if at + part.size == piece.size { 0 } else { at + part.size }

@@ -150,7 +150,6 @@ pub fn Builder.add_rows(edit self, band: Grid) {
 
   var ids = List<u32>()
   for id, hash in band.lines.hashes {
-    invariant @width == old @width and @line_ids == old @line_ids and @rows() == (old self).rows()
     invariant ids.size == id
       and every done in 0..id { @lines.all().get(ids[done]) == band.lines.all()[done] }
 
@@ -480,7 +479,6 @@ fn Grid.padded_band(
 
     edit middle = row[left..left + @width]
     if 0 <= y - top < @height { @row(y - top).unpack(0, edit middle) } else { middle.fill(ground) }
-    prove row == rows[y]
     band.add_row(row)
   }
 

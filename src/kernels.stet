@@ -88,7 +88,6 @@ pub simd fn transpose(from: [u8], width: Length, height: Length, edit to: [u8]) 
     invariant are_moved(from, to, width, height, width, band)
 
     for left in 0..width by tile_side {
-      invariant are_moved(from, to, width, height, width, band)
       invariant are_moved(from, to, width, height, left, band + band_height)
 
       x = min(left, width - tile_side)
@@ -106,7 +105,6 @@ pub simd fn transpose(from: [u8], width: Length, height: Length, edit to: [u8]) 
     every x in 0..width { to[x * height + y] == from[y * width + x] }
   } by {
     prove is_moved(from, to, width, height, x, y)
-    unfold is_moved(from, to, width, height, x, y)
   }
 }
 
@@ -125,22 +123,6 @@ inline fn move_tile(
       if (left <= x < left + tile_side and top <= y < top + tile_side)
           or is_moved(from, old to, width, height, x, y) {
         is_moved(from, to, width, height, x, y)
-      }
-    }
-  } by {
-    unfold is_moved(from, to, width, height, x, y)
-    unfold is_moved(from, old to, width, height, x, y)
-    prove x * height + y < to.size and y * width + x < from.size
-    at = (x - left) * height + (y - top)
-    prove x * height + y == left * height + top + at
-    if left <= x < left + tile_side and top <= y < top + tile_side {
-      prove at / height == x - left and at % height == y - top
-      prove y * width + x == top * width + left + (y - top) * width + (x - left)
-    } else if at >= 0 {
-      if y >= top {
-        prove at / height == x - left and at % height == y - top
-      } else {
-        prove at / height == x - left - 1 and at % height == height + y - top
       }
     }
   }
@@ -214,22 +196,6 @@ inline fn store_tile(tile: Tile, edit pixels: [u8], stride: Length) {
   claim is_stored(tile, old pixels, pixels, stride, tile_side)
 
   for row in 0..tile_side {
-    invariant is_stored(tile, old pixels, pixels, stride, row)
-
-    spec before = pixels
     for k in 0..tile_side { pixels[row * stride + k] = tile[row][k] }
-    prove every at in 0..pixels.size {
-      pixels[at]
-        == if row * stride <= at < row * stride + tile_side {
-          tile[row][at - row * stride]
-        } else {
-          before[at]
-        }
-    }
-
-    prove every at in 0..pixels.size {
-      (row * stride <= at < row * stride + tile_side)
-        == (at / stride == row and at % stride < tile_side)
-    }
   }
 }

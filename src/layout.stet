@@ -107,7 +107,6 @@ pub proof fn shows_the_first_repeat(layout: Layout, x: Position, y: Position) {
   repeats = (x - start).floor_div(layout.repeat_width())
   columns = repeats * layout.arrangement.columns()
   column = at / pitch
-  prove x - start == at + columns * pitch
   adding_a_multiple(at, columns, pitch)
   columns_come_round(layout, column, repeats, layout.place(x, y).row)
   prove layout.place(x, y).column == column + columns and layout.place(x, y).inside.x == at % pitch
@@ -122,8 +121,6 @@ proof fn columns_come_round(layout: Layout, column: Int, repeats: Int, row: Int)
 
   claim moved.floor_mod(parts) == column.floor_mod(parts)
   claim layout.arrangement.pose(moved, row) == layout.arrangement.pose(column, row)
-
-  adding_a_multiple(column, repeats, layout.arrangement.columns())
 }
 
 // Going once around a cylinder that closes leads back to the same pixel of the motif.

@@ -112,6 +112,7 @@ pub simd fn pack(row: [u8], edit scratch: [u8]) -> Size? {
   if max_size == 0 { return none }
   var size: Size = 0
   for left in 0..row.size by block {
+    // The scratch space has the runs that end before this block.
     invariant size <= max_size and holds(scratch, size, runs_before(row, min(left, row.size)))
 
     var ends = run_ends(row[left..])
@@ -124,19 +125,12 @@ pub simd fn pack(row: [u8], edit scratch: [u8]) -> Size? {
       }
 
       x = left + masks.first_set_bit(ends)
-      prove every between in done..x { not ends_run(row, between) } by {
-        prove not has_bit(ends, between - left)
-      }
 
       proof no_run_ends(row, done, x)
       store_run(Run { end: x + 1, color: row[x] }, size, edit scratch)
       size += run_bytes
       ends = masks.clear_first_set_bit(ends)
       spec done = x + 1
-    }
-
-    prove every between in done..block_end { not ends_run(row, between) } by {
-      prove not has_bit(ends, between - left)
     }
 
     proof no_run_ends(row, done, block_end)
@@ -169,8 +163,6 @@ inline fn run_ends(pixels: [u8]) -> u64 {
 
   var ends: u64 = 0
   for k in 0..pixels.size {
-    invariant every i in 0..block { has_bit(ends, i) == (i < k and ends_run(pixels, i)) }
-
     if k + 1 == pixels.size or pixels[k] != pixels[k + 1] { ends |= u64(1) << k }
   }
 
@@ -196,7 +188,6 @@ fn Line.run_index_at(self, x: Int) -> Size {
   proof runs_cover_the_row(@bytes, @colors())
   var first: Size = 0, count = @run_count()
   while count > 1 {
-    invariant count > 0 and first + count <= runs.size
     invariant start_of(runs, first) <= x < start_of(runs, first + count)
 
     half = count / 2
@@ -240,7 +231,6 @@ pub simd fn Line.unpack(self, left: Size, edit out: [u8]) {
 
     // Whole vectors are quickest, and the next run paints over what they spill.
     spec start = done
-    prove every x in start..end { @colors()[left + x] == run.color }
     while done < end and done + brush <= out.size {
       invariant start <= done <= out.size
         and every x in 0..min(done, end) { out[x] == @colors()[left + x] }
@@ -285,6 +275,9 @@ pub fn Line.pack_part(self, left: Size, width: Length, edit scratch: [u8]) -> Si
   var index = @run_index_at(left), shift = -left, size: Size = 0, end = 0
   while end < width {
     invariant 0 <= end <= width and size <= max_runs_size(width)
+
+    // The last run is stored as if it ended here, and is taken back if the row's first goes on with
+    // it.
     invariant if end == 0 {
       size == 0
     } else {

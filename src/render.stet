@@ -60,8 +60,6 @@ pub proof fn colors_cross_the_join(
   claim color_at(motif, layout, x + circumference, y) == color_at(motif, layout, x, y)
 
   continues_across_the_join(layout, circumference, x, y)
-  unfold color_at(motif, layout, x + circumference, y)
-  unfold color_at(motif, layout, x, y)
 }
 
 pub type Renderer {
@@ -118,7 +116,6 @@ pub fn Renderer.fill_row(self, y: Position, edit unrotated: [u8], edit out: [u8]
       if at / pitch == column { color == @unrotated_color(at, y) } else { color == before[at] }
     } by {
       prove (at / pitch == column) == (left <= at < left + pitch)
-      prove if at / pitch == column { at % pitch == at - left }
     }
   }
 
@@ -151,7 +148,6 @@ proof fn draws_the_pattern(renderer: Renderer, x: Position, y: Position) {
   spec at = (x - renderer.rotation(y)).floor_mod(layout.repeat_width())
   claim color_at(renderer.motif, layout, x, y) == renderer.unrotated_color(at, y)
 
-  unfold color_at(renderer.motif, layout, x, y)
   shows_the_first_repeat(layout, x, y)
   start = layout.row_start((y - layout.down.start).floor_div(layout.down.pitch()))
   prove at == (x - start).floor_mod(layout.repeat_width())
@@ -229,11 +225,9 @@ fn repeat_start(edit row: [u8], width: Size) {
   var done = width
   while done < row.size {
     invariant width <= done <= row.size and (done == row.size or done % width == 0)
-    invariant every x in 0..done { row[x] == (old row)[x % width] }
 
     count = min(done, row.size - done)
     row.copy_items(0, done, count)
-    prove every x in done..done + count { (x - done) % width == x % width }
     done += count
   }
 }
@@ -261,11 +255,11 @@ pub fn first_mismatch(motif: Grid, layout: Layout, artwork: Grid) -> Point? {
 
   renderer = Renderer(motif, layout)
   first_rows = artwork.first_rows()
+
+  // This is `bands.first_found` written out, since each band's proof rests on those above it.
   step = bands.height_for(artwork.width)
   var first: Size = 0
   while first < artwork.height {
-    invariant shows_pattern(artwork, first, motif, layout)
-
     results = parallel.filled_by(bands.round_size(first, step, artwork.height), band => {
       top = first + band * step
       renderer.first_mismatch_in(artwork, first_rows, top, min(top + step, artwork.height))
@@ -301,7 +295,7 @@ fn Renderer.first_mismatch_in(
   var built = List.filled(artwork.width, u8(0)), row = List.filled(artwork.width, u8(0))
   var unrotated = @blank_repeat()
   for y in top..end {
-    invariant @has_blank_gaps(unrotated)
+    // The rows above are right, which is why one of them can stand for this one.
     invariant if is_right_above { shows_pattern(artwork, y, @motif, @layout) }
 
     // An earlier row stands for this one if they're the same, both in the artwork and as drawn.
@@ -312,8 +306,6 @@ fn Renderer.first_mismatch_in(
         color_at(@motif, @layout, x, y) == color_at(@motif, @layout, x, above)
       } by {
         repeats_downward(@layout, x, y)
-        unfold color_at(@motif, @layout, x, y)
-        unfold color_at(@motif, @layout, x, above)
       }
 
       continue

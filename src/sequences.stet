@@ -18,11 +18,7 @@ pub proof fn copies_cycle(unit: [u8], count: Int) {
   require unit.size > 0, count >= 0
   claim copies(unit, count) == cycled(unit, unit.size * count)
 
-  if count > 0 {
-    copies_cycle(unit, count - 1)
-    start = unit.size * (count - 1)
-    prove every at in start..start + unit.size { at % unit.size == at - start }
-  }
+  if count > 0 { copies_cycle(unit, count - 1) }
 }
 
 // Going round a few copies is the same as going round one.

@@ -226,7 +226,6 @@ pub simd fn spell(pixels: [u8], edit out: List<u8>) -> Size {
       for done, color in colors {
         invariant end <= out.size and out[..end] == spelled(pixels[..left + done])
 
-        prove word_table.by_color[color].spell(color)
         out.store_le32(end, word_table.by_color[color].bytes.load_le32(0))
         end += word_table.by_color[color].word_size
       }

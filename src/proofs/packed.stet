@@ -51,7 +51,6 @@ pub proof fn runs_cover_the_row(bytes: [u8], row: [u8]) {
   claim are_runs_of(runs, row) and runs.size > 0 and start_of(runs, runs.size) == row.size
   claim row.size <= max_run_end
 
-  unfold packs(bytes, row)
   runs_describe(row, row.size)
 }
 
@@ -60,18 +59,7 @@ pub proof fn unpacks_to_the_row(bytes: [u8], row: [u8]) {
   require packs(bytes, row), 1 <= row.size <= max_length
   claim unpacked(bytes, row.size) == row
 
-  unfold packs(bytes, row)
-  unfold unpacked(bytes, row.size)
-  if bytes.size != row.size {
-    runs_cover_the_row(bytes, row)
-    runs = runs_in(bytes)
-    prove every x in 0..row.size { color_at(runs, x) == row[x] } by {
-      prove runs[runs.size - 1].end > x
-      if runs.find_where(run => run.end > x) is some(index) {
-        prove start_of(runs, index) <= x < runs[index].end
-      }
-    }
-  }
+  if bytes.size != row.size { runs_cover_the_row(bytes, row) }
 }
 
 // A row has just one packed form.
@@ -79,13 +67,9 @@ pub proof fn equal_rows_pack_alike(a: [u8], b: [u8], row: [u8]) {
   require packs(a, row), packs(b, row)
   claim a == b
 
-  unfold packs(a, row)
-  unfold packs(b, row)
   if suits_runs(row) {
     prove every at in 0..a.size { a[at] == b[at] } by {
       prove runs_in(a)[at / run_bytes] == stored_run(a, at / run_bytes)
-      prove runs_in(b)[at / run_bytes] == stored_run(b, at / run_bytes)
-      cases at % run_bytes
     }
   }
 }
