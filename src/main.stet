@@ -168,7 +168,7 @@ fn build(file: cli.FileOrDash, options: BuildOptions<cli.File>) {
       }
   }
 
-  claim if succeeds { Output.write returned _ } else { Output.write never returned _ }
+  claim if succeeds { io.save_or_print returned _ } else { io.save_or_print never returned _ }
 
   motif = read_grid(file, options.out)
   request = options.request()
@@ -214,7 +214,7 @@ fn recover_motif(file: cli.FileOrDash, options: RecoverOptions) {
     rebuilds(typed, found, artwork) returned true
   }
 
-  claim if succeeds { Output.write returned _ } else { Output.write never returned _ }
+  claim if succeeds { io.save_or_print returned _ } else { io.save_or_print never returned _ }
 
   artwork = read_grid(file, options.out)
   found = recover.recover(artwork, if options.swatch { :swatch } else { :cylinder })
