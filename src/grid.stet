@@ -19,6 +19,7 @@ pub type Grid {
   pub readonly line_ids: List<u32>,
   lines: Lines,
 } where line_ids.size == height
+  // Each line is a packed row of the grid's width, no two are the same, and each id names one.
   claim are_different_lines(@lines.all(), @width) and are_hashed(@lines)
   claim every id in @line_ids { id < @lines.all().size }
 

@@ -16,6 +16,7 @@ pub spec fn color_at(motif: Grid, layout: Layout, x: Int, y: Int) -> u8 {
   color_of(layout.source(x, y), motif, layout)
 }
 
+// By `layout.stays_inside_the_motif`, no source is outside a motif of the layout's size.
 spec fn color_of(source: Point?, motif: Grid, layout: Layout) -> u8 {
   if source is some(point) and 0 <= point.x < motif.width and 0 <= point.y < motif.height {
     motif.rows()[point.y][point.x]
@@ -28,7 +29,7 @@ pub spec fn pattern_row(motif: Grid, layout: Layout, y: Int, width: Int) -> [u8]
   range_list(0, width).map(x => color_at(motif, layout, x, y))
 }
 
-// So it's enough to draw one repeat of a row, and copy that.
+// It's enough to draw one repeat of a row, and copy that.
 pub proof fn rows_are_whole_repeats(motif: Grid, layout: Layout, y: Position, repeats: Length) {
   spec width = layout.repeat_width()
 
