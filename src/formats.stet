@@ -57,7 +57,7 @@ pub fn encode_cylinder<E>(
   height: Length,
   add: fn([u8]) fails E,
 ) -> ProofOnly<List<u8>> {
-  proved require layout.closes(circumference)
+  require layout.closes(circumference)
   spec rows = range_list(0, height).map(y => pattern_row(motif, layout, y, circumference))
   claim if succeeds { result == file_for(format, circumference, height, rows) }
 

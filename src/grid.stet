@@ -275,9 +275,13 @@ pub fn Grid.at(self, x: Int, y: Int) -> u8 {
   @row(y).at(x)
 }
 
+pub spec fn Grid.has_lines_at(self, rows: [u32]) -> Bool {
+  every id, y in rows { y < @height and @line_ids[y] == id }
+}
+
 // Returns the row in which each line first appears.
 pub fn Grid.first_rows(self) -> List<u32> {
-  claim every id, y in result { y < @height and @line_ids[y] == id }
+  claim @has_lines_at(result)
 
   var rows = List<u32>()
   for y, id in @line_ids {

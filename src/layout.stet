@@ -117,7 +117,7 @@ proof fn columns_come_round(layout: Layout, column: Int, repeats: Int, row: Int)
   spec moved = column + repeats * layout.arrangement.columns()
   spec parts = layout.arrangement.drop.parts
 
-  require Int.min_value() <= moved <= Int.max_value()
+  require every n in [column, row, moved] { Int.min_value() <= n <= Int.max_value() }
 
   claim moved.floor_mod(parts) == column.floor_mod(parts)
   claim layout.arrangement.pose(moved, row) == layout.arrangement.pose(column, row)

@@ -18,6 +18,7 @@ pub data Recovery {
 }
 
 pub fn Recovery.rebuilds(self, artwork: Grid) -> Bool {
+  claim @motif.width == @layout.across.size and @motif.height == @layout.down.size
   claim result == render.shows_pattern(artwork, artwork.height, @motif, @layout)
 
   render.first_mismatch(@motif, @layout, artwork) is none
@@ -25,6 +26,8 @@ pub fn Recovery.rebuilds(self, artwork: Grid) -> Bool {
 
 // The artwork's top and bottom may be cut anywhere.
 pub fn recover(artwork: Grid, source: Source = :cylinder) -> Recovery {
+  claim result.motif.width == result.layout.across.size
+    and result.motif.height == result.layout.down.size
   claim render.shows_pattern(artwork, artwork.height, result.motif, result.layout)
   claim if source is :cylinder { result.layout.closes(artwork.width) }
 

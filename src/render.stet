@@ -248,7 +248,7 @@ spec fn differs_at(point: Point, artwork: Grid, motif: Grid, layout: Layout) -> 
 
 // Rebuilds the artwork, and returns the first pixel that comes out differently.
 pub fn first_mismatch(motif: Grid, layout: Layout, artwork: Grid) -> Point? {
-  claim motif.width == layout.across.size and motif.height == layout.down.size
+  require motif.width == layout.across.size, motif.height == layout.down.size
   claim match result {
     some(point) => differs_at(point, artwork, motif, layout)
     none => shows_pattern(artwork, artwork.height, motif, layout)
@@ -261,6 +261,9 @@ pub fn first_mismatch(motif: Grid, layout: Layout, artwork: Grid) -> Point? {
   step = bands.height_for(artwork.width)
   var first: Size = 0
   while first < artwork.height {
+    // The earlier rounds' rows are all right.
+    invariant shows_pattern(artwork, first, motif, layout)
+
     results = parallel.filled_by(bands.round_size(first, step, artwork.height), band => {
       top = first + band * step
       renderer.first_mismatch_in(artwork, first_rows, top, min(top + step, artwork.height))
@@ -286,8 +289,8 @@ fn Renderer.first_mismatch_in(
   top: Size,
   end: Size,
 ) -> Point? {
-  proved require every id, y in first_rows { y < artwork.height and artwork.line_ids[y] == id }
-  spec is_right_above = shows_pattern(artwork, top, @motif, @layout)
+  spec is_right_above =
+    shows_pattern(artwork, top, @motif, @layout) and artwork.has_lines_at(first_rows)
   claim match result {
     some(point) => differs_at(point, artwork, @motif, @layout)
     none => if is_right_above { shows_pattern(artwork, end, @motif, @layout) }
