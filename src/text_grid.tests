@@ -14,6 +14,10 @@ test "numbers are separated by spaces, tabs or commas" {
   expect parse(concat([byte_order_mark, "0,17,255\n4,5,6"])) == expected
 }
 
+test "a carriage return alone ends a row, and a comment" {
+  expect parse(each("1,2,3\r4,5,6\r", "1 2 3 # top\r4 5 6")) == Grid(3, 2, [1, 2, 3, 4, 5, 6])
+}
+
 test "a mistake is reported with its place" {
   expect parse(each("", " \n# nothing\n")) fails :empty
   expect parse("1 2\n\n3\n") fails :uneven_row(3, 1, 2)
