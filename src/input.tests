@@ -34,6 +34,28 @@ test "a file reads the same in bands, damaged or not" (picture: Picture, format:
   }
 }
 
+const line_ends = ["\n", "\r\n", "\r"]
+
+// This starts from the answer, so it doesn't share a parser's idea of what a line is.
+test "any mix of line ends keeps each row, and each line's number" (picture: Picture, band: u8) {
+  var rng = random.new(picture.seed), file = "", line_count = 0
+  original = picture.grid()
+  separator = [" ", ",", "\t"][rng.below(3)]
+  for y in 0..original.height {
+    row = original.row(y).pixels().map(color => "{color}").join(separator)
+    for line in [row, "{row} # 1\n ", "# 1\n{row}"][rng.below(3)].lines() {
+      file += line + line_ends[rng.below(line_ends.size)]
+      line_count += 1
+    }
+  }
+
+  band_bytes = 1 + 8 * Int(band)
+  Fs.files["art"] = copy file.bytes
+  expect read_grid(open("art"), band_bytes) == original
+  Fs.files["art"] = concat([file, "x"])
+  expect read_grid(open("art"), band_bytes) fails text_grid.TextError.bad_color(line_count + 1, 1)
+}
+
 test "bands may be cut anywhere" {
   for file in [
     "\u{feff}1 2\r\n\n\n# only a comment\n\n3,4\n5 6",
