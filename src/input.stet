@@ -113,11 +113,12 @@ fn cut_into_bands(file: io.File, body: Body, whole: Span, band_bytes: Size) -> L
   spans
 }
 
+// This may be between a CR and its LF, which only gives the next band a blank line.
 fn next_line_start(file: io.File, from: Size) -> Size {
   var at = from, buffer = [u8(0); 8192]
   loop {
     count = file.read_at(at, edit buffer)
-    if buffer[..count].find('\n') is some(offset) { return at + offset + 1 }
+    if buffer[..count].find_in(text_grid.line_ends) is some(offset) { return at + offset + 1 }
     at += count
     if count < buffer.size { return at }
   }

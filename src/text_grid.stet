@@ -29,12 +29,16 @@ pub fn header_size(input: [u8]) -> Size {
   if input.starts_with(byte_order_mark) { byte_order_mark.size } else { 0 }
 }
 
+// A line ends at LF, CR or CR LF.
+pub const line_ends = ascii_set("\r\n")
+
 // Takes text in pieces that may be cut anywhere.
 pub type Parser {
   line_number: Int = 0,
   width: Size = 0,            // The first row's, once there is one.
   rows: Builder? = none,      // There's none until then, or if that row is too wide.
   unfinished: List<u8> = [],  // The start of a line that the next piece goes on with.
+  last_end: u8 = '\n',        // The byte that ended the line before it.
   pixels: List<u8> = [],      // Scratch space for a row.
 }
 
@@ -42,14 +46,16 @@ pub fn Parser.new() -> Parser { Parser {} }
 
 pub fn Parser.add(edit self, piece: [u8]) {
   var at: Size = 0
-  while piece[at..].find('\n') is some(size) {
-    if @unfinished.is_empty() {
-      @add_line(piece[at..at + size])
-    } else {
-      @unfinished.extend(piece[at..at + size])
+  while piece[at..].find_in(line_ends) is some(size) {
+    (line, end) = (piece[at..at + size], piece[at + size])
+    if not @unfinished.is_empty() {
+      @unfinished.extend(line)
       @add_unfinished()
+    } else if not (@last_end == '\r' and line.is_empty() and end == '\n') {
+      @add_line(line)
     }
 
+    @last_end = end
     at += size + 1
   }
 
@@ -96,7 +102,7 @@ simd fn parse_row(line: [u8], line_number: Int, edit pixels: [u8]) -> Size {
   while at < line.size {
     if not line[at].is_digit() {
       match line[at] {
-        ' ' | '\t' | '\r' => {}
+        ' ' | '\t' => {}
         ',' if allows_comma => allows_comma = false
         '#' => break
         else => fail TextError.bad_color(line_number, at + 1)

@@ -18,6 +18,10 @@ test "a carriage return alone ends a row, and a comment" {
   expect parse(each("1,2,3\r4,5,6\r", "1 2 3 # top\r4 5 6")) == Grid(3, 2, [1, 2, 3, 4, 5, 6])
 }
 
+test "CR LF is one line end, even if it's cut in two" {
+  expect parse("1\r\n\r\n2\r\r3\n\nx", each(1..9)) fails :bad_color(7, 1)
+}
+
 test "a mistake is reported with its place" {
   expect parse(each("", " \n# nothing\n")) fails :empty
   expect parse("1 2\n\n3\n") fails :uneven_row(3, 1, 2)

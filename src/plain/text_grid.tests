@@ -8,7 +8,8 @@ const byte_order_mark: [u8; 3] = [0xef, 0xbb, 0xbf]
 // Blank lines are skipped, and so is the rest of a line after a #.
 pub fn parse(input: [u8]) -> Bitmap {
   var pixels = List<u8>(), width = 0, line_number = 0
-  for line in (input.strip_prefix(byte_order_mark) else input).split('\n') {
+  text = (input.strip_prefix(byte_order_mark) else input).replace("\r\n", "\n").replace("\r", "\n")
+  for line in text.split('\n') {
     line_number += 1
     row_start = pixels.size
     parse_row(line.cut('#').0, line_number, edit pixels)
@@ -30,7 +31,7 @@ fn parse_row(line: [u8], line_number: Int, edit pixels: List<u8>) {
   var at: Size = 0, allows_comma = false
   while at < line.size {
     match line[at] {
-      ' ' | '\t' | '\r' => at += 1
+      ' ' | '\t' => at += 1
       ',' if allows_comma => {
         allows_comma = false
         at += 1
