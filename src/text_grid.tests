@@ -32,6 +32,12 @@ test "a mistake is reported with its place" {
   expect parse("1,,2") fails :bad_color(1, 3)
 }
 
+test "an empty cell between tabs is refused" {
+  expect parse("7\t\t\n\t7\t\n\t\t7\n") fails :bad_color(1, 3)
+  expect parse("\t7\n7\t\n") fails :bad_color(1, 1)
+  expect parse("1\t2\n\t\n3\t4\n") fails :bad_color(2, 1)
+}
+
 test "a row is written with single spaces" {
   text = encoded(Grid(4, 1, [255, 100, 10, 0]), :text) + encoded(Grid(1, 1, [7]), :text)
   expect text == "255 100 10 0\n7\n".bytes
