@@ -38,6 +38,18 @@ test "an empty cell between tabs is refused" {
   expect parse("1\t2\n\t\n3\t4\n") fails :bad_color(2, 1)
 }
 
+// A last column that's all empty looks like a separator after each row, and moves nothing.
+test "a spreadsheet's colors stay in their own cells, or it's refused" {
+  (separator, filled) = (each(",", "\t", ", ", " \t"), each(0..512))
+  cells = List.filled_by(9, i => if (filled >> i) & 1 == 1 { "{i}" } else { "" })
+  text = cells.chunks(3).map(row => row.join(separator)).join("\n")
+  match filled {
+    0b111_111_111 => expect parse(text) == Grid(3, 3, [0, 1, 2, 3, 4, 5, 6, 7, 8])
+    0b011_011_011 => expect parse(text) == Grid(2, 3, [0, 1, 3, 4, 6, 7])
+    else => expect parse(text) fails :empty | :bad_color(_, _) | :uneven_row(_, _, _)
+  }
+}
+
 test "a row is written with single spaces" {
   text = encoded(Grid(4, 1, [255, 100, 10, 0]), :text) + encoded(Grid(1, 1, [7]), :text)
   expect text == "255 100 10 0\n7\n".bytes
