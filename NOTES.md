@@ -37,7 +37,8 @@
 - A mirror whose axis runs through a line of pixels is only found if that line is plain, since
   copies never share pixels.
 - In a text grid, a line ends with LF, CR or CR LF. Blank lines and anything after a `#` are skipped.
-- An empty cell between commas is refused.
+- An empty cell before a comma or a tab is refused, so tabs can't indent a row or line up its
+  numbers. A row may end with one comma or tab.
 - A PGM's gray levels are taken as color numbers, unscaled, and its maximum is written as 255.
 - No length can be over 1,000,000,000 pixels, so that areas fit in 64 bits. So a swatch comes back
   at its full width if whole repeats would need a longer cylinder than that to rebuild it.

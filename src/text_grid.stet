@@ -93,17 +93,19 @@ fn Parser.add_line(edit self, line: [u8]) {
   if edit @rows is some(rows) { rows.add_row(@pixels[..found]) }
 }
 
-// Returns the row's width. The rest of a line after a # is skipped. A comma has to follow a number,
-// or a spreadsheet's empty cell would shift the rest of its row.
+// Returns the row's width. The rest of a line after a # is skipped. A comma or a tab has to follow
+// a number, or a spreadsheet's empty cell would shift the rest of its row.
 simd fn parse_row(line: [u8], line_number: Int, edit pixels: [u8]) -> Size {
   require pixels.size > line.size / 2
 
-  var at: Size = 0, count: Size = 0, allows_comma = false
+  var at: Size = 0, count: Size = 0, allows_comma = false, allows_tab = false
   while at < line.size {
     if not line[at].is_digit() {
       match line[at] {
-        ' ' | '\t' => {}
+        ' ' => {}
         ',' if allows_comma => allows_comma = false
+        '\t' if allows_tab => allows_tab = false
+        '\t' if line[at..].trim_start().starts_with("#") => break
         '#' => break
         else => fail TextError.bad_color(line_number, at + 1)
       }
@@ -122,9 +124,9 @@ simd fn parse_row(line: [u8], line_number: Int, edit pixels: [u8]) -> Size {
 
     pixels[count] = u8(color)
     count += 1
-    allows_comma = true
+    (allows_comma, allows_tab) = (true, true)
     if at < line.size and line[at] is ' ' | ',' | '\t' {
-      allows_comma = line[at] != ','
+      (allows_comma, allows_tab) = (line[at] != ',', line[at] != '\t')
       at += 1
 
       // In a flat shape, the same number and separator come again and again.

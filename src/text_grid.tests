@@ -11,6 +11,7 @@ test "numbers are separated by spaces, tabs or commas" {
   expected = Grid(3, 2, [0, 17, 255, 4, 5, 6])
   expect parse("0 17 255\n4 5 6\n") == expected
   expect parse("# a sprig\r\n\r\n  0,17, 255 # top\r\n4\t5\t006") == expected
+  expect parse("\t# a sprig\n0,\t17,\t255\t\t# top\n4\t5\t6\t") == expected
   expect parse(concat([byte_order_mark, "0,17,255\n4,5,6"])) == expected
 }
 
@@ -80,7 +81,9 @@ table Ending | text: Str {
   nothing    | ""
   digit      | "1"
   comma      | ","
+  tab        | "\t"
   comment    | "# 1"
+  tabbed     | "\t # 1"
   letter     | "x"
 }
 

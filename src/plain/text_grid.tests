@@ -12,7 +12,8 @@ pub fn parse(input: [u8]) -> Bitmap {
   for line in text.split('\n') {
     line_number += 1
     row_start = pixels.size
-    parse_row(line.cut('#').0, line_number, edit pixels)
+    (numbers, comment) = line.cut('#')
+    parse_row(if comment is none { numbers } else { numbers.trim_end() }, line_number, edit pixels)
     found = pixels.size - row_start
     if width == 0 { width = found }
     if found != 0 and found != width { fail TextError.uneven_row(line_number, found, width) }
@@ -26,12 +27,17 @@ pub fn parse(input: [u8]) -> Bitmap {
   )
 }
 
-// A comma has to follow a number, or a spreadsheet's empty cell would shift the rest of its row.
+// A comma or a tab has to follow a number, or a spreadsheet's empty cell would shift the rest of
+// its row.
 fn parse_row(line: [u8], line_number: Int, edit pixels: List<u8>) {
-  var at: Size = 0, allows_comma = false
+  var at: Size = 0, allows_comma = false, allows_tab = false
   while at < line.size {
     match line[at] {
-      ' ' | '\t' => at += 1
+      ' ' => at += 1
+      '\t' if allows_tab => {
+        allows_tab = false
+        at += 1
+      }
       ',' if allows_comma => {
         allows_comma = false
         at += 1
@@ -46,7 +52,7 @@ fn parse_row(line: [u8], line_number: Int, edit pixels: List<u8>) {
         }
 
         pixels.push(u8(color))
-        allows_comma = true
+        (allows_comma, allows_tab) = (true, true)
       }
       else => fail TextError.bad_color(line_number, at + 1)
     }
