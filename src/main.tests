@@ -74,6 +74,19 @@ test "build refuses what it can't lay out exactly" with scenarios {
   })
 }
 
+test "a quarter turn takes its row spacing as its spacing, if the range allows" with scenarios {
+  with_tool(() => {
+    options = "sprig -a quarter-turn -s 0..4 --row-spacing 1"
+    expect run_command("build {options} -c 24").stderr
+      == "quarter-turn, 6 columns, spacing 1, row spacing 1, 24 x 8 pixels\n"
+    expect run_command("build {options} -c 25") == refused(1, [
+      "quarter-turn doesn't close around 25 pixels with spacing 1",
+      "nearest smaller circumference: 24, with spacing 1",
+      "nearest larger circumference: 32, with spacing 1",
+    ])
+  })
+}
+
 test "a build that fails leaves the files alone" with scenarios {
   with_tool(() => {
     write_file("cloth", "old")
