@@ -251,6 +251,25 @@ test "the spacings and circumferences that are reported are those that trying th
   })
 }
 
+test "a circumference that build suggests works with the same options" (
+  kind: Kind,
+  low: Gap,
+  more: Gap,
+  row_spacing: Gap,
+  extra: u8,
+) with scenarios {
+  // The sprig is two pixels tall.
+  gap = if kind.drop_steps > 0 { (2 + row_spacing).round_up(kind.columns) - 2 } else { row_spacing }
+  build = "build sprig -a {kind.title} -s {low}..{low + more} --row-spacing {gap}"
+  with_tool(() => {
+    for line in run_command("{build} -c {1 + Int(extra)}").stderr.lines() {
+      (_, some(advice)) = line.cut_text("circumference: ") else continue
+      (circumference, some(_)) = advice.cut(',') else continue
+      expect run_command("{build} -c {circumference}").exit_code == 0
+    }
+  })
+}
+
 // Runs the command that recover printed, on the file "motif".
 fn rebuilt(recovery: CommandResult) -> Text {
   options = recovery.stderr.lines()[1].strip_prefix("to rebuild: fabric build MOTIF")

@@ -89,6 +89,13 @@ pub fn choose_layout(motif: Grid, request: Request) -> Layout {
       and is_next_even_drop(next, given, motif.height, request)
   }
 
+  // A quarter turn is never refused if its row spacing would do as the spacing too.
+  claim if is_turned and request.row_spacing is some(given) {
+    succeeds
+      == (request.spacing.low <= given <= request.spacing.high
+        and design_for(motif, request.arrangement).closes(given, request.circumference))
+  }
+
   claim if fails Refusal.unequal_spacings(spacing) {
     is_turned
       and is_tightest(spacing, motif, request)
