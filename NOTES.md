@@ -28,7 +28,8 @@
 - A drop is a fraction of the motif's height plus the row spacing. A brick shifts by half of its
   width plus the spacing, and doesn't close if that's odd.
 - For a quarter turn, an oblong motif is centered in a square of ground, and the spacing is between
-  those squares, the same both ways. `recover` returns the square.
+  those squares, the same both ways. So a `--row-spacing` has to be in the range, and is the only
+  spacing that's tried. `recover` returns the square.
 - With no `--height`, `build` writes one repeat.
 - Of two repeats that take the same cloth, `recover` prefers the smaller motif, then the one that
   starts nearest the top left, then the squarer one, and then the simpler arrangement. So a brick

@@ -14,10 +14,16 @@ pub data Request {
   ground: u8 = 0,
 }
 
-pub type Refusal =
-  | nothing_closes
-  | fractional_drop(next_row_spacing: Int)
-  | unequal_spacings(spacing: Spacing)
+pub type Refusal = nothing_closes | fractional_drop(next_row_spacing: Int) | unequal_spacings
+
+// A quarter turn has the same spacing both ways, so a row spacing that's given settles both.
+pub fn Request.spacings_to_try(self) -> SpacingRange {
+  if @arrangement.style is :quarter_turn and @row_spacing is some(given) {
+    SpacingRange { low: given, high: given }
+  } else {
+    @spacing
+  }
+}
 
 // A copy that's turned onto its side needs a square place, so an oblong motif is set in one.
 pub fn design_for(motif: Grid, arrangement: Arrangement) -> Design {
@@ -28,13 +34,21 @@ pub fn design_for(motif: Grid, arrangement: Arrangement) -> Design {
   }
 }
 
-spec fn is_tightest(spacing: Int, motif: Grid, request: Request) -> Bool {
-  design = design_for(motif, request.arrangement)
+spec fn is_allowed(spacing: Int, request: Request) -> Bool {
   request.spacing.low <= spacing <= request.spacing.high
-    and design.closes(spacing, request.circumference)
-    and every tighter in request.spacing.low..spacing {
-      not design.closes(tighter, request.circumference)
+    and if request.arrangement.style is :quarter_turn and request.row_spacing is some(given) {
+      spacing == given
     }
+}
+
+spec fn works(spacing: Int, motif: Grid, request: Request) -> Bool {
+  is_allowed(spacing, request)
+    and design_for(motif, request.arrangement).closes(spacing, request.circumference)
+}
+
+spec fn is_tightest(spacing: Int, motif: Grid, request: Request) -> Bool {
+  works(spacing, motif, request)
+    and every tighter in 0..spacing { not works(tighter, motif, request) }
 }
 
 // With this gap between rows, each column drops by a whole number of pixels.
@@ -78,10 +92,11 @@ pub fn choose_layout(motif: Grid, request: Request) -> Layout {
   }
 
   // Each refusal has its reason, so any other request gets a layout.
-  claim (fails Refusal.nothing_closes)
-    == every spacing in request.spacing.low..=request.spacing.high {
-      not design_for(motif, request.arrangement).closes(spacing, request.circumference)
-    }
+  claim ((fails Refusal.nothing_closes) or (fails Refusal.unequal_spacings))
+    == every spacing: Spacing { not works(spacing, motif, request) }
+
+  claim (fails Refusal.unequal_spacings)
+    == (is_turned and request.row_spacing is some(given) and not is_allowed(given, request))
 
   claim if fails Refusal.fractional_drop(next) {
     request.row_spacing is some(given)
@@ -96,19 +111,16 @@ pub fn choose_layout(motif: Grid, request: Request) -> Layout {
         and design_for(motif, request.arrangement).closes(given, request.circumference))
   }
 
-  claim if fails Refusal.unequal_spacings(spacing) {
-    is_turned
-      and is_tightest(spacing, motif, request)
-      and request.row_spacing is some(given)
-      and given != spacing
+  tried = request.spacings_to_try()
+  if tried.low < request.spacing.low or tried.high > request.spacing.high {
+    fail Refusal.unequal_spacings
   }
 
   design = design_for(motif, request.arrangement)
-  spacings = design.closing_spacings(request.spacing, request.circumference)
+  spacings = design.closing_spacings(tried, request.circumference)
   spacing = spacings.first() else fail Refusal.nothing_closes
   across = Axis { size: design.motif_width, spacing, start: request.start_x }
   down = if request.arrangement.style is :quarter_turn {
-    if (request.row_spacing else spacing) != spacing { fail Refusal.unequal_spacings(spacing) }
     Axis { ..across, start: request.start_y }
   } else {
     row_spacing = choose_row_spacing(motif.height, spacing, request)

@@ -30,5 +30,5 @@ test "a quarter turn gets square places" {
   expect choose_layout(motif(), Request {
     ..request("quarter-turn"),
     row_spacing: 0,
-  }) fails :unequal_spacings(2)
+  }) fails :unequal_spacings
 }

@@ -45,12 +45,12 @@ pub fn refusal(reason: Refusal, motif: Grid, request: Request) -> Text {
   match reason {
     :nothing_closes => {
       design = plan.design_for(motif, request.arrangement)
-      nothing_closes(design, request.spacing, request.circumference)
+      nothing_closes(design, request.spacings_to_try(), request.circumference)
     }
     :fractional_drop(next) =>
       "with that row spacing the drop isn't a whole number of pixels, but with {next} it is"
-    :unequal_spacings(spacing) =>
-      "a quarter turn needs its row spacing to equal its spacing, which is {spacing}"
+    :unequal_spacings =>
+      "a quarter turn needs its row spacing to equal its spacing, which is {request.spacing}"
   }
 }
 
