@@ -91,3 +91,14 @@ test "a header may be longer than the first read" {
     compare_with_plain("P5 #{"-".repeat(padding)}\n2 1 99999999999 ab", 1)
   }
 }
+
+// Flat artwork may have no byte that looks like a line's end.
+fn is_refused_early(start: [u8]) -> Bool {
+  Stdin.input = concat([start, List.filled(200_000, u8(0))])
+  _ = read_grid(none) catch _ { return Stdin.input.size > 100_000 }
+  false
+}
+
+test "a PPM, a 16-bit PGM or a TIFF is refused without being read through" {
+  expect is_refused_early(each("P6\n500 400\n255\n", "P5\n500 200\n65535\n", "II*"))
+}
