@@ -102,3 +102,18 @@ fn is_refused_early(start: [u8]) -> Bool {
 test "a PPM, a 16-bit PGM or a TIFF is refused without being read through" {
   expect is_refused_early(each("P6\n500 400\n255\n", "P5\n500 200\n65535\n", "II*"))
 }
+
+test "whatever is wrong with a file's start, the rest isn't loaded" (
+  picture: Picture,
+  format: Format,
+  at: u8,
+) {
+  // No format allows a zero byte in place of one of its header's, or in a first line of text.
+  file = encoded(picture.grid(), format)
+  size = match format {
+    :pgm => pgm.header(picture.width, picture.height).size
+    :text => file.find_or_end('\n')
+  }
+
+  expect is_refused_early(file[..Int(at) % size])
+}
