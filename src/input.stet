@@ -39,9 +39,9 @@ fn read_header(edit reader: io.Reader) -> Body {
       return :text
     }
 
-    // Comments can make a header any length, so what looks damaged may only be cut short.
-    header = pgm.parse_header(reader.buffered()) catch e {
-      if has_ended { fail e }
+    // Comments can make a header any length.
+    header = pgm.parse_header(reader.buffered()) else {
+      if has_ended { fail pgm.PgmError.bad_header }
       wanted *= 2
       continue
     }

@@ -21,16 +21,17 @@ pub fn header(width: Length, height: Length) -> Text { "P5\n{width} {height}\n25
 // `size` is the header's own, in bytes.
 pub data Header { width: Length, height: Length, maximum: u8, size: Size }
 
-pub fn parse_header(input: [u8]) -> Header {
+// Returns none if the input ends before the header does.
+pub fn parse_header(input: [u8]) -> Header? {
   if not input.starts_with("P5") { fail PgmError.not_binary_pgm }
   var at: Size = 2
-  width = read_field(input, edit at)
-  height = read_field(input, edit at)
-  maximum = read_field(input, edit at)
-  if maximum > 255 { fail PgmError.too_deep }
+  width = try read_field(input, edit at)
+  height = try read_field(input, edit at)
+  maximum = try read_field(input, edit at)
 
   // Just one byte ends the header, since the first pixels may look like spaces too.
-  if not (input.get(at) is some(byte) and blank.has(byte)) { fail PgmError.bad_header }
+  if not blank.has(input[at]) { fail PgmError.bad_header }
+  if maximum > 255 { fail PgmError.too_deep }
   Header { width, height, maximum: u8(maximum), size: at + 1 }
 }
 
@@ -38,8 +39,9 @@ const blank = ascii_set(" \t\r\n")
 const digits = ascii_set("0123456789")
 const line_ends = ascii_set("\r\n")
 
-// Reads a positive number, and the spaces and comments that have to come before it.
-fn read_field(input: [u8], edit at: Size) -> Length {
+// Reads a positive number, and the spaces and comments that have to come before it. Returns none
+// if the input ends first, or right after the number, which may then be cut short.
+fn read_field(input: [u8], edit at: Size) -> Length? {
   require at <= input.size
 
   var start = input.skip(at, blank)
@@ -47,10 +49,12 @@ fn read_field(input: [u8], edit at: Size) -> Length {
     start = input.skip(start + input[start..].find_in_or_end(line_ends), blank)
   }
 
+  end = input.skip(start, digits)
+  if end == input.size { return none }
   if start == at { fail PgmError.bad_header }
-  at = input.skip(start, digits)
-  number = input[start..at].parse_digits(10) else fail PgmError.bad_header
-  Length.of(number) else fail PgmError.bad_header
+  at = end
+  number = input[start..end].parse_digits(10) else fail PgmError.bad_header
+  some(Length.of(number) else fail PgmError.bad_header)
 }
 
 // Takes the pixels that follow a header, in pieces that may be cut anywhere.

@@ -1,7 +1,7 @@
 import ./samples { Picture, pixels_of }
 
 fn parse_bytes(input: [u8], piece_size: Int = 1) -> Grid {
-  found = parse_header(input)
+  found = parse_header(input) else fail PgmError.bad_header
   var parser = Parser(found)
   for piece in input[found.size..].chunks(piece_size) { parser.add(piece) }
   parser.finish()

@@ -59,6 +59,8 @@ pub fn Parser.add(edit self, piece: [u8]) {
     at += size + 1
   }
 
+  // A file that isn't text may have no line ends at all, so its start is looked at right away.
+  if @line_number == 0 and @unfinished.is_empty() { _ = @parse(piece.trim_end(), 1) }
   @unfinished.extend(piece[at..])
 }
 
@@ -81,8 +83,7 @@ fn Parser.add_unfinished(edit self) {
 // Blank lines are skipped.
 fn Parser.add_line(edit self, line: [u8]) {
   @line_number += 1
-  @pixels.grow_to(line.size / 2 + 1, 0)
-  found = parse_row(line, @line_number, edit @pixels)
+  found = @parse(line, @line_number)
   if found == 0 { return }
   if @width == 0 {
     @width = found
@@ -91,6 +92,12 @@ fn Parser.add_line(edit self, line: [u8]) {
 
   if found != @width { fail TextError.uneven_row(@line_number, found, @width) }
   if edit @rows is some(rows) { rows.add_row(@pixels[..found]) }
+}
+
+// Leaves the row at the start of `pixels`, and returns its width.
+fn Parser.parse(edit self, line: [u8], line_number: Int) -> Size {
+  @pixels.grow_to(line.size / 2 + 1, 0)
+  parse_row(line, line_number, edit @pixels)
 }
 
 // Returns the row's width. The rest of a line after a # is skipped. A comma or a tab has to follow

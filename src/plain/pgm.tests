@@ -10,10 +10,10 @@ pub fn parse(take input: List<u8>) -> Bitmap {
   width = read_field(input, edit at)
   height = read_field(input, edit at)
   maximum = read_field(input, edit at)
-  if maximum > 255 { fail PgmError.too_deep }
 
   // Just one byte ends the header, since the first pixels may look like spaces too.
   if not (input.get(at) is some(byte) and blank.has(byte)) { fail PgmError.bad_header }
+  if maximum > 255 { fail PgmError.too_deep }
   input.remove_range(0, at + 1)
   if input.size != width * height { fail PgmError.wrong_size }
   if maximum < 255 and input.any(color => color > maximum) { fail PgmError.above_maximum }
