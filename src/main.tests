@@ -1,6 +1,7 @@
 // These tests run the real main on a simulated machine.
 import server/scenarios {
-  CommandResult, check_all_or_nothing, read_file, read_file_bytes, run_command, write_file,
+  CommandResult, check_all_or_nothing, main_host, read_file, read_file_bytes, run_command,
+  write_file,
 }
 import ./layout { Axis }
 import ./model { Gap, Job, Kind, Start, printed }
@@ -98,6 +99,14 @@ test "a build that fails leaves the files alone" with scenarios {
 
     expect run_command("build sprig -c 3 -o cloth").stdout == ""
     expect read_file("cloth") == "1 2 3\n4 5 6\n"
+  })
+}
+
+test "an output in a folder that's closed to the planner exits with 3" with scenarios {
+  with_tool(() => {
+    write_file("locked/cloth", "old")
+    main_host().edit_disk(disk => { disk.denied = ["locked/cloth"] })
+    expect run_command("build sprig -c 6 -o locked/cloth").exit_code == 3
   })
 }
 
