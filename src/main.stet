@@ -1,6 +1,7 @@
 // The command line. This is the only module that writes files.
 import cli
 import io
+import system { Stat }
 import ./arrangement { Arrangement }
 import ./closing { Spacing, SpacingRange }
 import ./formats { Format }
@@ -85,9 +86,9 @@ data Failure { trouble: Trouble, message: Text }
 
 // `out` may not be the file that's read, which may be the planner's only copy.
 fn read_grid(file: cli.FileOrDash, out: cli.File?) -> Grid {
-  (grid, is_output) = {
+  (grid, source) = {
     opened = input.open(file.path())
-    (input.read_grid(opened), is_named(opened, out))
+    (input.read_grid(opened), if opened is some(found) { found.stat() } else { none })
   } catch e {
     message = match e {
       io.Error(cause) => cause.unquoted()
@@ -98,18 +99,19 @@ fn read_grid(file: cli.FileOrDash, out: cli.File?) -> Grid {
     fail Failure { trouble: :bad_input, message }
   }
 
-  if is_output {
+  if source is some(read_from) and out is some(name) and is_named(read_from, name) {
     fail Failure { trouble: :bad_input, message: "--out names the input file" }
   }
 
   grid
 }
 
-fn is_named(opened: io.File?, name: cli.File?) -> Bool {
-  opened is some(file)
-    and name is some(given)
-    and io.stat(given.path()) is some(found)
-    and found.is_same_file(file.stat())
+fn is_named(file: Stat, out: cli.File) -> Bool {
+  found = io.stat(out.path()) catch e {
+    fail Failure { trouble: :lost_output, message: e.unquoted() }
+  }
+
+  found is some(existing) and existing.is_same_file(file)
 }
 
 fn print(text: Str) {
