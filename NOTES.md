@@ -1,60 +1,59 @@
 # Notes
 
 ## Open questions
-- **How hard should `recover` search artwork that shows under two repeats?** It tries only the
-  shortest length at which the artwork repeats, and the whole. The motif is always exact, but may
-  not be the smallest, and there's no warning. samples/sprig.txt, built with `-c 120 -a brick -s 4
-  --start-y 2 --height 25`, comes back as a straight 12 x 19, though 24 or 26 rows give the brick.
-  Trying every length mends that, but takes a swatch of 1,200 x 1,200 with plain margins from 0.01 s
-  to 5 s, and larger ones far longer. Less than one repeat would need a different search.
-- **May mirrored copies share their edge line?** Today they never do, so rows of `1 2 3 2 1 2 3 2`
-  come back as a straight `1 2 3 2`, and not as a mirrored `1 2 3`. If studios send such artwork,
-  both commands need a new arrangement for it.
-- **Where should `recover` cut a drop whose columns touch, or a brick whose rows do?** It cuts at the
-  artwork's edge, as it does when there are no gaps at all. If that's inside a copy, the motif comes
-  back in pieces, and larger than it need be, though each copy takes the same cloth. The sprig with
-  `-c 128 -a half-drop --row-spacing 4 --start-x 3` comes back as a brick of 14 x 6. The alternative
-  is to try every cut, which is slower.
-- **Should a PGM keep its maximum?** Its gray levels are taken as color numbers, unscaled, and the
-  maximum is always written as 255. So artwork whose maximum was 15 is rebuilt with the same numbers,
-  but looks darker in a viewer.
-- **Is a color number a byte?** SPEC.md gives no range and no file format. Indexed artwork has at
-  most 256 colors, so they run from 0 to 255, and any other number is refused.
-- **Which way does the cylinder turn?** Each row of the grid goes once around it, so the grid's
-  width is the circumference, and its left and right edges meet at the join. The top and bottom
-  are the cloth's edges, where the pattern is simply cut.
-- **What is half of an odd height?** Nothing is rounded, since that would drop every other column
-  by a different distance. The rows are spaced so that the drop is a whole number of pixels.
-- **Which repeat is the smallest?** The one that takes the least cloth for each copy, gaps included.
-  So a symmetric motif may come back as a mirrored half or quarter of itself.
+- **Should a spacing be offered if one repeat of it is too tall to write?** A spacing works whatever
+  the height, so `spacings -c 8 --row-spacing 1000000000` lists 0 for samples/sprig.txt. With just
+  those options `build` then asks for `--height`, since one repeat is over 1,000,000,000 rows. It
+  builds with any `--height`, and this is the only exception to rule 4.
 
 ## Rules that must always hold
-1. My pattern continues across the cylinder's join, pixel for pixel.
-2. My motif is never stretched, and no copy covers another.
-3. Every spacing that's listed closes, and none in my range that closes is left out.
-4. If no spacing in my range closes, I'm told the nearest circumferences that do.
-5. A recovered motif rebuilds my artwork exactly.
-6. If my artwork shows whole repeats, or at least two, no smaller repeat would have rebuilt it.
-7. A run that fails doesn't damage my files.
+1. My pattern continues across the cylinder's join, pixel for pixel, whether or not it nests.
+2. My motif is never stretched.
+3. However my copies nest, each shows every pixel of its ink, and the cloth has no other ink.
+4. Every spacing or circumference that I'm offered builds with the same options, and no spacing in
+   my range that works is left out.
+5. If no spacing in my range works, I'm told the nearest circumferences at which one does.
+6. A recovered motif rebuilds my artwork exactly.
+7. If my artwork shows whole repeats, or at least two, no smaller repeat whose copies don't nest
+   would have rebuilt it.
+8. A run that fails doesn't damage my files.
 
 ## Other rules
-- Spacing is the ground between one copy and the next. With no range, `build` allows only 0, and
-  `spacings` tries every one.
-- Rows are as far apart as columns, or as little further as makes a drop whole. A `--row-spacing`
-  that would leave a fraction is refused, with the next one that works.
-- A drop is a fraction of the motif's height plus the row spacing. A brick shifts by half of its
-  width plus the spacing, and doesn't close if that's odd.
+- The top and bottom are the cloth's edges, where the pattern is simply cut. Copies beyond them show
+  the part that reaches in.
+- Spacing is the ground between one copy and the next. If it's negative, down to -1,000,000,000,
+  their rectangles overlap by that much. With no range, `build` allows only 0, and `spacings` tries
+  every one from 0 up.
+- A step is the motif's width plus the spacing, or its height plus the row spacing. Drops, shifts,
+  starts, closing and the default height go by the steps.
+- A spacing works if its step is at least one pixel, it closes, and no ink lands on other ink, even
+  of the same color, anywhere in the endless pattern. Ink is any pixel that isn't the ground's color.
+- Rows are as far apart as columns, or as little further as makes a drop whole. Nothing is rounded.
+  Except in a quarter turn, rows only nest if `--row-spacing` says so: a negative spacing counts as 0.
+- A `--row-spacing` that leaves a step below one pixel, or a fraction of a drop, is refused with exit
+  2 before any spacing is tried. The message names the next one that leaves neither.
+- If spacings close but none works, the widest of them is named, with the topmost, then leftmost,
+  pixel of the motif as supplied that meets other ink. A step below one pixel doesn't close.
+- A drop is a fraction of the step down. A brick shifts by half of the step across, and doesn't close
+  if that's odd.
 - Closing goes by whole repeats, even if a motif's own symmetry would let a part of one do.
 - For a quarter turn, an oblong motif is centered in a square of ground, and the spacing is between
   those squares, the same both ways. So a `--row-spacing` has to be in the range, and is the only
   spacing that's tried. `recover` returns the square.
 - With no `--height`, `build` writes one repeat.
+- The smallest repeat takes the least cloth for each copy, gaps included. So a symmetric motif may
+  come back as a mirrored half or quarter of itself. `recover` never returns copies that nest.
+- In artwork that shows under two repeats, `recover` tries only the shortest length at which it
+  repeats, and the whole. There's no warning if the motif isn't the smallest.
+- A drop whose columns touch, or a brick whose rows do, is cut at the artwork's edge. If that's inside
+  a copy, the motif comes back in pieces.
 - Of the repeats that it finds to take the same cloth, `recover` prefers the smaller motif, then the
   one that starts nearest the top left, then the squarer one, and then the simpler arrangement. So a
   brick may come back as the half drop that makes the same pattern, or the other way around.
 - Plain lines at a recovered motif's edges become spacing, and their color becomes the ground.
-- A mirror whose axis runs through a line of pixels is only found if that line is plain, since
-  copies never share pixels.
+- Mirrored copies never share a line of ink. So a mirror whose axis runs through a line of pixels is
+  only found if that line is plain, and `1 2 3 2 1 2 3 2` comes back as a straight `1 2 3 2`.
+- A PGM's gray levels are taken as color numbers, unscaled, and its maximum is written as 255.
 - In a text grid, a line ends with LF, CR or CR LF. Blank lines and anything after a `#` are skipped.
 - An empty cell before a comma or a tab is refused, so tabs can't indent a row or line up its
   numbers. A row may end with one comma or tab.
