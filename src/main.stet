@@ -50,6 +50,7 @@ data SpacingsOptions {
   circumference: Length,                // the distance around the cylinder
   arrangement: Arrangement = straight,  // one of those that `fabric --help` lists
   spacing: SpacingRange?,               // the gaps to try, or else all
+  row_spacing: Spacing?,                // the gap between rows, if it's not to follow the spacing
 }
 
 data RecoverOptions {
@@ -157,6 +158,20 @@ fn BuildOptions.request(self) -> plan.Request {
   }
 }
 
+fn SpacingsOptions.request(self) -> plan.Request {
+  plan.Request {
+    arrangement: @arrangement,
+    circumference: @circumference,
+    spacing: @spacing else SpacingRange { low: 0, high: max_length },
+    row_spacing: @row_spacing,
+  }
+}
+
+fn failure_for(refusal: plan.Refusal, motif: Grid, request: plan.Request) -> Failure {
+  trouble: Trouble = if refusal is :nothing_closes { :no_answer } else { :bad_input }
+  Failure { trouble, message: report.refusal(refusal, motif, request) }
+}
+
 fn build(file: cli.FileOrDash, options: BuildOptions<cli.File>) {
   // What's encoded is the motif that was read, in the layout that was chosen for these options.
   claim before formats.encode_cylinder(_, padded, layout, circumference, height, _) {
@@ -175,8 +190,7 @@ fn build(file: cli.FileOrDash, options: BuildOptions<cli.File>) {
   motif = read_grid(file, options.out)
   request = options.request()
   layout = plan.choose_layout(motif, request) catch refusal {
-    trouble: Trouble = if refusal is :nothing_closes { :no_answer } else { :bad_input }
-    fail Failure { trouble, message: report.refusal(refusal, motif, request) }
+    fail failure_for(refusal, motif, request)
   }
 
   height = options.height else Length.of(layout.repeat_height()) else fail Failure {
@@ -191,14 +205,13 @@ fn build(file: cli.FileOrDash, options: BuildOptions<cli.File>) {
 }
 
 fn list_spacings(file: cli.FileOrDash, options: SpacingsOptions) {
-  design = plan.design_for(read_grid(file, none), options.arrangement)
-  allowed = options.spacing else SpacingRange { low: 0, high: max_length }
-  spacings = design.closing_spacings(allowed, options.circumference)
-  if spacings.is_empty() {
-    message = report.nothing_closes(design, allowed, options.circumference)
-    fail Failure { trouble: :no_answer, message }
+  motif = read_grid(file, none)
+  request = options.request()
+  spacings = plan.working_spacings(motif, request) catch refusal {
+    fail failure_for(refusal, motif, request)
   }
 
+  design = plan.design_for(motif, options.arrangement)
   print(report.spacing_table(design, options.circumference, spacings))
 }
 

@@ -88,6 +88,24 @@ test "a quarter turn takes its row spacing as its spacing, if the range allows" 
   })
 }
 
+test "both commands refuse a row spacing before they try any spacing" with scenarios {
+  with_tool(() => {
+    run = "{each("build", "spacings")} sprig -c {each(6, 7)} -s 0"
+    expect run_command("{run} -a half-drop --row-spacing 1") == refused(2, [
+      "with that row spacing the drop isn't a whole number of pixels, but with 2 it is",
+    ])
+    expect run_command("{run} -a quarter-turn --row-spacing 1")
+      == refused(2, ["a quarter turn needs its row spacing to equal its spacing, which is 0"])
+  })
+}
+
+test "spacings lists only a quarter turn's row spacing, if it's given" with scenarios {
+  with_tool(() => {
+    expect run_command("spacings sprig -c 24 -a quarter-turn --row-spacing 1").stdout
+      == "spacing  columns  repeat-width\n      1        6             8\n"
+  })
+}
+
 test "a build that fails leaves the files alone" with scenarios {
   with_tool(() => {
     write_file("cloth", "old")

@@ -92,8 +92,11 @@ pub fn choose_layout(motif: Grid, request: Request) -> Layout {
   }
 
   // Each refusal has its reason, so any other request gets a layout.
+  spec is_uneven =
+    request.row_spacing is some(given) and not drops_evenly(motif.height, given, request)
+  claim (fails Refusal.fractional_drop(_)) == is_uneven
   claim ((fails Refusal.nothing_closes) or (fails Refusal.unequal_spacings))
-    == every spacing: Spacing { not works(spacing, motif, request) }
+    == (not is_uneven and every spacing: Spacing { not works(spacing, motif, request) })
 
   claim (fails Refusal.unequal_spacings)
     == (is_turned and request.row_spacing is some(given) and not is_allowed(given, request))
@@ -111,30 +114,42 @@ pub fn choose_layout(motif: Grid, request: Request) -> Layout {
         and design_for(motif, request.arrangement).closes(given, request.circumference))
   }
 
-  tried = request.spacings_to_try()
-  if tried.low < request.spacing.low or tried.high > request.spacing.high {
-    fail Refusal.unequal_spacings
-  }
-
+  spacing = working_spacings(motif, request)[0]
   design = design_for(motif, request.arrangement)
-  spacings = design.closing_spacings(tried, request.circumference)
-  spacing = spacings.first() else fail Refusal.nothing_closes
   across = Axis { size: design.motif_width, spacing, start: request.start_x }
   down = if request.arrangement.style is :quarter_turn {
     Axis { ..across, start: request.start_y }
   } else {
-    row_spacing = choose_row_spacing(motif.height, spacing, request)
+    // Unless the planner says otherwise, rows are as far apart as columns, or a little further.
+    row_spacing = request.row_spacing else next_even_drop(motif.height, spacing, request)
     Axis { size: motif.height, spacing: row_spacing, start: request.start_y }
   }
 
   Layout { arrangement: request.arrangement, across, down, ground: request.ground }
 }
 
-// Unless the planner says otherwise, rows are as far apart as columns, or as little further as
-// makes the drop a whole number of pixels.
-fn choose_row_spacing(height: Length, spacing: Spacing, request: Request) -> Spacing {
-  wanted = request.row_spacing else spacing
-  exact = (height + wanted).round_up(request.arrangement.drop.parts) - height
-  if request.row_spacing is not none and exact != wanted { fail Refusal.fractional_drop(exact) }
-  exact
+// Lists the spacings that work, from the tightest. It fails if there are none.
+pub fn working_spacings(motif: Grid, request: Request) -> List<Spacing> {
+  check_row_spacing(motif, request)
+  design = design_for(motif, request.arrangement)
+  spacings = design.closing_spacings(request.spacings_to_try(), request.circumference)
+  if spacings.is_empty() { fail Refusal.nothing_closes }
+  spacings
+}
+
+// Refuses a row spacing that no spacing could make work.
+fn check_row_spacing(motif: Grid, request: Request) {
+  given = request.row_spacing else return
+  is_in_range = request.spacing.low <= given <= request.spacing.high
+  if request.arrangement.style is :quarter_turn and not is_in_range {
+    fail Refusal.unequal_spacings
+  }
+
+  next = next_even_drop(motif.height, given, request)
+  if next != given { fail Refusal.fractional_drop(next) }
+}
+
+// Returns the first row spacing from `least` up that makes the drop a whole number of pixels.
+fn next_even_drop(height: Length, least: Int, request: Request) -> Int {
+  (height + least).round_up(request.arrangement.drop.parts) - height
 }

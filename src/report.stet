@@ -19,7 +19,7 @@ pub fn spacing_table(design: Design, circumference: Length, spacings: [Spacing])
 
 fn cell(number: Int, width: Size) -> Text { "{number}".pad_start(width) }
 
-pub fn nothing_closes(design: Design, allowed: SpacingRange, circumference: Length) -> Text {
+fn nothing_closes(design: Design, allowed: SpacingRange, circumference: Length) -> Text {
   smaller = design.nearest_smaller(allowed, circumference)
   larger = design.nearest_larger(allowed, circumference)
   var lines = [
