@@ -362,6 +362,38 @@ fn Grid.transposed_strip(self, left: Size, count: Length) -> Grid {
   Grid(@height, count, columns)
 }
 
+// Returns the grid with each row reversed.
+pub fn Grid.mirrored(self) -> Grid {
+  claim result.width == @width and result.rows() == @reversed_rows()
+
+  Grid.from_bands(
+    @width,
+    @height,
+    proof_only(@reversed_rows()),
+    (first, count) => @mirrored_band(first, count),
+  )
+}
+
+pub spec fn Grid.reversed_rows(self) -> [List<u8>] { @rows().map(row => row.reversed()) }
+
+fn Grid.mirrored_band(self, first: Size, count: Length) -> Grid {
+  require first + count <= @height
+  claim result.rows() == @reversed_rows()[first..first + count]
+
+  var band = Builder(@width)
+  var row = List.filled(@width, u8(0))
+  var reversed = List.filled(@width, u8(0))
+  for y in first..first + count {
+    invariant band.width == @width and band.rows() == @reversed_rows()[first..y]
+
+    @row(y).unpack(0, edit row)
+    kernels.reverse_row(row, edit reversed)
+    band.add_row(reversed)
+  }
+
+  band.finish()
+}
+
 // Copies a rectangle out. Past the right or the bottom edge, it wraps around.
 pub fn Grid.window(self, left: Int, top: Int, width: Length, height: Length) -> Grid {
   require 0 <= left < @width, 0 <= top < @height, width <= @width

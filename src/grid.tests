@@ -5,6 +5,7 @@ test "rows are stored from the top left" {
   expect grid.at(2, 0) == 3 and grid.at(0, 1) == 4
   expect grid.row(1).pixels() == [4, 5, 6]
   expect grid.transposed() == Grid(2, 3, [1, 4, 2, 5, 3, 6])
+  expect grid.mirrored() == Grid(3, 2, [3, 2, 1, 6, 5, 4])
 }
 
 test "padding centers a grid" {

@@ -1,7 +1,7 @@
 // Where every copy of a motif goes. `Layout.source` defines the pattern a pixel at a time, and the
 // lemmas at the end say why it's fit to print.
 import ./arrangement { Arrangement, Pose }
-import ./closing { Design, Spacing }
+import ./closing { Design }
 import ./grid { Length, max_length }
 
 // x runs around the cylinder, and y down along it.
@@ -11,9 +11,16 @@ pub data Point { x: Int, y: Int }
 pub type Position = Int where 0 <= it <= max_length
 
 // The copies along one direction: each one's size, the gap after it, and where the first begins.
-pub data Axis { size: Length, spacing: Spacing = 0, start: Position = 0 }
+pub data Axis { size: Length, spacing: Int = 0, start: Position = 0 }
+  where -size < spacing <= max_length
 
 pub fn Axis.pitch(self) -> Int { @size + @spacing }
+
+// Returns the first copy that covers a place this far from where copy 0 begins, and the one after
+// the last. They're equal in a gap.
+pub fn Axis.copies_over(self, distance: Int) -> (Int, Int) {
+  ((distance - @size).floor_div(@pitch()) + 1, distance.floor_div(@pitch()) + 1)
+}
 
 pub data Layout { arrangement: Arrangement, across: Axis, down: Axis, ground: u8 = 0 }
   where is_exact(arrangement, across, down)
@@ -46,6 +53,11 @@ pub fn Layout.area_per_copy(self) -> Int { @across.pitch() * @down.pitch() }
 pub fn Layout.row_start(self, row: Int) -> Int {
   is_shifted = @arrangement.style is :brick and row.floor_mod(2) == 1
   @across.start + if is_shifted { @across.pitch() / 2 } else { 0 }
+}
+
+// The x at which a copy begins.
+pub fn Layout.left_edge(self, column: Int, row: Int) -> Int {
+  @row_start(row) + column * @across.pitch()
 }
 
 // The y at which a column's first copy begins.

@@ -1,9 +1,8 @@
 // A slow, plain model of the pattern, which stamps copies onto a cylinder as a printer would. It
 // goes by the arrangement's name, and uses none of the program's tables or kernels.
 import ./grid { Grid, Length }
-import ./layout { Axis, Layout }
-import ./plain/bitmap { Bitmap }
-import ./samples { as_bitmap, named, noise, shapes }
+import ./layout { Axis, Layout, Point }
+import ./samples { as_bitmap, named, noise, shapes, specks }
 
 pub table Kind     | title: Str         | columns: Int | drop_steps: Int = 0 {
   straight         | "straight"         | 1
@@ -21,21 +20,34 @@ pub table Kind     | title: Str         | columns: Int | drop_steps: Int = 0 {
   quarter_turn     | "quarter-turn"     | 2
 }
 
-fn drawn(width: Length, height: Length, color: fn(Int, Int) -> u8) -> Bitmap {
-  Bitmap(width, height, List.filled_by(width * height, i => color(i % width, i / width)))
+// Which of the motif's pixels a copy shows in each place, both counted row by row.
+data Stamp { width: Length, height: Length, sources: List<Int> }
+
+fn Stamp.at(self, x: Int, y: Int) -> Int { @sources[y * @width + x] }
+
+fn drawn(width: Length, height: Length, source: fn(Int, Int) -> Int) -> Stamp {
+  Stamp {
+    width,
+    height,
+    sources: List.filled_by(width * height, i => source(i % width, i / width)),
+  }
 }
 
-fn mirrored(motif: Bitmap) -> Bitmap {
+fn upright(motif: Grid) -> Stamp {
+  drawn(motif.width, motif.height, (x, y) => y * motif.width + x)
+}
+
+fn mirrored(motif: Stamp) -> Stamp {
   drawn(motif.width, motif.height, (x, y) => motif.at(motif.width - 1 - x, y))
 }
 
-fn turned_clockwise(motif: Bitmap, times: Int) -> Bitmap {
+fn turned_clockwise(motif: Stamp, times: Int) -> Stamp {
   if times == 0 { return motif }
   once = drawn(motif.height, motif.width, (x, y) => motif.at(y, motif.height - 1 - x))
   turned_clockwise(once, times - 1)
 }
 
-fn stamp(kind: Kind, motif: Bitmap, is_odd_column: Bool, is_odd_row: Bool) -> Bitmap {
+fn stamp(kind: Kind, motif: Stamp, is_odd_column: Bool, is_odd_row: Bool) -> Stamp {
   match kind {
     :mirror | :half_drop_mirror if is_odd_column => mirrored(motif)
     :half_turn | :half_drop_turn if is_odd_column => turned_clockwise(motif, 2)
@@ -48,32 +60,52 @@ fn stamp(kind: Kind, motif: Bitmap, is_odd_column: Bool, is_odd_row: Bool) -> Bi
   }
 }
 
-pub fn printed(motif: Grid, layout: Layout, circumference: Length, height: Length) -> Grid {
+// Returns which of the motif's pixels have ink at each pixel of the cloth, both counted row by row.
+fn stamped(motif: Grid, layout: Layout, circumference: Length, height: Length) -> List<List<Int>> {
   // An arrangement with no name is a plain drop.
   known = Kind.all.first_where(each => each.title == "{layout.arrangement}")
   kind = known else :straight
   steps = known?.drop_steps else layout.arrangement.drop.steps
   parts = known?.columns else layout.arrangement.drop.parts
-  bitmap = as_bitmap(motif)
+  colors = as_bitmap(motif).pixels
   pitch_x = motif.width + layout.across.spacing
   pitch_y = motif.height + layout.down.spacing
-  var pixels = List.filled(circumference * height, layout.ground)
+  var cloth = List.filled(circumference * height, List<Int>())
   for column in 0..circumference / pitch_x {
     first_top = layout.down.start + column * steps * pitch_y / parts
-    for row in -first_top / pitch_y - 1..(height - first_top) / pitch_y + 1 {
+    for row in -(first_top + motif.height) / pitch_y - 1..(height - first_top) / pitch_y + 1 {
       shift = if kind is :brick and row % 2 != 0 { pitch_x / 2 } else { 0 }
       left = layout.across.start + column * pitch_x + shift
-      shown = stamp(kind, bitmap, column % 2 != 0, row % 2 != 0)
-      for i, color in shown.pixels {
+      shown = stamp(kind, upright(motif), column % 2 != 0, row % 2 != 0)
+      for i, source in shown.sources {
         y = first_top + row * pitch_y + i / shown.width
-        if 0 <= y < height {
-          pixels[y * circumference + (left + i % shown.width) % circumference] = color
+        if 0 <= y < height and colors[source] != layout.ground {
+          cloth[y * circumference + (left + i % shown.width) % circumference].push(source)
         }
       }
     }
   }
 
+  cloth
+}
+
+pub fn printed(motif: Grid, layout: Layout, circumference: Length, height: Length) -> Grid {
+  colors = as_bitmap(motif).pixels
+  pixels = stamped(motif, layout, circumference, height).map(sources => match sources {
+    [] => layout.ground
+    [source] => colors[source]
+    else => panic("ink landed on other ink")
+  })
+
   Grid(circumference, height, pixels)
+}
+
+// Prints a whole repeat, and returns the motif's first pixel that shares a place with other ink.
+pub fn first_meeting(motif: Grid, layout: Layout) -> Point? {
+  circumference = 2 * layout.arrangement.drop.parts * (motif.width + layout.across.spacing)
+  cloth = stamped(motif, layout, circumference, 2 * (motif.height + layout.down.spacing))
+  first = try cloth.filter(sources => sources.size > 1).flatten().min()
+  Point { x: first % motif.width, y: first / motif.width }
 }
 
 pub type Few = Int where 1 <= it <= 3
@@ -128,4 +160,41 @@ pub fn Job.flat_artwork(self, scale: Few, extra_rows: Start) -> Grid {
   layout = Layout { ..small, across, down }
   motif = shapes(across.size, down.size, @seed)
   printed(motif, layout, @repeats * layout.repeat_width(), layout.repeat_height() + extra_rows)
+}
+
+pub type Step = Int where 1 <= it <= 7
+
+// A generated job whose copies usually overlap. Its ink is sparse, so that it often doesn't meet.
+pub data NestedJob {
+  kind: Kind,
+  width: Small,
+  height: Small,
+  step_x: Step,
+  step_y: Step,
+  start_x: Start,
+  start_y: Start,
+  ink: Small,
+  ground: Gap,
+  seed: u16,
+}
+
+// Adjusts the job's steps as far as its arrangement needs.
+pub fn NestedJob.scaled_layout(self, scale: Int) -> Layout {
+  (width, height) = (scale * @width + 1, scale * @height + 1)
+  step_x = (scale * @step_x).round_up(if @kind is :brick { 2 } else { 1 })
+  step_y = (scale * @step_y).round_up(if @kind.drop_steps > 0 { @kind.columns } else { 1 })
+  across = Axis { size: width, spacing: step_x - width, start: @start_x }
+  down = if @kind is :quarter_turn {
+    Axis { ..across, start: @start_y }
+  } else {
+    Axis { size: height, spacing: step_y - height, start: @start_y }
+  }
+
+  Layout { arrangement: named(@kind.title), across, down, ground: u8(@ground) }
+}
+
+pub fn NestedJob.layout(self) -> Layout { @scaled_layout(1) }
+
+pub fn NestedJob.motif(self) -> Grid {
+  specks(@layout().across.size, @layout().down.size, @ink, u8(@ground), @seed)
 }

@@ -206,6 +206,20 @@ pub fn Line.at(self, x: Int) -> u8 {
   if @has_runs() { @run(@run_index_at(x)).color } else { @bytes[x] }
 }
 
+// Returns the first place from `left` on that isn't the ground's color, or else the width.
+pub fn Line.next_ink(self, left: Size, ground: u8) -> Size {
+  require left <= @width
+
+  if left == @width { return left }
+  if not @has_runs() {
+    return left + (@bytes[left..].find_where(color => color != ground) else @width - left)
+  }
+
+  var x = left, index = @run_index_at(left)
+  while x < @width and @run(index).color == ground { (x, index) = (@run(index).end, index + 1) }
+  x
+}
+
 // Fills `out` with the pixels from `left` on.
 pub simd fn Line.unpack(self, left: Size, edit out: [u8]) {
   require left + out.size <= @width

@@ -35,6 +35,10 @@ fn check_line(row: [u8], left: Size, count: Size) {
   }
 
   expect row.size.all_below(x => line.at(x) == row[x])
+  ground = row[left]
+  expect line.next_ink(left, ground)
+    == left + (row[left..].find_where(color => color != ground) else row.size - left)
+  expect line.next_ink(left, ground ^ 1) == left and line.next_ink(row.size, ground) == row.size
   expect line.signature() == kernels.signature(row)
   expect column_hashes(line) == column_hashes(Line { bytes: row, width: row.size })
   expect line.plain_color() == if row.all(color => color == row[0]) { row[0] } else { none }

@@ -26,6 +26,13 @@ pub fn noise(width: Length, height: Length, colors: Int, seed: Int) -> Grid {
   Grid(width, height, List.filled_by(width * height, _ => u8(rng.below(colors))))
 }
 
+// Up to `count` pixels of ink, on a plain ground.
+pub fn specks(width: Length, height: Length, count: Int, ground: u8, seed: Int) -> Grid {
+  var rng = random.new(seed), pixels = List.filled(width * height, ground)
+  for _ in 0..count { pixels[rng.below(pixels.size)] = u8(rng.below(6)) }
+  Grid(width, height, pixels)
+}
+
 // It's large enough to hold a few vectors, with some pixels left over.
 pub type Side = Int where 1 <= it <= 70
 pub data Picture { width: Side, height: Side, seed: u16 }
