@@ -42,6 +42,9 @@ pub fn Layout.closes(self, circumference: Length) -> Bool {
   @design().closes(@across.spacing, circumference)
 }
 
+// Returns true if a spacing is negative, so that the copies' rectangles may overlap.
+pub fn Layout.nests(self) -> Bool { @across.spacing < 0 or @down.spacing < 0 }
+
 pub fn Layout.repeat_width(self) -> Int { @arrangement.columns() * @across.pitch() }
 
 pub fn Layout.repeat_height(self) -> Int { @arrangement.style.rows * @down.pitch() }

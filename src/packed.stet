@@ -206,17 +206,28 @@ pub fn Line.at(self, x: Int) -> u8 {
   if @has_runs() { @run(@run_index_at(x)).color } else { @bytes[x] }
 }
 
-// Returns the first place from `left` on that isn't the ground's color, or else the width.
-pub fn Line.next_ink(self, left: Size, ground: u8) -> Size {
+// These two return the first such pixel's place from `left` on, or else the width. Ink is any color
+// but the ground's.
+pub fn Line.next_ink(self, left: Size, ground: u8) -> Size { @next(left, ground, wants_ink: true) }
+
+pub fn Line.next_ground(self, left: Size, ground: u8) -> Size {
+  @next(left, ground, wants_ink: false)
+}
+
+inline fn Line.next(self, left: Size, ground: u8, wants_ink: Bool) -> Size {
   require left <= @width
 
   if left == @width { return left }
   if not @has_runs() {
-    return left + (@bytes[left..].find_where(color => color != ground) else @width - left)
+    passed = @bytes[left..].find_where(color => (color != ground) == wants_ink) else return @width
+    return left + passed
   }
 
   var x = left, index = @run_index_at(left)
-  while x < @width and @run(index).color == ground { (x, index) = (@run(index).end, index + 1) }
+  while x < @width and (@run(index).color != ground) != wants_ink {
+    (x, index) = (@run(index).end, index + 1)
+  }
+
   x
 }
 

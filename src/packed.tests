@@ -39,6 +39,8 @@ fn check_line(row: [u8], left: Size, count: Size) {
   expect line.next_ink(left, ground)
     == left + (row[left..].find_where(color => color != ground) else row.size - left)
   expect line.next_ink(left, ground ^ 1) == left and line.next_ink(row.size, ground) == row.size
+  expect line.next_ground(0, ground) == row.find(ground)
+  expect line.next_ground(left, ground ^ 1) == left + row[left..].find_or_end(ground ^ 1)
   expect line.signature() == kernels.signature(row)
   expect column_hashes(line) == column_hashes(Line { bytes: row, width: row.size })
   expect line.plain_color() == if row.all(color => color == row[0]) { row[0] } else { none }

@@ -8,6 +8,7 @@ import ./layout {
   Layout, Point, Position, continues_across_the_join, repeats_downward, shows_the_first_repeat,
 }
 import ./sequences { copies, copies_cycle }
+import ./stamps { Stamps }
 
 // The color that the pattern has at (x, y). This is what build has to write.
 pub spec fn color_at(motif: Grid, layout: Layout, x: Int, y: Int) -> u8 {
@@ -67,9 +68,12 @@ pub type Renderer {
   pub readonly layout: Layout,
   pub readonly motif: read Grid,
   transposed: Grid?,  // The motif's columns, if some copies are turned onto their sides.
+  stamps: Stamps?,    // These draw the copies instead, if they nest.
 }
   claim @motif.width == @layout.across.size and @motif.height == @layout.down.size
-  claim (@transposed is not none) == (@layout.arrangement.style is :quarter_turn)
+  claim (@stamps is not none) == @layout.nests()
+  claim (@transposed is not none)
+    == (@layout.arrangement.style is :quarter_turn and not @layout.nests())
   claim if @transposed is some(turned) {
     turned.width == @motif.height and turned.rows() == @motif.columns()
   }
@@ -78,8 +82,18 @@ pub fn Renderer.new(motif: Grid, layout: Layout) -> Renderer {
   require motif.width == layout.across.size, motif.height == layout.down.size
   claim result.motif == motif and result.layout == layout
 
+  if layout.nests() {
+    stamps = Stamps(motif, layout.arrangement.style)
+    return Renderer { layout, motif, transposed: none, stamps }
+  }
+
   is_turned = layout.arrangement.style.poses.any(pose => pose.transposes)
-  Renderer { layout, motif, transposed: if is_turned { motif.transposed() } else { none } }
+  Renderer {
+    layout,
+    motif,
+    transposed: if is_turned { motif.transposed() } else { none },
+    stamps: none,
+  }
 }
 
 pub spec fn Renderer.has_blank_gaps(self, unrotated: [u8]) -> Bool {
@@ -102,6 +116,12 @@ pub fn Renderer.fill_row(self, y: Position, edit unrotated: [u8], edit out: [u8]
   proved require @has_blank_gaps(unrotated)
   claim every x, color in out { color == color_at(@motif, @layout, x, y) }
   claim @has_blank_gaps(unrotated)
+
+  if @stamps is some(stamps) {
+    stamps.fill_repeat(@layout, y, edit out[..unrotated.size])
+    repeat_start(edit out, unrotated.size)
+    return
+  }
 
   spec pitch = @layout.across.pitch()
   for column in 0..@layout.arrangement.columns() {
@@ -248,7 +268,7 @@ spec fn differs_at(point: Point, artwork: Grid, motif: Grid, layout: Layout) -> 
 
 // Rebuilds the artwork, and returns the first pixel that comes out differently.
 pub fn first_mismatch(motif: Grid, layout: Layout, artwork: Grid) -> Point? {
-  require motif.width == layout.across.size, motif.height == layout.down.size
+  require motif.width == layout.across.size, motif.height == layout.down.size, not layout.nests()
   claim match result {
     some(point) => differs_at(point, artwork, motif, layout)
     none => shows_pattern(artwork, artwork.height, motif, layout)

@@ -1,6 +1,6 @@
 import ./layout { Axis }
-import ./model { Job, Kind, Start, printed }
-import ./samples { named, noise, pixels_of }
+import ./model { Job, Kind, NestedJob, Start, printed }
+import ./samples { named, noise, pixels_of, shapes }
 
 fn rendered(motif: Grid, layout: Layout, circumference: Length, height: Length) -> Grid {
   renderer = Renderer(motif, layout)
@@ -38,6 +38,38 @@ test "a motif that's several vectors wide matches the model too" {
 
   circumference = 2 * kind.columns * 60
   expect rendered(motif, layout, circumference, 125) == printed(motif, layout, circumference, 125)
+}
+
+// Widens both steps until no ink meets, so that copies nest about as tightly as they can.
+fn loosened(motif: Grid, layout: Layout) -> Layout {
+  if Stamps(motif, layout.arrangement.style).first_meeting(layout) is none { return layout }
+  more = if layout.arrangement.style is :brick { 2 } else { layout.arrangement.drop.parts }
+  loosened(motif, Layout {
+    ..layout,
+    across: Axis { ..layout.across, spacing: layout.across.spacing + more },
+    down: Axis { ..layout.down, spacing: layout.down.spacing + more },
+  })
+}
+
+test "nested rows match the model's" (job: NestedJob, extra_rows: Start) {
+  large = job.scaled_layout(8)
+  flat = shapes(large.across.size, large.down.size, job.seed)
+  for (motif, tight) in [(job.motif(), job.layout()), (flat, large)] {
+    layout = loosened(motif, tight)
+    (width, height) = (2 * layout.repeat_width(), layout.repeat_height() + extra_rows)
+    expect rendered(motif, layout, width, height) == printed(motif, layout, width, height)
+  }
+}
+
+test "ink may go around a narrow cylinder several times" {
+  motif = Grid(9, 1, [1, 0, 0, 0, 0, 0, 2, 3, 0])
+  layout = Layout {
+    arrangement: named("straight"),
+    across: Axis { size: 9, spacing: -5, start: 1 },
+    down: Axis { size: 1 },
+  }
+
+  expect pixels_of(rendered(motif, layout, 4, 1)) == [3, 1, 0, 2]
 }
 
 test "the check finds any one wrong pixel" (job: Job, position: u16) {

@@ -2,7 +2,7 @@
 // every pixel that isn't the ground's color.
 import ./arrangement { Pose, Style }
 import ./grid { Grid }
-import ./layout { Layout, Point }
+import ./layout { Layout, Point, Position }
 import ./packed { Line }
 
 // A motif's lines, in each direction that a style's copies run in.
@@ -81,4 +81,32 @@ fn first_shared_ink(line: Line, other: Line, shift: Int, end: Size, ground: u8) 
   }
 
   end
+}
+
+// Fills `out` with the first repeat of the pattern's row y, starting at the join.
+pub fn Stamps.fill_repeat(self, layout: Layout, y: Position, edit out: [u8]) {
+  require out.size == layout.repeat_width()
+
+  out.fill(layout.ground)
+  for column in 0..layout.arrangement.columns() {
+    along_column = y - layout.column_start(column)
+    (top_row, end_row) = layout.down.copies_over(along_column)
+    for row in top_row..end_row {
+      line = @line(layout.arrangement.pose(column, row), along_column - row * layout.down.pitch())
+      print_ink(line, layout.left_edge(column, row), layout.ground, edit out)
+    }
+  }
+}
+
+// Ink that passes the end of `out` carries on from its start, as often as it has to.
+fn print_ink(line: Line, left: Int, ground: u8, edit out: [u8]) {
+  require out.size > 0
+
+  var x = line.next_ink(0, ground)
+  while x < line.width {
+    at = (left + x).floor_mod(out.size)
+    count = min(line.next_ground(x, ground) - x, out.size - at)
+    line.unpack(x, edit out[at..at + count])
+    x = line.next_ink(x + count, ground)
+  }
 }
