@@ -2,8 +2,8 @@
 import ./arrangement { Arrangement }
 import ./grid { Length, max_length }
 
-// The pixels of ground between one copy and the next.
-pub type Spacing = Int where 0 <= it <= max_length
+// The pixels of ground between one copy and the next. If it's negative, they overlap by that much.
+pub type Spacing = Int where -max_length <= it <= max_length
 
 pub data SpacingRange { low: Spacing, high: Spacing } where low <= high
 
@@ -18,20 +18,28 @@ pub SpacingRange is FromText {
 
   fn read(text: Str) -> SpacingRange? {
     (first, last) = text.cut_text("..")
-    low = try Spacing.of(try first.parse_digits(10))
-    high = try Spacing.of(try (last else first).parse_digits(10))
+    low = try parse_spacing(first)
+    high = try parse_spacing(last else first)
     if low <= high { SpacingRange { low, high } } else { none }
   }
+}
+
+fn parse_spacing(text: Str) -> Spacing? {
+  size = try text.trim_prefix("-").parse_digits(10)
+  Spacing.of(if text.starts_with("-") { -size } else { size })
 }
 
 // All that closing needs to know about a design.
 pub data Design { arrangement: Arrangement, motif_width: Length }
 
-// The distance around the cylinder after which the pattern starts again. A brick repeat has none
-// if its rows would have to shift by a fraction of a pixel.
+// The spacing at which each column is just one pixel on from the last.
+pub fn Design.least_spacing(self) -> Spacing { 1 - @motif_width }
+
+// The distance around the cylinder after which the pattern starts again. It has none if its columns
+// don't move on, or if a brick's rows would have to shift by a fraction of a pixel.
 pub fn Design.repeat_width(self, spacing: Spacing) -> Int? {
   pitch = @motif_width + spacing
-  if @arrangement.style is :brick and pitch % 2 != 0 { return none }
+  if pitch < 1 or (@arrangement.style is :brick and pitch % 2 != 0) { return none }
   @arrangement.columns() * pitch
 }
 
@@ -53,7 +61,7 @@ pub fn Design.closing_spacings(
   claim every i in 1..result.size { result[i - 1] < result[i] }
 
   var spacings = List<Spacing>()
-  for spacing in allowed.low..min(allowed.high + 1, circumference) {
+  for spacing in max(allowed.low, @least_spacing())..min(allowed.high + 1, circumference) {
     if @closes(spacing, circumference) { spacings.push(spacing) }
   }
 
@@ -62,8 +70,14 @@ pub fn Design.closing_spacings(
 
 pub data Cylinder { circumference: Length, spacing: Spacing }
 
-// Returns the largest smaller cylinder around which an allowed spacing closes.
-pub fn Design.nearest_smaller(self, allowed: SpacingRange, circumference: Length) -> Cylinder? {
+// Returns the largest smaller cylinder around which an allowed spacing closes and is clear. That
+// test may be slow, so it's only asked about a spacing that would give a nearer one.
+pub fn Design.nearest_smaller(
+  self,
+  allowed: SpacingRange,
+  circumference: Length,
+  is_clear: pure fn(Spacing) -> Bool,
+) -> Cylinder? {
   claim if result is some(found) {
     found.circumference < circumference
       and allowed.low <= found.spacing <= allowed.high
@@ -77,18 +91,23 @@ pub fn Design.nearest_smaller(self, allowed: SpacingRange, circumference: Length
   }
 
   var nearest: Cylinder? = none
-  for spacing in allowed.low..min(allowed.high + 1, circumference) {
+  for spacing in max(allowed.low, @least_spacing())..min(allowed.high + 1, circumference) {
     width = @repeat_width(spacing) else continue
     smaller = Length.of((circumference - 1).round_down(width)) else continue
     if nearest is some(found) and found.circumference >= smaller { continue }
-    nearest = Cylinder { circumference: smaller, spacing }
+    if is_clear(spacing) { nearest = Cylinder { circumference: smaller, spacing } }
   }
 
   nearest
 }
 
-// Returns the smallest larger cylinder around which an allowed spacing closes.
-pub fn Design.nearest_larger(self, allowed: SpacingRange, circumference: Length) -> Cylinder? {
+// Returns the smallest larger cylinder around which an allowed spacing closes and is clear.
+pub fn Design.nearest_larger(
+  self,
+  allowed: SpacingRange,
+  circumference: Length,
+  is_clear: pure fn(Spacing) -> Bool,
+) -> Cylinder? {
   claim if result is some(found) {
     found.circumference > circumference
       and allowed.low <= found.spacing <= allowed.high
@@ -102,13 +121,13 @@ pub fn Design.nearest_larger(self, allowed: SpacingRange, circumference: Length)
   }
 
   var nearest: Cylinder? = none
-  for spacing in allowed.low..allowed.high + 1 {
+  for spacing in max(allowed.low, @least_spacing())..allowed.high + 1 {
     // From here on, one repeat is wider than the cylinder that's been found.
     if nearest is some(found) and found.circumference <= spacing { break }
     width = @repeat_width(spacing) else continue
     larger = Length.of((circumference + 1).round_up(width)) else continue
     if nearest is some(found) and found.circumference <= larger { continue }
-    nearest = Cylinder { circumference: larger, spacing }
+    if is_clear(spacing) { nearest = Cylinder { circumference: larger, spacing } }
   }
 
   nearest

@@ -9,7 +9,19 @@ fn range(low: Spacing, high: Spacing) -> SpacingRange { SpacingRange { low, high
 test "a range is one number, or two with dots between them" {
   expect SpacingRange.read("4") == range(4, 4) and SpacingRange.read("0..12") == range(0, 12)
   expect "{range(4, 4)} {range(0, 12)}" == "4 0..12"
-  expect SpacingRange.read(each("", "..", "3..", "..3", "5..4", "-1", "1..9999999999")) is none
+  expect SpacingRange.read(each("", "..", "3..", "..3", "5..4", "+1", "1..9999999999")) is none
+}
+
+test "a range may be negative" {
+  expect SpacingRange.read("-1") == range(-1, -1) and SpacingRange.read("-40..8") == range(-40, 8)
+  expect SpacingRange.read("-1000000000..-2") == range(-max_length, -2)
+  expect SpacingRange.read(each("-", "--1", "-1..-2", "-1000000001..0")) is none
+}
+
+test "a spacing closes only if each column moves on" {
+  expect design("straight", 4).closing_spacings(range(-max_length, 0), 12) == [-3, -2, -1, 0]
+  expect design("brick", 4).closing_spacings(range(-max_length, 0), 12) == [-2, 0]
+  expect not design("straight", 4).closes(each(-4, -5, -16), 12)
 }
 
 test "each arrangement closes on whole repeats only" {
@@ -26,19 +38,21 @@ test "each arrangement closes on whole repeats only" {
 test "the nearest cylinders may need different spacings" {
   sprig = design("half-drop", 10)
   expect sprig.closing_spacings(range(0, 2), 63) == []
-  expect sprig.nearest_smaller(range(0, 2), 63) == Cylinder { circumference: 60, spacing: 0 }
-  expect sprig.nearest_larger(range(0, 2), 63) == Cylinder { circumference: 66, spacing: 1 }
+  expect sprig.nearest_smaller(range(0, 2), 63, _ => true)
+    == Cylinder { circumference: 60, spacing: 0 }
+  expect sprig.nearest_larger(range(0, 2), 63, _ => true)
+    == Cylinder { circumference: 66, spacing: 1 }
 }
 
 test "there's no smaller cylinder than one repeat" {
   wide = design("mirror", 50)
-  expect wide.nearest_smaller(range(3, max_length), 40) is none
-  expect wide.nearest_larger(range(3, max_length), 40)
+  expect wide.nearest_smaller(range(3, max_length), 40, _ => true) is none
+  expect wide.nearest_larger(range(3, max_length), 40, _ => true)
     == Cylinder { circumference: 106, spacing: 3 }
 }
 
 test "no cylinder suits a brick that can't be halved, or one that's too wide" {
-  expect design("brick", 5).nearest_smaller(range(0, 0), 40) is none
-  expect design("brick", 5).nearest_larger(range(0, 0), 40) is none
-  expect design("mirror", max_length).nearest_larger(range(0, 5), max_length) is none
+  expect design("brick", 5).nearest_smaller(range(0, 0), 40, _ => true) is none
+  expect design("brick", 5).nearest_larger(range(0, 0), 40, _ => true) is none
+  expect design("mirror", max_length).nearest_larger(range(0, 5), max_length, _ => true) is none
 }

@@ -1,7 +1,7 @@
 // Where every copy of a motif goes. `Layout.source` defines the pattern a pixel at a time, and the
 // lemmas at the end say why it's fit to print.
 import ./arrangement { Arrangement, Pose }
-import ./closing { Design }
+import ./closing { Design, Spacing }
 import ./grid { Length, max_length }
 
 // x runs around the cylinder, and y down along it.
@@ -11,8 +11,7 @@ pub data Point { x: Int, y: Int }
 pub type Position = Int where 0 <= it <= max_length
 
 // The copies along one direction: each one's size, the gap after it, and where the first begins.
-pub data Axis { size: Length, spacing: Int = 0, start: Position = 0 }
-  where -size < spacing <= max_length
+pub data Axis { size: Length, spacing: Spacing = 0, start: Position = 0 } where size + spacing >= 1
 
 pub fn Axis.pitch(self) -> Int { @size + @spacing }
 

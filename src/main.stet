@@ -26,19 +26,20 @@ const touching = SpacingRange { low: 0, high: 0 }
 //
 // The arrangements are straight, half-drop, third-drop, quarter-drop, any other drop such as
 // 2/5-drop, brick, mirror, mirror-rows, mirror-both, half-drop-mirror, half-turn, half-drop-turn
-// and quarter-turn. All lengths are in pixels.
+// and quarter-turn. All lengths are in pixels. With a negative spacing, copies nest: the ground's
+// color is see-through, and a spacing only works if no ink lands on other ink.
 type Command =
   | build(motif: cli.FileOrDash, BuildOptions<cli.File>)  // cover the cylinder with a motif
-  | spacings(motif: cli.FileOrDash, SpacingsOptions)      // list the spacings that close
+  | spacings(motif: cli.FileOrDash, SpacingsOptions)      // list the spacings that work
   | recover(artwork: cli.FileOrDash, RecoverOptions)      // find the motif of finished artwork
 
 // `Out` is Text when recover reads back the options that it prints, which name no file.
 data BuildOptions<Out> {
   circumference: Length,                // the distance around the cylinder
   arrangement: Arrangement = straight,  // one of those that `fabric --help` lists
-  spacing: SpacingRange = touching,     // the gaps allowed, of which the least that closes is used
+  spacing: SpacingRange = touching,     // the gaps allowed, of which the least that works is used
   row_spacing: Spacing?,                // the gap between rows, if it's not to follow the spacing
-  ground: u8 = 0,                       // the color of the gaps
+  ground: u8 = 0,                       // the color of the gaps, which is see-through in a motif
   start_x: Position = 0,                // where the first copy's left edge is
   start_y: Position = 0,                // where the first copy's top edge is
   height: Length?,                      // the rows to write, or else one repeat
@@ -49,8 +50,9 @@ data BuildOptions<Out> {
 data SpacingsOptions {
   circumference: Length,                // the distance around the cylinder
   arrangement: Arrangement = straight,  // one of those that `fabric --help` lists
-  spacing: SpacingRange?,               // the gaps to try, or else all
+  spacing: SpacingRange?,               // the gaps to try, or else all from 0 up
   row_spacing: Spacing?,                // the gap between rows, if it's not to follow the spacing
+  ground: u8 = 0,                       // the color of the gaps, which is see-through in a motif
 }
 
 data RecoverOptions {
@@ -164,11 +166,16 @@ fn SpacingsOptions.request(self) -> plan.Request {
     circumference: @circumference,
     spacing: @spacing else SpacingRange { low: 0, high: max_length },
     row_spacing: @row_spacing,
+    ground: @ground,
   }
 }
 
 fn failure_for(refusal: plan.Refusal, motif: Grid, request: plan.Request) -> Failure {
-  trouble: Trouble = if refusal is :nothing_closes { :no_answer } else { :bad_input }
+  trouble: Trouble = match refusal {
+    :nothing_closes | :ink_meets(_, _) => :no_answer
+    :no_step_down(_) | :fractional_drop(_) | :unequal_spacings => :bad_input
+  }
+
   Failure { trouble, message: report.refusal(refusal, motif, request) }
 }
 

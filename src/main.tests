@@ -169,6 +169,113 @@ test "if nothing closes, the nearest circumferences are reported" with scenarios
   })
 }
 
+const diamond = "0 1 0\n1 2 1\n0 1 0\n"
+
+test "build nests copies as tightly as their ink allows" with scenarios {
+  with_tool(() => {
+    expect run_command("build - -c 8 -a half-drop -s -2..0", input: diamond) == CommandResult {
+      stdout: "0 1 0 1 0 1 0 1\n1 2 1 0 1 2 1 0\n0 1 0 1 0 1 0 1\n1 0 1 2 1 0 1 2\n",
+      stderr: "half-drop, 4 columns, spacing -1, row spacing 1, 8 x 4 pixels\n",
+    }
+
+    brick = "build - -c 8 -a brick -s -1..3 --row-spacing -1 --ground 5 --height 3"
+    expect run_command(brick, input: "5 1 5\n2 3 4\n") == CommandResult {
+      stdout: "4 1 2 3 4 1 2 3\n2 3 4 1 2 3 4 1\n4 1 2 3 4 1 2 3\n",
+      stderr: "brick, 2 columns, spacing 1, row spacing -1, 8 x 3 pixels\n",
+    }
+
+    turned = "build - -c 12 -a quarter-turn -s -3..2 --start-x 1 --start-y 2"
+    expect run_command(turned, input: "1 2 0 0\n0 3 0 4\n") == CommandResult {
+      stdout: """
+        3 0 0 0 4 0 3 0 0 0 4 0
+        2 1 2 3 0 0 2 1 2 3 0 0
+        1 0 1 0 0 0 1 0 1 0 0 0
+        2 1 2 0 0 3 2 1 2 0 0 3
+        0 0 3 0 4 0 0 0 3 0 4 0
+        0 0 0 4 0 4 0 0 0 4 0 4
+
+        """,
+      stderr: "quarter-turn, 4 columns, spacing -1, row spacing -1, 12 x 6 pixels\n",
+    }
+  })
+}
+
+test "a spacing may work although a wider one doesn't" with scenarios {
+  with_tool(() => {
+    expect run_command("spacings - -c 60 -s -9..1 --ground 9", input: "1 9 9 2 9\n").stdout == """
+      spacing  columns  repeat-width
+           -3       30             2
+           -1       15             4
+            0       12             5
+            1       10             6
+
+      """
+    expect run_command("spacings - -c 7 -s -2..-1 --ground 9", input: "1 9 9 2 9\n") == refused(1, [
+      "straight doesn't close around 7 pixels with spacing -2..-1",
+      "nearest smaller circumference: 4, with spacing -1",
+      "nearest larger circumference: 8, with spacing -1",
+    ])
+  })
+}
+
+test "if ink meets, the widest spacing that closed is named, with what to trim" with scenarios {
+  with_tool(() => {
+    command = each("build", "spacings")
+    flower = """
+      0 0 0 0 2 2 2 0
+      0 0 0 2 2 3 2 2
+      0 0 0 2 3 3 3 2
+      0 0 0 2 2 3 2 2
+      1 0 0 0 2 2 2 0
+      1 1 0 1 0 0 0 0
+      0 1 1 0 0 0 0 0
+      0 1 0 1 1 1 0 0
+      """
+    expect run_command("{command} - -c 84 -a half-drop -s -2..0", input: flower) == refused(1, [
+      "half-drop closes around 84 pixels with spacing -1, but ink meets at x 7, y 1 of the motif",
+      "nearest smaller circumference: 80, with spacing 0",
+      "nearest larger circumference: 96, with spacing 0",
+    ])
+    expect run_command("{command} - -c 4 -a quarter-turn -s -1", input: "0\n7\n0\n").exit_code == 0
+    expect run_command("{command} - -c 2 -a quarter-turn -s -2", input: "0\n7\n7\n").stderr
+      .contains("ink meets at x 0, y 1 of the motif")
+  })
+}
+
+test "a copy may not meet itself around the cylinder, even below the last row" with scenarios {
+  with_tool(() => {
+    motif = "0 0 0 0 0\n1 0 0 0 2\n"
+    expect run_command("build - -c 2 -s -3 --height 1", input: motif) == refused(1, [
+      "straight closes around 2 pixels with spacing -3, but ink meets at x 0, y 1 of the motif",
+      "nearest smaller circumference: none",
+      "nearest larger circumference: none",
+    ])
+  })
+}
+
+test "a step has to be at least one pixel" with scenarios {
+  with_tool(() => {
+    run = "{each("build", "spacings")} - -c 7"
+    too_short = "with that row spacing the step between rows is below one pixel, so the least is"
+    expect run_command("{run} --row-spacing -3", input: diamond) == refused(2, ["{too_short} -2"])
+    expect run_command("{run} -a half-drop --row-spacing -1000000000", input: diamond)
+      == refused(2, ["{too_short} -1"])
+    expect run_command("{run} -a brick -s -3", input: diamond) == refused(1, [
+      "brick doesn't close around 7 pixels with spacing -3",
+      "nearest smaller circumference: none",
+      "nearest larger circumference: none",
+    ])
+  })
+}
+
+test "nested cloth is recovered as a motif that doesn't nest" with scenarios {
+  with_tool(() => {
+    cloth = run_command("build - -c 8 -a half-drop -s -1 --height 8", input: diamond).stdout
+    recovery = run_command("recover - -o motif", input: cloth)
+    expect rebuilt(recovery) == cloth and not recovery.stderr.contains(" -1")
+  })
+}
+
 test "recover writes the motif, and says how it's laid out" with scenarios {
   with_tool(() => {
     build =

@@ -1,8 +1,9 @@
-// Turns what the planner asks for into a layout that closes.
+// Turns what the planner asks for into a layout that works: it closes, and no ink meets.
 import ./arrangement { Arrangement }
-import ./closing { Design, Spacing, SpacingRange }
+import ./closing { Cylinder, Design, Spacing, SpacingRange }
 import ./grid { Grid, Length }
-import ./layout { Axis, Layout, Position }
+import ./layout { Axis, Layout, Point, Position }
+import ./stamps { Stamps }
 
 pub data Request {
   arrangement: Arrangement,
@@ -14,7 +15,12 @@ pub data Request {
   ground: u8 = 0,
 }
 
-pub type Refusal = nothing_closes | fractional_drop(next_row_spacing: Int) | unequal_spacings
+pub type Refusal =
+  | nothing_closes
+  | ink_meets(widest: Spacing, pixel: Point)  // Some spacings close, but none of them works.
+  | no_step_down(next_row_spacing: Int)
+  | fractional_drop(next_row_spacing: Int)
+  | unequal_spacings
 
 // A quarter turn has the same spacing both ways, so a row spacing that's given settles both.
 pub fn Request.spacings_to_try(self) -> SpacingRange {
@@ -25,13 +31,17 @@ pub fn Request.spacings_to_try(self) -> SpacingRange {
   }
 }
 
-// A copy that's turned onto its side needs a square place, so an oblong motif is set in one.
+fn Request.nests_rows(self) -> Bool { @row_spacing is some(given) and given < 0 }
+
+// Returns the width and height of a copy's place. A copy that's turned onto its side needs a square
+// one, so an oblong motif is set in that.
+fn place_for(motif: Grid, arrangement: Arrangement) -> (Length, Length) {
+  side = max(motif.width, motif.height)
+  if arrangement.style is :quarter_turn { (side, side) } else { (motif.width, motif.height) }
+}
+
 pub fn design_for(motif: Grid, arrangement: Arrangement) -> Design {
-  is_turned = arrangement.style is :quarter_turn
-  Design {
-    arrangement,
-    motif_width: if is_turned { max(motif.width, motif.height) } else { motif.width },
-  }
+  Design { arrangement, motif_width: place_for(motif, arrangement).0 }
 }
 
 spec fn is_allowed(spacing: Int, request: Request) -> Bool {
@@ -62,7 +72,7 @@ spec fn is_next_even_drop(row_spacing: Int, least: Int, height: Int, request: Re
     and every gap in least..row_spacing { not drops_evenly(height, gap, request) }
 }
 
-// Uses the tightest spacing that closes. The motif has to be padded to the layout's size.
+// Uses the tightest spacing that works. The motif has to be padded to the layout's size.
 pub fn choose_layout(motif: Grid, request: Request) -> Layout {
   spec is_turned = request.arrangement.style is :quarter_turn
   claim if succeeds {
@@ -114,27 +124,82 @@ pub fn choose_layout(motif: Grid, request: Request) -> Layout {
         and design_for(motif, request.arrangement).closes(given, request.circumference))
   }
 
-  spacing = working_spacings(motif, request)[0]
-  design = design_for(motif, request.arrangement)
-  across = Axis { size: design.motif_width, spacing, start: request.start_x }
-  down = if request.arrangement.style is :quarter_turn {
-    Axis { ..across, start: request.start_y }
+  layout_at(working_spacings(motif, request)[0], motif, request)
+}
+
+fn layout_at(spacing: Spacing, motif: Grid, request: Request) -> Layout {
+  (width, height) = place_for(motif, request.arrangement)
+  row_spacing = if request.arrangement.style is :quarter_turn {
+    spacing
   } else {
-    // Unless the planner says otherwise, rows are as far apart as columns, or a little further.
-    row_spacing = request.row_spacing else next_even_drop(motif.height, spacing, request)
-    Axis { size: motif.height, spacing: row_spacing, start: request.start_y }
+    // Unless the planner says otherwise, rows are as far apart as columns, but don't nest.
+    request.row_spacing else next_even_drop(height, max(spacing, 0), request)
   }
 
-  Layout { arrangement: request.arrangement, across, down, ground: request.ground }
+  Layout {
+    arrangement: request.arrangement,
+    across: Axis { size: width, spacing, start: request.start_x },
+    down: Axis { size: height, spacing: row_spacing, start: request.start_y },
+    ground: request.ground,
+  }
 }
 
 // Lists the spacings that work, from the tightest. It fails if there are none.
 pub fn working_spacings(motif: Grid, request: Request) -> List<Spacing> {
   check_row_spacing(motif, request)
   design = design_for(motif, request.arrangement)
-  spacings = design.closing_spacings(request.spacings_to_try(), request.circumference)
-  if spacings.is_empty() { fail Refusal.nothing_closes }
+  closing = design.closing_spacings(request.spacings_to_try(), request.circumference)
+  widest = closing.last() else fail Refusal.nothing_closes
+  check = InkCheck(motif, request)
+  spacings = closing.filter(spacing => check.is_clear(spacing))
+  if spacings.is_empty() {
+    fail Refusal.ink_meets(widest, check.first_meeting(widest) else panic("its ink just met"))
+  }
+
   spacings
+}
+
+// Returns the nearest smaller and larger cylinders around which some spacing works.
+pub fn nearest_cylinders(motif: Grid, request: Request) -> (Cylinder?, Cylinder?) {
+  design = design_for(motif, request.arrangement)
+  (allowed, circumference) = (request.spacings_to_try(), request.circumference)
+  check = InkCheck(motif, request)
+  (
+    design.nearest_smaller(allowed, circumference, spacing => check.is_clear(spacing)),
+    design.nearest_larger(allowed, circumference, spacing => check.is_clear(spacing)),
+  )
+}
+
+// Tells at which of a request's spacings no ink meets. That's the same around any cylinder.
+type InkCheck {
+  motif: read Grid,
+  request: Request,
+  stamps: Stamps?,  // There are none if nothing can nest.
+}
+
+fn InkCheck.new(motif: Grid, request: Request) -> InkCheck {
+  if request.spacings_to_try().low >= 0 and not request.nests_rows() {
+    return InkCheck { motif, request, stamps: none }
+  }
+
+  (width, height) = place_for(motif, request.arrangement)
+  stamps = Stamps(motif.padded(width, height, request.ground), request.arrangement.style)
+  InkCheck { motif, request, stamps }
+}
+
+fn InkCheck.is_clear(self, spacing: Spacing) -> Bool {
+  if spacing >= 0 and not @request.nests_rows() { return true }
+  @first_meeting(spacing) is none
+}
+
+// The pixel is counted in the motif as it was supplied, and not in its square.
+fn InkCheck.first_meeting(self, spacing: Spacing) -> Point? {
+  stamps = @stamps else panic("a spacing that nests has stamps")
+  padded = try stamps.first_meeting(layout_at(spacing, @motif, @request))
+  Point {
+    x: padded.x - (stamps.motif.width - @motif.width) / 2,
+    y: padded.y - (stamps.motif.height - @motif.height) / 2,
+  }
 }
 
 // Refuses a row spacing that no spacing could make work.
@@ -145,7 +210,9 @@ fn check_row_spacing(motif: Grid, request: Request) {
     fail Refusal.unequal_spacings
   }
 
-  next = next_even_drop(motif.height, given, request)
+  (_, height) = place_for(motif, request.arrangement)
+  next = next_even_drop(height, max(given, 1 - height), request)
+  if height + given < 1 { fail Refusal.no_step_down(next) }
   if next != given { fail Refusal.fractional_drop(next) }
 }
 

@@ -1,7 +1,7 @@
 // The words in which results are reported to the planner.
-import ./closing { Cylinder, Design, Spacing, SpacingRange }
+import ./closing { Cylinder, Design, Spacing }
 import ./grid { Grid, Length }
-import ./layout { Layout }
+import ./layout { Layout, Point }
 import ./plan { Refusal, Request }
 import ./recover { Recovery }
 
@@ -19,21 +19,35 @@ pub fn spacing_table(design: Design, circumference: Length, spacings: [Spacing])
 
 fn cell(number: Int, width: Size) -> Text { "{number}".pad_start(width) }
 
-fn nothing_closes(design: Design, allowed: SpacingRange, circumference: Length) -> Text {
-  smaller = design.nearest_smaller(allowed, circumference)
-  larger = design.nearest_larger(allowed, circumference)
+fn nothing_closes(motif: Grid, request: Request) -> Text {
+  design = plan.design_for(motif, request.arrangement)
+  (allowed, circumference) = (request.spacings_to_try(), request.circumference)
   var lines = [
     "{design.arrangement} doesn't close around {circumference} pixels with spacing {allowed}",
-    "nearest smaller circumference: {describe(smaller)}",
-    "nearest larger circumference: {describe(larger)}",
+    nearest(motif, request),
   ].list()
-  if allowed.low == allowed.high and design.repeat_width(allowed.low) is none {
+  is_one_step = allowed.low == allowed.high and allowed.low >= design.least_spacing()
+  if is_one_step and design.repeat_width(allowed.low) is none {
     lines.push(
       "for a brick repeat, the motif's width and the spacing must add up to an even number"
     )
   }
 
   lines.join("\n")
+}
+
+fn ink_meets(spacing: Spacing, pixel: Point, motif: Grid, request: Request) -> Text {
+  closes =
+    "{request.arrangement} closes around {request.circumference} pixels with spacing {spacing}"
+  "{closes}, but ink meets at x {pixel.x}, y {pixel.y} of the motif\n{nearest(motif, request)}"
+}
+
+fn nearest(motif: Grid, request: Request) -> Text {
+  (smaller, larger) = plan.nearest_cylinders(motif, request)
+  [
+    "nearest smaller circumference: {describe(smaller)}",
+    "nearest larger circumference: {describe(larger)}",
+  ].join("\n")
 }
 
 fn describe(cylinder: Cylinder?) -> Text {
@@ -43,10 +57,10 @@ fn describe(cylinder: Cylinder?) -> Text {
 
 pub fn refusal(reason: Refusal, motif: Grid, request: Request) -> Text {
   match reason {
-    :nothing_closes => {
-      design = plan.design_for(motif, request.arrangement)
-      nothing_closes(design, request.spacings_to_try(), request.circumference)
-    }
+    :nothing_closes => nothing_closes(motif, request)
+    :ink_meets(widest, pixel) => ink_meets(widest, pixel, motif, request)
+    :no_step_down(next) =>
+      "with that row spacing the step between rows is below one pixel, so the least is {next}"
     :fractional_drop(next) =>
       "with that row spacing the drop isn't a whole number of pixels, but with {next} it is"
     :unequal_spacings =>
