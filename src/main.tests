@@ -4,7 +4,7 @@ import server/scenarios {
   write_file,
 }
 import ./layout { Axis }
-import ./model { Gap, Job, Kind, Start, printed }
+import ./model { Circumference, Gap, Job, Kind, Order, Start, printed }
 import ./samples { named, noise, pixels_of, with_strays }
 
 fn with_tool(scene: fn()) {
@@ -400,6 +400,60 @@ test "a circumference that build suggests works with the same options" (
       (_, some(advice)) = line.cut_text("circumference: ") else continue
       (circumference, some(_)) = advice.cut(',') else continue
       expect run_command("{build} -c {circumference}").exit_code == 0
+    }
+  })
+}
+
+// Tries these circumferences in order.
+fn first_that_works(order: Order, circumferences: [Int]) -> Text {
+  for circumference in circumferences {
+    if order.working(circumference).first() is some(spacing) {
+      return "{circumference}, with spacing {spacing}"
+    }
+  }
+
+  "none"
+}
+
+fn expect_refusal(order: Order, circumference: Int, message: Str) {
+  (name, lines) = (order.kind.title, message.lines())
+  if order.closing(circumference).last() is some(widest) {
+    pixel = order.meeting(widest) else panic("that spacing works")
+    closes = "fabric: {name} closes around {circumference} pixels with spacing {widest}"
+    expect lines[0] == "{closes}, but ink meets at x {pixel.x}, y {pixel.y} of the motif"
+  } else {
+    expect lines[0].starts_with("fabric: {name} doesn't close around {circumference} pixels")
+  }
+
+  // No repeat is wider than five steps of 15.
+  smaller = first_that_works(order, List.filled_by(circumference - 1, i => circumference - 1 - i))
+  larger = first_that_works(order, List.filled_by(75, i => circumference + 1 + i))
+  expect lines[1] == "nearest smaller circumference: {smaller}"
+  expect lines[2] == "nearest larger circumference: {larger}"
+}
+
+test "with any spacings, both commands answer as the model does" (order: Order, size: Circumference)
+    with scenarios {
+  circumference = size * if order.seed % 4 == 0 { 1 } else { order.kind.columns }
+  var options = "- -a {order.kind.title} -c {circumference} --ground {order.ground}"
+  options += " -s {order.low()}..{order.high()}"
+  if order.row_spacing is some(given) { options += " --row-spacing {given}" }
+  starts = "--start-x {order.start_x} --start-y {order.start_y}"
+  with_tool(() => {
+    listed = run_command("spacings {options}", input: as_text(order.motif()))
+    built = run_command("build {options} {starts}", input: as_text(order.motif()))
+    if order.has_bad_row_spacing() {
+      expect listed.exit_code == 2 and built == listed
+    } else if order.working(circumference).first() is some(tightest) {
+      expect listed.stdout.lines()[1..]
+          .map(line => line.words().first()?.to_int() else panic("no spacing"))
+        == order.working(circumference)
+      layout = order.layout(tightest)
+      expect built.stdout
+        == as_text(printed(order.placed(), layout, circumference, layout.repeat_height()))
+    } else {
+      expect listed.exit_code == 1 and built == listed
+      expect_refusal(order, circumference, listed.stderr)
     }
   })
 }

@@ -198,3 +198,76 @@ pub fn NestedJob.layout(self) -> Layout { @scaled_layout(1) }
 pub fn NestedJob.motif(self) -> Grid {
   specks(@layout().across.size, @layout().down.size, @ink, u8(@ground), @seed)
 }
+
+pub type Bound = Int where -9 <= it <= 9
+pub type Circumference = Int where 1 <= it <= 24
+
+// A generated command line, which may well be refused. Its rules are worked out by trying
+// everything.
+pub data Order {
+  kind: Kind,
+  width: Small,
+  height: Small,
+  ink: Small,
+  ground: Gap,
+  seed: u16,
+  bounds: (Bound, Bound),
+  row_spacing: Bound?,
+  start_x: Start,
+  start_y: Start,
+}
+
+pub fn Order.motif(self) -> Grid { specks(@width, @height, @ink, u8(@ground), @seed) }
+
+pub fn Order.low(self) -> Int { min(@bounds.0, @bounds.1) }
+pub fn Order.high(self) -> Int { max(@bounds.0, @bounds.1) }
+
+// The motif, or its square for a quarter turn.
+pub fn Order.placed(self) -> Grid {
+  side = max(@width, @height)
+  if @kind is :quarter_turn { @motif().padded(side, side, u8(@ground)) } else { @motif() }
+}
+
+fn Order.drops_evenly(self, row_spacing: Int) -> Bool {
+  @kind.drop_steps == 0 or (@height + row_spacing) % @kind.columns == 0
+}
+
+pub fn Order.has_bad_row_spacing(self) -> Bool {
+  given = @row_spacing else return false
+  @placed().height + given < 1
+    or not @drops_evenly(given)
+    or (@kind is :quarter_turn and not @low() <= given <= @high())
+}
+
+pub fn Order.layout(self, spacing: Int) -> Layout {
+  var row_spacing = @row_spacing else if @kind is :quarter_turn { spacing } else { max(spacing, 0) }
+  while not @drops_evenly(row_spacing) { row_spacing += 1 }
+  Layout {
+    arrangement: named(@kind.title),
+    across: Axis { size: @placed().width, spacing, start: @start_x },
+    down: Axis { size: @placed().height, spacing: row_spacing, start: @start_y },
+    ground: u8(@ground),
+  }
+}
+
+pub fn Order.closing(self, circumference: Int) -> List<Int> {
+  width = @placed().width
+  List.filled_by(@high() - @low() + 1, i => @low() + i).filter(spacing => {
+    step = width + spacing
+    step >= 1
+      and circumference % (@kind.columns * step) == 0
+      and (@kind is not :brick or step % 2 == 0)
+      and (@kind is not :quarter_turn or spacing == (@row_spacing else spacing))
+  })
+}
+
+// The pixel is counted in the motif as supplied.
+pub fn Order.meeting(self, spacing: Int) -> Point? {
+  placed = @placed()
+  found = try first_meeting(placed, @layout(spacing))
+  Point { x: found.x - (placed.width - @width) / 2, y: found.y - (placed.height - @height) / 2 }
+}
+
+pub fn Order.working(self, circumference: Int) -> List<Int> {
+  @closing(circumference).filter(spacing => @meeting(spacing) is none)
+}
