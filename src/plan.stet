@@ -164,6 +164,7 @@ pub fn nearest_cylinders(motif: Grid, request: Request) -> (Cylinder?, Cylinder?
   design = design_for(motif, request.arrangement)
   (allowed, circumference) = (request.spacings_to_try(), request.circumference)
   check = InkCheck(motif, request)
+  if check.rows_meet { return (none, none) }  // A search would go through the whole range.
   (
     design.nearest_smaller(allowed, circumference, spacing => check.is_clear(spacing)),
     design.nearest_larger(allowed, circumference, spacing => check.is_clear(spacing)),
@@ -174,7 +175,8 @@ pub fn nearest_cylinders(motif: Grid, request: Request) -> (Cylinder?, Cylinder?
 type InkCheck {
   motif: read Grid,
   request: Request,
-  stamps: Stamps?,  // There are none if nothing can nest.
+  stamps: Stamps?,          // There are none if nothing can nest.
+  rows_meet: Bool = false,  // Ink meets within a column, and so at every spacing.
 }
 
 fn InkCheck.new(motif: Grid, request: Request) -> InkCheck {
@@ -184,12 +186,17 @@ fn InkCheck.new(motif: Grid, request: Request) -> InkCheck {
 
   (width, height) = place_for(motif, request.arrangement)
   stamps = Stamps(motif.padded(width, height, request.ground), request.arrangement.style)
-  InkCheck { motif, request, stamps }
+
+  // At a spacing of a whole width, even a brick's shifted copies only reach their own column.
+  rows_meet =
+    request.nests_rows() and stamps.first_meeting(layout_at(width, motif, request)) is not none
+  InkCheck { motif, request, stamps, rows_meet }
 }
 
 fn InkCheck.is_clear(self, spacing: Spacing) -> Bool {
-  if spacing >= 0 and not @request.nests_rows() { return true }
-  @first_meeting(spacing) is none
+  if @rows_meet { return false }
+  (width, _) = place_for(@motif, @request.arrangement)
+  spacing >= (if @request.nests_rows() { width } else { 0 }) or @first_meeting(spacing) is none
 }
 
 // The pixel is counted in the motif as it was supplied, and not in its square.
