@@ -70,28 +70,52 @@ pub fn Design.closing_spacings(
 
 pub data Cylinder { circumference: Length, spacing: Spacing }
 
-// Returns the largest smaller cylinder around which an allowed spacing closes and is clear. That
-// test may be slow, so it's only asked about a spacing that would give a nearer one.
+// Returns the largest smaller cylinder around which an allowed spacing closes and is clear, with
+// the least such spacing. `is_clear` may be slow, so it's only asked about a spacing that would
+// give a nearer one. `blocked` says which it will turn down.
 pub fn Design.nearest_smaller(
   self,
   allowed: SpacingRange,
   circumference: Length,
   is_clear: pure fn(Spacing) -> Bool,
+  blocked: ProofOnly<List<Int>>,
 ) -> Cylinder? {
+  proved require every spacing: Spacing {
+    if @repeat_width(spacing) is not none {
+      if is_clear(spacing) returns clear { clear != blocked.has(spacing) }
+    }
+  }
+
   claim if result is some(found) {
     found.circumference < circumference
       and allowed.low <= found.spacing <= allowed.high
       and @closes(found.spacing, found.circumference)
+      and not blocked.has(found.spacing)
   }
 
   claim every spacing in allowed.low..=allowed.high {
     every other in 1..circumference {
-      if @closes(spacing, other) { result is some(found) and other <= found.circumference }
+      if @closes(spacing, other) and not blocked.has(spacing) {
+        result is some(found)
+          and other <= found.circumference
+          and (other < found.circumference or found.spacing <= spacing)
+      }
     }
   }
 
   var nearest: Cylinder? = none
   for spacing in max(allowed.low, @least_spacing())..min(allowed.high + 1, circumference) {
+    invariant if nearest is some(found) { found.spacing < spacing }
+    invariant every tried in allowed.low..spacing {
+      every other in 1..circumference {
+        if @closes(tried, other) and not blocked.has(tried) {
+          nearest is some(found)
+            and other <= found.circumference
+            and (other < found.circumference or found.spacing <= tried)
+        }
+      }
+    }
+
     width = @repeat_width(spacing) else continue
     smaller = Length.of((circumference - 1).round_down(width)) else continue
     if nearest is some(found) and found.circumference >= smaller { continue }
@@ -101,27 +125,50 @@ pub fn Design.nearest_smaller(
   nearest
 }
 
-// Returns the smallest larger cylinder around which an allowed spacing closes and is clear.
+// Like `nearest_smaller`, but returns the smallest larger cylinder.
 pub fn Design.nearest_larger(
   self,
   allowed: SpacingRange,
   circumference: Length,
   is_clear: pure fn(Spacing) -> Bool,
+  blocked: ProofOnly<List<Int>>,
 ) -> Cylinder? {
+  proved require every spacing: Spacing {
+    if @repeat_width(spacing) is not none {
+      if is_clear(spacing) returns clear { clear != blocked.has(spacing) }
+    }
+  }
+
   claim if result is some(found) {
     found.circumference > circumference
       and allowed.low <= found.spacing <= allowed.high
       and @closes(found.spacing, found.circumference)
+      and not blocked.has(found.spacing)
   }
 
   claim every spacing in allowed.low..=allowed.high {
     every other in circumference + 1..=max_length {
-      if @closes(spacing, other) { result is some(found) and other >= found.circumference }
+      if @closes(spacing, other) and not blocked.has(spacing) {
+        result is some(found)
+          and other >= found.circumference
+          and (other > found.circumference or found.spacing <= spacing)
+      }
     }
   }
 
   var nearest: Cylinder? = none
   for spacing in max(allowed.low, @least_spacing())..allowed.high + 1 {
+    invariant if nearest is some(found) { found.spacing < spacing }
+    invariant every tried in allowed.low..min(spacing, allowed.high + 1) {
+      every other in circumference + 1..=max_length {
+        if @closes(tried, other) and not blocked.has(tried) {
+          nearest is some(found)
+            and other >= found.circumference
+            and (other > found.circumference or found.spacing <= tried)
+        }
+      }
+    }
+
     // From here on, one repeat is wider than the cylinder that's been found.
     if nearest is some(found) and found.circumference <= spacing { break }
     width = @repeat_width(spacing) else continue

@@ -38,21 +38,23 @@ test "each arrangement closes on whole repeats only" {
 test "the nearest cylinders may need different spacings" {
   sprig = design("half-drop", 10)
   expect sprig.closing_spacings(range(0, 2), 63) == []
-  expect sprig.nearest_smaller(range(0, 2), 63, _ => true)
+  expect sprig.nearest_smaller(range(0, 2), 63, _ => true, proof_only([]))
     == Cylinder { circumference: 60, spacing: 0 }
-  expect sprig.nearest_larger(range(0, 2), 63, _ => true)
+  expect sprig.nearest_larger(range(0, 2), 63, _ => true, proof_only([]))
     == Cylinder { circumference: 66, spacing: 1 }
 }
 
 test "there's no smaller cylinder than one repeat" {
   wide = design("mirror", 50)
-  expect wide.nearest_smaller(range(3, max_length), 40, _ => true) is none
-  expect wide.nearest_larger(range(3, max_length), 40, _ => true)
+  expect wide.nearest_smaller(range(3, max_length), 40, _ => true, proof_only([])) is none
+  expect wide.nearest_larger(range(3, max_length), 40, _ => true, proof_only([]))
     == Cylinder { circumference: 106, spacing: 3 }
 }
 
 test "no cylinder suits a brick that can't be halved, or one that's too wide" {
-  expect design("brick", 5).nearest_smaller(range(0, 0), 40, _ => true) is none
-  expect design("brick", 5).nearest_larger(range(0, 0), 40, _ => true) is none
-  expect design("mirror", max_length).nearest_larger(range(0, 5), max_length, _ => true) is none
+  expect design("brick", 5).nearest_smaller(range(0, 0), 40, _ => true, proof_only([])) is none
+  expect design("brick", 5).nearest_larger(range(0, 0), 40, _ => true, proof_only([])) is none
+  expect design("mirror", max_length)
+      .nearest_larger(range(0, 5), max_length, _ => true, proof_only([]))
+    is none
 }

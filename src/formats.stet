@@ -1,6 +1,5 @@
 // Writes a grid or a whole cylinder in either file format.
 import ./grid { Grid, Length }
-import ./layout { Layout }
 import ./pgm
 import ./render { Renderer, pattern_row }
 import ./sequences { copies, cycled, cycling_copies }
@@ -51,18 +50,18 @@ const min_drawn_width = 1024
 // Only the first few repeats of each row are drawn, and they're encoded once.
 pub fn encode_cylinder<E>(
   format: Format,
-  motif: Grid,
-  layout: Layout,
+  renderer: Renderer,
   circumference: Length,
   height: Length,
   add: fn([u8]) fails E,
 ) -> ProofOnly<List<u8>> {
-  require layout.closes(circumference)
+  require renderer.layout.closes(circumference)
+  spec motif = renderer.motif
+  spec layout = renderer.layout
   spec rows = range_list(0, height).map(y => pattern_row(motif, layout, y, circumference))
   claim if succeeds { result == file_for(format, circumference, height, rows) }
 
-  renderer = Renderer(motif, layout)
-  width: Length = layout.repeat_width()
+  width: Length = renderer.layout.repeat_width()
   repeats = circumference / width
   drawn = min(repeats, min_drawn_width.ceil_div(width))
   prove circumference == width * repeats and drawn > 0

@@ -1,6 +1,6 @@
 import system { FakeDisk, FakeStdin }
 import ./input
-import ./layout { Axis }
+import ./layout { Axis, Layout }
 import ./samples { Picture, named, noise, shapes }
 
 with Fs, Disk, FileInfo, FileControl = FakeDisk.new(), Stdin = FakeStdin.new("")
@@ -44,8 +44,7 @@ fn compare_with_plain(format: Format, repeat: Grid, repeats: Length) {
 
   _ = encode_cylinder(
     format,
-    repeat,
-    layout,
+    Renderer(repeat, layout),
     repeats * repeat.width,
     repeat.height,
     piece => file.extend(piece),

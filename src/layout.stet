@@ -1,5 +1,5 @@
-// Where every copy of a motif goes. `Layout.source` defines the pattern a pixel at a time, and the
-// lemmas at the end say why it's fit to print.
+// Where every copy of a motif goes. Unless they nest, `Layout.source` defines the pattern a pixel
+// at a time, and the lemmas at the end say why it's fit to print.
 import ./arrangement { Arrangement, Pose }
 import ./closing { Design, Spacing }
 import ./grid { Length, max_length }
@@ -14,12 +14,6 @@ pub type Position = Int where 0 <= it <= max_length
 pub data Axis { size: Length, spacing: Spacing = 0, start: Position = 0 } where size + spacing >= 1
 
 pub fn Axis.pitch(self) -> Int { @size + @spacing }
-
-// Returns the first copy that covers a place this far from where copy 0 begins, and the one after
-// the last. They're equal in a gap.
-pub fn Axis.copies_over(self, distance: Int) -> (Int, Int) {
-  ((distance - @size).floor_div(@pitch()) + 1, distance.floor_div(@pitch()) + 1)
-}
 
 pub data Layout { arrangement: Arrangement, across: Axis, down: Axis, ground: u8 = 0 }
   where is_exact(arrangement, across, down)
@@ -68,6 +62,34 @@ pub fn Layout.column_start(self, column: Int) -> Int {
   @down.start + column.floor_mod(drop.parts) * drop.steps * (@down.pitch() / drop.parts)
 }
 
+// Returns the first of a column's rows whose copy reaches y, and the one after the last. They're
+// equal in a gap.
+pub fn Layout.rows_over(self, column: Int, y: Int) -> (Int, Int) {
+  claim every slot: Slot {
+    if slot.column == column {
+      (result.0 <= slot.row < result.1) == (0 <= y - @corner(slot).y < @down.size)
+    }
+  }
+
+  along_column = y - @column_start(column)
+  prove every slot: Slot {
+    if slot.column == column {
+      y - @corner(slot).y == along_column - slot.row * @down.pitch()
+        and (slot.row <= along_column.floor_div(@down.pitch())) == (y - @corner(slot).y >= 0)
+        and (slot.row > (along_column - @down.size).floor_div(@down.pitch()))
+          == (y - @corner(slot).y < @down.size)
+    }
+  } by {
+    adding_a_multiple(along_column, -slot.row, @down.pitch())
+    adding_a_multiple(along_column - @down.size, -slot.row, @down.pitch())
+  }
+
+  (
+    (along_column - @down.size).floor_div(@down.pitch()) + 1,
+    along_column.floor_div(@down.pitch()) + 1,
+  )
+}
+
 // A pixel of the pattern, as a copy and a point from that copy's top left. It may be in the gap.
 data Place { column: Int, row: Int, inside: Point }
 
@@ -98,6 +120,34 @@ fn Layout.posed_source(self, pose: Pose, inside: Point) -> Point {
   x = if pose.reverses_x { @across.size - 1 - inside.x } else { inside.x }
   y = if pose.reverses_y { @down.size - 1 - inside.y } else { inside.y }
   if pose.transposes { Point { x: y, y: x } } else { Point { x, y } }
+}
+
+// A copy's column and row, and a pixel, anywhere in the endless pattern.
+pub spec data Slot { column: Int, row: Int }
+pub spec data Spot { x: Int, y: Int }
+
+// The copy whose place, gaps included, has this pixel.
+pub spec fn Layout.slot_at(self, x: Position, y: Position) -> Slot {
+  Slot { column: @place(x, y).column, row: @place(x, y).row }
+}
+
+// A copy's top left.
+pub spec fn Layout.corner(self, slot: Slot) -> Spot {
+  Spot {
+    x: @row_start(slot.row.floor_mod(2)) + slot.column * @across.pitch(),
+    y: @column_start(slot.column.floor_mod(@arrangement.drop.parts)) + slot.row * @down.pitch(),
+  }
+}
+
+pub spec fn Layout.slot_pose(self, slot: Slot) -> Pose {
+  @arrangement.pose(slot.column.floor_mod(2), slot.row.floor_mod(2))
+}
+
+// The motif's pixel that one copy has at a spot, or none if its rectangle isn't there.
+pub spec fn Layout.copy_source(self, slot: Slot, spot: Spot) -> Point? {
+  (x, y) = (spot.x - @corner(slot).x, spot.y - @corner(slot).y)
+  if not (0 <= x < @across.size and 0 <= y < @down.size) { return none }
+  @posed_source(@slot_pose(slot), Point { x, y })
 }
 
 // What row y shows of a column, at this distance from the left edge of its copies.
@@ -172,9 +222,9 @@ pub proof fn repeats_downward(layout: Layout, x: Position, y: Position) {
     == layout.arrangement.pose(place.column, place.row)
 }
 
-// Every copy shows all of its pixels, so none covers another.
+// Unless they nest, every copy shows all of its pixels, so none covers another.
 pub proof fn every_copy_is_whole(layout: Layout, column: Int, row: Int, inside: Point, at: Point) {
-  require 0 <= at.x <= max_length, 0 <= at.y <= max_length
+  require not layout.nests(), 0 <= at.x <= max_length, 0 <= at.y <= max_length
   require 0 <= inside.x < layout.across.size, 0 <= inside.y < layout.down.size
   require at.x == layout.row_start(row) + column * layout.across.pitch() + inside.x
   require at.y == layout.column_start(column) + row * layout.down.pitch() + inside.y

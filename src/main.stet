@@ -8,6 +8,7 @@ import ./formats { Format }
 import ./grid { Grid, Length, max_length }
 import ./input
 import ./layout { Layout, Position }
+import ./nesting { ink_stays_apart }
 import ./pgm
 import ./plan
 import ./recover { Recovery }
@@ -141,10 +142,11 @@ fn write_cylinder(
   circumference: Length,
   height: Length,
 ) {
-  proved require layout.closes(circumference)
+  proved require layout.closes(circumference), ink_stays_apart(motif.rows(), layout)
 
+  renderer = render.Renderer(motif, layout)
   output.write((format, add) => {
-    _ = formats.encode_cylinder(format, motif, layout, circumference, height, add)
+    _ = formats.encode_cylinder(format, renderer, circumference, height, add)
   })
 }
 
@@ -181,7 +183,8 @@ fn failure_for(refusal: plan.Refusal, motif: Grid, request: plan.Request) -> Fai
 
 fn build(file: cli.FileOrDash, options: BuildOptions<cli.File>) {
   // What's encoded is the motif that was read, in the layout that was chosen for these options.
-  claim before formats.encode_cylinder(_, padded, layout, circumference, height, _) {
+  claim before formats.encode_cylinder(_, renderer, circumference, height, _) {
+    (padded, layout) = (renderer.motif, renderer.layout)
     circumference == options.circumference
       and height == (options.height else layout.repeat_height())
       and any plan.choose_layout(motif, request) returned chosen {

@@ -216,6 +216,9 @@ pub fn Line.next_ground(self, left: Size, ground: u8) -> Size {
 
 inline fn Line.next(self, left: Size, ground: u8, wants_ink: Bool) -> Size {
   require left <= @width
+  claim left <= result <= @width
+    and if result < @width { (@colors()[result] != ground) == wants_ink }
+  claim every x in left..result { (@colors()[x] != ground) != wants_ink }
 
   if left == @width { return left }
   if not @has_runs() {
@@ -223,8 +226,16 @@ inline fn Line.next(self, left: Size, ground: u8, wants_ink: Bool) -> Size {
     return left + passed
   }
 
+  spec runs = runs_in(@bytes)
+  proof runs_cover_the_row(@bytes, @colors())
   var x = left, index = @run_index_at(left)
   while x < @width and (@run(index).color != ground) != wants_ink {
+    invariant left <= x <= @width
+      and every passed in left..x { (@colors()[passed] != ground) != wants_ink }
+    invariant if x < @width {
+      index < runs.size and start_of(runs, index) <= x < runs[index].end
+    }
+
     (x, index) = (@run(index).end, index + 1)
   }
 

@@ -1,8 +1,11 @@
 // Turns what the planner asks for into a layout that works: it closes, and no ink meets.
+part proofs/plan
+
 import ./arrangement { Arrangement }
 import ./closing { Cylinder, Design, Spacing, SpacingRange }
-import ./grid { Grid, Length }
+import ./grid { Grid, Length, max_length }
 import ./layout { Axis, Layout, Point, Position }
+import ./nesting { ink_stays_apart }
 import ./stamps { Stamps }
 
 pub data Request {
@@ -51,14 +54,114 @@ spec fn is_allowed(spacing: Int, request: Request) -> Bool {
     }
 }
 
-spec fn works(spacing: Int, motif: Grid, request: Request) -> Bool {
-  is_allowed(spacing, request)
-    and design_for(motif, request.arrangement).closes(spacing, request.circumference)
+// A copy's place is the motif's size, or for a quarter turn, the least square that holds it.
+spec fn place_height(motif: Grid, request: Request) -> Int {
+  if request.arrangement.style is :quarter_turn {
+    max(motif.width, motif.height)
+  } else {
+    motif.height
+  }
 }
 
-spec fn is_tightest(spacing: Int, motif: Grid, request: Request) -> Bool {
-  works(spacing, motif, request)
-    and every tighter in 0..spacing { not works(tighter, motif, request) }
+spec fn place_width(motif: Grid, request: Request) -> Int {
+  if request.arrangement.style is :quarter_turn {
+    max(motif.width, motif.height)
+  } else {
+    motif.width
+  }
+}
+
+spec fn placed(motif: Grid, request: Request) -> [List<u8>] {
+  motif.centered(place_width(motif, request), place_height(motif, request), request.ground)
+}
+
+// This is the layout that the request asks for, at the spacing that it has.
+spec fn is_asked_for(layout: Layout, motif: Grid, request: Request) -> Bool {
+  (across, down) = (layout.across, layout.down)
+  layout.arrangement == request.arrangement
+    and layout.ground == request.ground
+    and across.start == request.start_x
+    and down.start == request.start_y
+    and across.size == place_width(motif, request)
+    and down.size == place_height(motif, request)
+    and if request.arrangement.style is :quarter_turn {
+      down.spacing == across.spacing
+    } else if request.row_spacing is some(given) {
+      down.spacing == given
+    } else {
+      is_next_even_drop(down.spacing, max(across.spacing, 0), down.size, request)
+    }
+}
+
+spec fn keeps_ink_apart(spacing: Int, motif: Grid, request: Request) -> Bool {
+  opaque
+  every layout: Layout {
+    if layout.across.spacing == spacing and is_asked_for(layout, motif, request) {
+      ink_stays_apart(placed(motif, request), layout)
+    }
+  }
+}
+
+spec fn blocked_spacings(motif: Grid, request: Request) -> [Int] {
+  opaque
+
+  claim every spacing: Spacing {
+    result.has(spacing) != keeps_ink_apart(spacing, motif, request)
+  }
+
+  all = range_list(-max_length, max_length + 1)
+  prove every spacing: Spacing { all[spacing + max_length] == spacing and all.has(spacing) }
+  all.filter(spacing => not keeps_ink_apart(spacing, motif, request))
+}
+
+spec fn closes(spacing: Int, circumference: Length, motif: Grid, request: Request) -> Bool {
+  is_allowed(spacing, request)
+    and design_for(motif, request.arrangement).closes(spacing, circumference)
+}
+
+spec fn works(spacing: Int, circumference: Length, motif: Grid, request: Request) -> Bool {
+  closes(spacing, circumference, motif, request) and keeps_ink_apart(spacing, motif, request)
+}
+
+spec fn is_tightest(spacing: Int, circumference: Length, motif: Grid, request: Request) -> Bool {
+  works(spacing, circumference, motif, request)
+    and every tighter in -max_length..spacing { not works(tighter, circumference, motif, request) }
+}
+
+spec fn has_bad_row_spacing(motif: Grid, request: Request) -> Bool {
+  given = request.row_spacing else return false
+  height = place_height(motif, request)
+  height + given < 1
+    or not drops_evenly(height, given, request)
+    or (request.arrangement.style is :quarter_turn and not is_allowed(given, request))
+}
+
+// What each refusal tells the planner is true.
+spec fn is_the_reason(refusal: Refusal, motif: Grid, request: Request) -> Bool {
+  (circumference, height) = (request.circumference, place_height(motif, request))
+  is_unequal = request.arrangement.style is :quarter_turn
+    and request.row_spacing is some(given)
+    and not is_allowed(given, request)
+  match refusal {
+    :unequal_spacings => is_unequal
+    :no_step_down(next) => not is_unequal
+      and request.row_spacing is some(given)
+      and height + given < 1
+      and is_next_even_drop(next, 1 - height, height, request)
+    :fractional_drop(next) => request.row_spacing is some(given)
+      and height + given >= 1
+      and next > given
+      and is_next_even_drop(next, given, height, request)
+    :nothing_closes => not has_bad_row_spacing(motif, request)
+      and every spacing: Spacing { not closes(spacing, circumference, motif, request) }
+    :ink_meets(widest, _) => not has_bad_row_spacing(motif, request)
+      and closes(widest, circumference, motif, request)
+      and every spacing: Spacing {
+        if closes(spacing, circumference, motif, request) {
+          spacing <= widest and not keeps_ink_apart(spacing, motif, request)
+        }
+      }
+  }
 }
 
 // With this gap between rows, each column drops by a whole number of pixels.
@@ -74,60 +177,40 @@ spec fn is_next_even_drop(row_spacing: Int, least: Int, height: Int, request: Re
 
 // Uses the tightest spacing that works. The motif has to be padded to the layout's size.
 pub fn choose_layout(motif: Grid, request: Request) -> Layout {
-  spec is_turned = request.arrangement.style is :quarter_turn
+  spec circumference = request.circumference
   claim if succeeds {
-    result.closes(request.circumference) and is_tightest(result.across.spacing, motif, request)
+    result.closes(circumference)
+      and is_tightest(result.across.spacing, circumference, motif, request)
   }
 
   claim if succeeds {
-    result.arrangement == request.arrangement
-      and result.ground == request.ground
-      and result.across.start == request.start_x
-      and result.down.start == request.start_y
-  }
-
-  // A copy's place is the motif's size, or for a quarter turn, the least square that holds it.
-  spec side = max(motif.width, motif.height)
-  claim if succeeds {
-    result.across.size == if is_turned { side } else { motif.width }
-      and result.down.size == if is_turned { side } else { motif.height }
-  }
-
-  claim if succeeds {
-    match request.row_spacing {
-      some(given) => result.down.spacing == given
-      none =>
-        is_next_even_drop(result.down.spacing, result.across.spacing, result.down.size, request)
-    }
+    is_asked_for(result, motif, request) and ink_stays_apart(placed(motif, request), result)
   }
 
   // Each refusal has its reason, so any other request gets a layout.
-  spec is_uneven =
-    request.row_spacing is some(given) and not drops_evenly(motif.height, given, request)
-  claim (fails Refusal.fractional_drop(_)) == is_uneven
-  claim ((fails Refusal.nothing_closes) or (fails Refusal.unequal_spacings))
-    == (not is_uneven and every spacing: Spacing { not works(spacing, motif, request) })
-
-  claim (fails Refusal.unequal_spacings)
-    == (is_turned and request.row_spacing is some(given) and not is_allowed(given, request))
-
-  claim if fails Refusal.fractional_drop(next) {
-    request.row_spacing is some(given)
-      and next > given
-      and is_next_even_drop(next, given, motif.height, request)
-  }
+  claim if fails Refusal(reason) { is_the_reason(reason, motif, request) }
+  claim succeeds
+    == (not has_bad_row_spacing(motif, request)
+      and any spacing: Spacing { works(spacing, circumference, motif, request) })
 
   // A quarter turn is never refused if its row spacing would do as the spacing too.
-  claim if is_turned and request.row_spacing is some(given) {
+  claim if request.arrangement.style is :quarter_turn and request.row_spacing is some(given) {
     succeeds
       == (request.spacing.low <= given <= request.spacing.high
-        and design_for(motif, request.arrangement).closes(given, request.circumference))
+        and design_for(motif, request.arrangement).closes(given, circumference)
+        and (given >= 0 or keeps_ink_apart(given, motif, request)))
   }
 
+  proof spaced_layouts_keep_ink_apart(motif, request)
   layout_at(working_spacings(motif, request)[0], motif, request)
 }
 
 fn layout_at(spacing: Spacing, motif: Grid, request: Request) -> Layout {
+  claim result.across.spacing == spacing and is_asked_for(result, motif, request)
+  claim every other: Layout {
+    if other.across.spacing == spacing and is_asked_for(other, motif, request) { other == result }
+  }
+
   (width, height) = place_for(motif, request.arrangement)
   row_spacing = if request.arrangement.style is :quarter_turn {
     spacing
@@ -146,6 +229,20 @@ fn layout_at(spacing: Spacing, motif: Grid, request: Request) -> Layout {
 
 // Lists the spacings that work, from the tightest. It fails if there are none.
 pub fn working_spacings(motif: Grid, request: Request) -> List<Spacing> {
+  claim if succeeds {
+    not has_bad_row_spacing(motif, request) and result.size > 0 and every spacing: Spacing {
+      result.has(spacing) == works(spacing, request.circumference, motif, request)
+    }
+  }
+
+  claim if succeeds {
+    every later in 0..result.size {
+      every i in 0..later { result[i] < result[later] }
+    }
+  }
+
+  claim if fails Refusal(reason) { is_the_reason(reason, motif, request) }
+
   check_row_spacing(motif, request)
   design = design_for(motif, request.arrangement)
   closing = design.closing_spacings(request.spacings_to_try(), request.circumference)
@@ -159,15 +256,53 @@ pub fn working_spacings(motif: Grid, request: Request) -> List<Spacing> {
   spacings
 }
 
-// Returns the nearest smaller and larger cylinders around which some spacing works.
+// Returns the nearest smaller and larger cylinders around which some spacing works. The request's
+// row spacing has to be one that isn't refused.
 pub fn nearest_cylinders(motif: Grid, request: Request) -> (Cylinder?, Cylinder?) {
+  require request.spacing.low <= request.spacings_to_try().low <= request.spacing.high
+  spec wanted = request.circumference
+  claim if result.0 is some(found) {
+    found.circumference < wanted and is_tightest(found.spacing, found.circumference, motif, request)
+  }
+
+  claim if result.1 is some(found) {
+    found.circumference > wanted and is_tightest(found.spacing, found.circumference, motif, request)
+  }
+
+  claim every spacing: Spacing {
+    every other: Length {
+      if other < wanted and works(spacing, other, motif, request) {
+        result.0 is some(found) and other <= found.circumference
+      }
+    }
+  }
+
+  claim every spacing: Spacing {
+    every other: Length {
+      if other > wanted and works(spacing, other, motif, request) {
+        result.1 is some(found) and other >= found.circumference
+      }
+    }
+  }
+
   design = design_for(motif, request.arrangement)
   (allowed, circumference) = (request.spacings_to_try(), request.circumference)
   check = InkCheck(motif, request)
   if check.rows_meet { return (none, none) }  // A search would go through the whole range.
+  spec blocked = blocked_spacings(motif, request)
   (
-    design.nearest_smaller(allowed, circumference, spacing => check.is_clear(spacing)),
-    design.nearest_larger(allowed, circumference, spacing => check.is_clear(spacing)),
+    design.nearest_smaller(
+      allowed,
+      circumference,
+      spacing => check.is_clear(spacing),
+      proof_only(blocked),
+    ),
+    design.nearest_larger(
+      allowed,
+      circumference,
+      spacing => check.is_clear(spacing),
+      proof_only(blocked),
+    ),
   )
 }
 
@@ -178,8 +313,17 @@ type InkCheck {
   stamps: Stamps?,          // There are none if nothing can nest.
   rows_meet: Bool = false,  // Ink meets within a column, and so at every spacing.
 }
+  claim if @stamps is some(stamps) {
+    stamps.motif.width == place_width(@motif, @request)
+      and stamps.motif.rows() == placed(@motif, @request)
+      and stamps.style == @request.arrangement.style
+  }
+  claim is_decided(@rows_meet, @motif, @request)
 
 fn InkCheck.new(motif: Grid, request: Request) -> InkCheck {
+  claim result.motif == motif and result.request == request
+
+  proof spaced_layouts_keep_ink_apart(motif, request)
   if request.spacings_to_try().low >= 0 and not request.nests_rows() {
     return InkCheck { motif, request, stamps: none }
   }
@@ -190,10 +334,18 @@ fn InkCheck.new(motif: Grid, request: Request) -> InkCheck {
   // At a spacing of a whole width, even a brick's shifted copies only reach their own column.
   rows_meet =
     request.nests_rows() and stamps.first_meeting(layout_at(width, motif, request)) is not none
+  proof if request.nests_rows() {
+    a_whole_width_decides(layout_at(width, motif, request), motif, request)
+  }
+
   InkCheck { motif, request, stamps, rows_meet }
 }
 
 fn InkCheck.is_clear(self, spacing: Spacing) -> Bool {
+  claim if has_repeat(spacing, @motif, @request) {
+    result == keeps_ink_apart(spacing, @motif, @request)
+  }
+
   if @rows_meet { return false }
   (width, _) = place_for(@motif, @request.arrangement)
   spacing >= (if @request.nests_rows() { width } else { 0 }) or @first_meeting(spacing) is none
@@ -201,6 +353,8 @@ fn InkCheck.is_clear(self, spacing: Spacing) -> Bool {
 
 // The pixel is counted in the motif as it was supplied, and not in its square.
 fn InkCheck.first_meeting(self, spacing: Spacing) -> Point? {
+  claim (result is none) == keeps_ink_apart(spacing, @motif, @request)
+
   stamps = @stamps else panic("a spacing that nests has stamps")
   padded = try stamps.first_meeting(layout_at(spacing, @motif, @request))
   Point {

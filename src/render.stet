@@ -5,8 +5,10 @@ import ./bands
 import ./grid { Grid, Length, max_length }
 import ./kernels
 import ./layout {
-  Layout, Point, Position, continues_across_the_join, repeats_downward, shows_the_first_repeat,
+  Layout, Point, Position, Slot, Spot, continues_across_the_join, repeats_downward,
+  shows_the_first_repeat,
 }
+import ./nesting { has_ink, ink_at, ink_stays_apart, printed_by }
 import ./sequences { copies, copies_cycle }
 import ./stamps { Stamps }
 
@@ -14,7 +16,46 @@ import ./stamps { Stamps }
 pub spec fn color_at(motif: Grid, layout: Layout, x: Int, y: Int) -> u8 {
   opaque
   if not (0 <= x <= 2 * max_length and 0 <= y <= max_length) { return layout.ground }
+  if layout.nests() { return ink_at(Spot { x, y }, motif.rows(), layout) }
   color_of(layout.source(x, y), motif, layout)
+}
+
+// Each copy shows every pixel of its ink, and the cloth has no other ink, whether or not they nest.
+pub proof fn shows_just_the_ink(motif: Grid, layout: Layout, x: Position, y: Position) {
+  spec spot = Spot { x, y }
+  spec color = color_at(motif, layout, x, y)
+
+  require motif.width == layout.across.size, motif.height == layout.down.size
+  require ink_stays_apart(motif.rows(), layout)
+
+  claim every slot: Slot {
+    if has_ink(slot, spot, motif.rows(), layout) {
+      color == printed_by(slot, spot, motif.rows(), layout)
+    }
+  }
+
+  claim color == layout.ground
+    or any slot: Slot { color == printed_by(slot, spot, motif.rows(), layout) }
+
+  if not layout.nests() {
+    owner = layout.slot_at(x, y)
+    prove layout.copy_source(owner, spot) == layout.source(x, y)
+    prove color == printed_by(owner, spot, motif.rows(), layout)
+  }
+
+  prove every slot: Slot {
+    if has_ink(slot, spot, motif.rows(), layout) {
+      color == printed_by(slot, spot, motif.rows(), layout)
+    }
+  } by {
+    nesting.ink_shows(slot, spot, motif.rows(), layout)
+    if not layout.nests() {
+      prove layout.copy_source(slot, spot) is not none
+      prove slot.row == layout.slot_at(x, y).row or layout.arrangement.style is not :brick
+      prove slot.column == layout.slot_at(x, y).column
+      prove slot == layout.slot_at(x, y)
+    }
+  }
 }
 
 // By `layout.stays_inside_the_motif`, no source is outside a motif of the layout's size.
@@ -62,6 +103,12 @@ pub proof fn colors_cross_the_join(
   claim color_at(motif, layout, x + circumference, y) == color_at(motif, layout, x, y)
 
   continues_across_the_join(layout, circumference, x, y)
+  nesting.ink_comes_round(
+    Spot { x, y },
+    circumference / layout.repeat_width(),
+    motif.rows(),
+    layout,
+  )
 }
 
 pub type Renderer {
@@ -72,6 +119,9 @@ pub type Renderer {
 }
   claim @motif.width == @layout.across.size and @motif.height == @layout.down.size
   claim (@stamps is not none) == @layout.nests()
+  claim if @stamps is some(stamps) {
+    stamps.motif == @motif and stamps.fit(@layout) and ink_stays_apart(@motif.rows(), @layout)
+  }
   claim (@transposed is not none)
     == (@layout.arrangement.style is :quarter_turn and not @layout.nests())
   claim if @transposed is some(turned) {
@@ -80,6 +130,7 @@ pub type Renderer {
 
 pub fn Renderer.new(motif: Grid, layout: Layout) -> Renderer {
   require motif.width == layout.across.size, motif.height == layout.down.size
+  proved require if layout.nests() { ink_stays_apart(motif.rows(), layout) }
   claim result.motif == motif and result.layout == layout
 
   if layout.nests() {
@@ -120,6 +171,11 @@ pub fn Renderer.fill_row(self, y: Position, edit unrotated: [u8], edit out: [u8]
   if @stamps is some(stamps) {
     stamps.fill_repeat(@layout, y, edit out[..unrotated.size])
     repeat_start(edit out, unrotated.size)
+    prove every x, color in out { color == color_at(@motif, @layout, x, y) } by {
+      size = unrotated.size
+      nesting.ink_comes_round(Spot { x: x % size, y }, x / size, @motif.rows(), @layout)
+    }
+
     return
   }
 
@@ -165,6 +221,8 @@ spec fn Renderer.stroke_color(self, stroke: Stroke, offset: Int) -> u8 {
 
 // A row's rotation and its strokes decide all of its colors.
 proof fn draws_the_pattern(renderer: Renderer, x: Position, y: Position) {
+  require not renderer.layout.nests()
+
   spec layout = renderer.layout
   spec at = (x - renderer.rotation(y)).floor_mod(layout.repeat_width())
   claim color_at(renderer.motif, layout, x, y) == renderer.unrotated_color(at, y)
@@ -176,6 +234,8 @@ proof fn draws_the_pattern(renderer: Renderer, x: Position, y: Position) {
 }
 
 proof fn strokes_show_the_column(renderer: Renderer, column: Position, offset: Size, y: Position) {
+  require not renderer.layout.nests()
+
   spec layout = renderer.layout
   claim renderer.stroke_color(renderer.stroke(column, y), offset)
     == color_of(layout.column_source(column, offset, y), renderer.motif, layout)
@@ -221,6 +281,7 @@ fn Renderer.draw(self, stroke: Stroke, edit out: [u8], edit scratch: [u8]) {
 
 // Returns true if two rows are drawn in just the same way.
 fn Renderer.draws_alike(self, y: Position, other: Position) -> Bool {
+  proved require not @layout.nests()
   claim if result {
     every x in 0..=max_length {
       color_at(@motif, @layout, x, y) == color_at(@motif, @layout, x, other)
@@ -309,6 +370,7 @@ fn Renderer.first_mismatch_in(
   top: Size,
   end: Size,
 ) -> Point? {
+  proved require not @layout.nests()
   spec is_right_above =
     shows_pattern(artwork, top, @motif, @layout) and artwork.has_lines_at(first_rows)
   claim match result {

@@ -1,8 +1,9 @@
 // Copies that nest. Their rectangles overlap, so each is a stamp that prints only its ink, which is
 // every pixel that isn't the ground's color.
-import ./arrangement { Pose, Style }
+import ./arrangement { Style }
 import ./grid { Grid }
-import ./layout { Layout, Point, Position }
+import ./layout { Layout, Point, Position, Slot, Spot }
+import ./nesting { first_copy_meets, has_ink, ink_at, ink_stays_apart, meet, printed_by }
 import ./packed { Line }
 
 // A motif's lines, in each direction that a style's copies run in.
@@ -13,67 +14,157 @@ pub type Stamps {
   transposed: Grid?,
   clockwise: Grid?,
 }
+  claim if @mirrored is some(lines) {
+    lines.width == @motif.width and lines.rows() == @motif.reversed_rows()
+  }
+  claim if @transposed is some(lines) {
+    lines.width == @motif.height and lines.rows() == @motif.columns()
+  }
+  claim if @clockwise is some(lines) {
+    @transposed is some(turned)
+      and lines.width == turned.width
+      and lines.rows() == turned.reversed_rows()
+  }
 
 pub fn Stamps.new(take motif: Grid, style: Style) -> Stamps {
+  claim result.motif == motif and result.style == style
+
   mirrored: Grid? = if style.reverses_x() { motif.mirrored() } else { none }
   transposed: Grid? = if style is :quarter_turn { motif.transposed() } else { none }
   clockwise = transposed.map(lines => lines.mirrored())
   Stamps { motif, style, mirrored, transposed, clockwise }
 }
 
-// Returns the line that a copy in this pose shows, `depth` below its top.
-fn Stamps.line(self, pose: Pose, depth: Int) -> Line {
-  y = if pose.reverses_y { @motif.height - 1 - depth } else { depth }
+pub spec fn Stamps.fit(self, layout: Layout) -> Bool {
+  @motif.width == layout.across.size
+    and @motif.height == layout.down.size
+    and @style == layout.arrangement.style
+}
+
+// Returns the line that one copy has in the pattern's row y.
+fn Stamps.line(self, layout: Layout, column: Int, row: Int, y: Int) -> Line {
+  proved require @fit(layout)
+  spec slot = Slot { column, row }
+  spec left = layout.corner(slot).x
+  claim result.width == @motif.width and every spot: Spot {
+    if spot.y == y {
+      printed_by(slot, spot, @motif.rows(), layout)
+        == (result.colors().get(spot.x - left) else layout.ground)
+    }
+  }
+
+  pose = layout.arrangement.pose(column, row)
+  depth = y - layout.column_start(column) - row * layout.down.pitch()
+  index = if pose.reverses_y { @motif.height - 1 - depth } else { depth }
+  prove pose == layout.slot_pose(slot) and depth == y - layout.corner(slot).y
   lines = match (pose.transposes, pose.reverses_x) {
-    (false, false) => return @motif.row(y)
+    (false, false) => return @motif.row(index)
     (false, true) => @mirrored
     (true, false) => @transposed
     (true, true) => @clockwise
   }
 
-  (lines else panic("the style has no such pose")).row(y)
+  (lines else panic("the style has no such pose")).row(index)
 }
 
 // Returns the motif's topmost, then leftmost, pixel that meets other ink in the endless pattern.
 // Every copy is surrounded in the same way, so only the first is looked at.
 pub fn Stamps.first_meeting(self, layout: Layout) -> Point? {
+  proved require @fit(layout)
+  spec motif = @motif.rows()
+  claim (result is none) == ink_stays_apart(motif, layout)
+  claim if result is some(pixel) {
+    first_copy_meets(pixel.x, pixel.y, motif, layout) and every y in 0..=pixel.y {
+      every x in 0..(if y == pixel.y { pixel.x } else { @motif.width }) {
+        not first_copy_meets(x, y, motif, layout)
+      }
+    }
+  }
+
   for y in 0..@motif.height {
+    invariant every above in 0..y {
+      every x in 0..@motif.width { not first_copy_meets(x, above, motif, layout) }
+    }
+
     x = @first_meeting_in_line(layout, y)
     if x < @motif.width { return Point { x, y } }
   }
 
+  proof nesting.the_first_copy_decides(motif, layout)
   none
 }
 
 // Returns the motif's width if no other ink meets this line of the first copy.
 fn Stamps.first_meeting_in_line(self, layout: Layout, depth: Size) -> Size {
-  line = @motif.row(depth)
+  proved require @fit(layout), depth < @motif.height
+  spec motif = @motif.rows()
+  claim result <= @motif.width
+    and if result < @motif.width { first_copy_meets(result, depth, motif, layout) }
+  claim every x in 0..result { not first_copy_meets(x, depth, motif, layout) }
+
+  y = layout.down.start + depth
+  line = @line(layout, 0, 0, y)
   var first: Size = line.width
   if line.next_ink(0, layout.ground) == line.width { return first }
 
   reach = line.width.ceil_div(layout.across.pitch())
   for column in -reach..reach + 1 {
-    along_column = layout.down.start + depth - layout.column_start(column)
-    (top_row, end_row) = layout.down.copies_over(along_column)
+    invariant first <= line.width
+      and if first < line.width { first_copy_meets(first, depth, motif, layout) }
+    invariant every other: Slot {
+      if -reach <= other.column < column { misses(other, first, y, motif, layout) }
+    }
+
+    (top_row, end_row) = layout.rows_over(column, y)
     for row in top_row..end_row {
+      invariant first <= line.width
+        and if first < line.width { first_copy_meets(first, depth, motif, layout) }
+      invariant every other: Slot {
+        if -reach <= other.column < column
+            or (other.column == column and top_row <= other.row < row) {
+          misses(other, first, y, motif, layout)
+        }
+      }
+
       if (column, row) == (0, 0) { continue }
-      other = @line(layout.arrangement.pose(column, row), along_column - row * layout.down.pitch())
       shift = layout.left_edge(column, row) - layout.across.start
-      first = first_shared_ink(line, other, shift, first, layout.ground)
+      first = first_shared_ink(line, @line(layout, column, row, y), shift, first, layout.ground)
+      prove misses(Slot { column, row }, first, y, motif, layout)
+    }
+  }
+
+  prove every other: Slot { misses(other, first, y, motif, layout) } by {
+    if not -reach <= other.column <= reach {
+      prove reach * layout.across.pitch() >= line.width
+      prove not -line.width < layout.corner(other).x - layout.across.start < line.width
     }
   }
 
   first
 }
 
+// This copy's ink misses that of the first copy's first `count` pixels in row y.
+spec fn misses(other: Slot, count: Int, y: Int, motif: [List<u8>], layout: Layout) -> Bool {
+  every spot: Spot {
+    if spot.y == y and 0 <= spot.x - layout.across.start < count {
+      not meet(Slot { column: 0, row: 0 }, other, spot, motif, layout)
+    }
+  }
+}
+
 // `other` begins `shift` pixels along `line`. Returns the first place before `end` where both have
 // ink, or else `end`. Each line in turn leaps to its next ink, so flat shapes take few steps.
 fn first_shared_ink(line: Line, other: Line, shift: Int, end: Size, ground: u8) -> Size {
   require end <= line.width
+  claim result <= end and if result < end { share_ink(line, other, shift, result, ground) }
+  claim every x in 0..result { not share_ink(line, other, shift, x, ground) }
 
   overlap_end = min(end, shift + other.width)
   var x = max(shift, 0)
   while x < overlap_end {
+    invariant x >= max(shift, 0)
+      and every passed in 0..x { not share_ink(line, other, shift, passed, ground) }
+
     theirs = shift + other.next_ink(x - shift, ground)
     if theirs >= overlap_end { break }
     x = line.next_ink(theirs, ground)
@@ -83,30 +174,114 @@ fn first_shared_ink(line: Line, other: Line, shift: Int, end: Size, ground: u8) 
   end
 }
 
+spec fn share_ink(line: Line, other: Line, shift: Int, x: Int, ground: u8) -> Bool {
+  (line.colors().get(x) else ground) != ground
+    and (other.colors().get(x - shift) else ground) != ground
+}
+
 // Fills `out` with the first repeat of the pattern's row y, starting at the join.
 pub fn Stamps.fill_repeat(self, layout: Layout, y: Position, edit out: [u8]) {
   require out.size == layout.repeat_width()
+  spec motif = @motif.rows()
+  proved require @fit(layout), ink_stays_apart(motif, layout)
+  claim every x, color in out { color == ink_at(Spot { x, y }, motif, layout) }
 
   out.fill(layout.ground)
   for column in 0..layout.arrangement.columns() {
-    along_column = y - layout.column_start(column)
-    (top_row, end_row) = layout.down.copies_over(along_column)
+    invariant has_no_other_ink(out, y, motif, layout)
+    invariant every slot: Slot {
+      if 0 <= slot.column < column { shows_ink(out, slot, y, motif, layout) }
+    }
+
+    (top_row, end_row) = layout.rows_over(column, y)
     for row in top_row..end_row {
-      line = @line(layout.arrangement.pose(column, row), along_column - row * layout.down.pitch())
-      print_ink(line, layout.left_edge(column, row), layout.ground, edit out)
+      invariant has_no_other_ink(out, y, motif, layout)
+      invariant every slot: Slot {
+        if 0 <= slot.column < column or (slot.column == column and top_row <= slot.row < row) {
+          shows_ink(out, slot, y, motif, layout)
+        }
+      }
+
+      @print_copy(layout, column, row, y, edit out)
+    }
+  }
+
+  proof is_the_whole_row(out, y, motif, layout)
+}
+
+// Prints one copy's ink in a repeat of row y. What passes the end of `out` carries on from its
+// start, as often as it has to.
+fn Stamps.print_copy(self, layout: Layout, column: Int, row: Int, y: Position, edit out: [u8]) {
+  spec motif = @motif.rows()
+  proved require @fit(layout),
+    ink_stays_apart(motif, layout),
+    has_no_other_ink(out, y, motif, layout)
+  claim has_no_other_ink(out, y, motif, layout)
+    and shows_ink(out, Slot { column, row }, y, motif, layout)
+  claim every at, color in old out { color == layout.ground or out[at] != layout.ground }
+
+  (line, left, ground) =
+    (@line(layout, column, row, y), layout.left_edge(column, row), layout.ground)
+  prove left == layout.corner(Slot { column, row }).x
+  var x = line.next_ink(0, ground)
+  while x < line.width {
+    invariant has_no_other_ink(out, y, motif, layout)
+    invariant every at, color in old out { color == ground or out[at] != ground }
+    invariant x <= line.width and every done in 0..x {
+      line.colors()[done] == ground or out[(left + done).floor_mod(out.size)] != ground
+    }
+
+    at = (left + x).floor_mod(out.size)
+    count = min(line.next_ground(x, ground) - x, out.size - at)
+    line.unpack(x, edit out[at..at + count])
+    prove every i in x..x + count { (left + i).floor_mod(out.size) == at + i - x }
+    prove every i in at..at + count {
+      out[i] != ground and out[i] == ink_at(Spot { x: i, y }, motif, layout)
+    } by {
+      spot = Spot { x: left + x + i - at, y }
+      prove out[i] == line.colors()[x + i - at]
+      nesting.ink_shows(Slot { column, row }, spot, motif, layout)
+      nesting.ink_comes_round(Spot { x: i, y }, (left + x).floor_div(out.size), motif, layout)
+    }
+
+    x = line.next_ink(x + count, ground)
+  }
+}
+
+spec fn has_no_other_ink(repeat: [u8], y: Int, motif: [List<u8>], layout: Layout) -> Bool {
+  repeat.size == layout.repeat_width() and every x, color in repeat {
+    color == layout.ground or color == ink_at(Spot { x, y }, motif, layout)
+  }
+}
+
+spec fn shows_ink(repeat: [u8], slot: Slot, y: Int, motif: [List<u8>], layout: Layout) -> Bool {
+  every spot: Spot {
+    if spot.y == y and has_ink(slot, spot, motif, layout) {
+      (repeat.get(spot.x.floor_mod(layout.repeat_width())) else layout.ground) != layout.ground
     }
   }
 }
 
-// Ink that passes the end of `out` carries on from its start, as often as it has to.
-fn print_ink(line: Line, left: Int, ground: u8, edit out: [u8]) {
-  require out.size > 0
+// The first repeat's copies stand for all the others.
+proof fn is_the_whole_row(repeat: [u8], y: Int, motif: [List<u8>], layout: Layout) {
+  spec columns = layout.arrangement.columns()
 
-  var x = line.next_ink(0, ground)
-  while x < line.width {
-    at = (left + x).floor_mod(out.size)
-    count = min(line.next_ground(x, ground) - x, out.size - at)
-    line.unpack(x, edit out[at..at + count])
-    x = line.next_ink(x + count, ground)
+  require has_no_other_ink(repeat, y, motif, layout)
+  require every slot: Slot {
+    if 0 <= slot.column < columns { shows_ink(repeat, slot, y, motif, layout) }
+  }
+
+  claim every x, color in repeat { color == ink_at(Spot { x, y }, motif, layout) }
+
+  prove every x, color in repeat {
+    every slot: Slot {
+      if has_ink(slot, Spot { x, y }, motif, layout) { color != layout.ground }
+    }
+  } by {
+    repeats = -slot.column.floor_div(columns)
+    nesting.copies_come_round(slot, Spot { x, y }, repeats, motif, layout)
+    moved = Slot { ..slot, column: slot.column + repeats * columns }
+    prove shows_ink(repeat, moved, y, motif, layout)
+    prove (x + repeats * layout.repeat_width()).floor_mod(layout.repeat_width()) == x
   }
 }
