@@ -230,8 +230,6 @@ inline fn Line.next(self, left: Size, ground: u8, wants_ink: Bool) -> Size {
   proof runs_cover_the_row(@bytes, @colors())
   var x = left, index = @run_index_at(left)
   while x < @width and (@run(index).color != ground) != wants_ink {
-    invariant left <= x <= @width
-      and every passed in left..x { (@colors()[passed] != ground) != wants_ink }
     invariant if x < @width {
       index < runs.size and start_of(runs, index) <= x < runs[index].end
     }

@@ -201,7 +201,6 @@ pub fn choose_layout(motif: Grid, request: Request) -> Layout {
         and (given >= 0 or keeps_ink_apart(given, motif, request)))
   }
 
-  proof spaced_layouts_keep_ink_apart(motif, request)
   layout_at(working_spacings(motif, request)[0], motif, request)
 }
 

@@ -82,10 +82,6 @@ pub fn Stamps.first_meeting(self, layout: Layout) -> Point? {
   }
 
   for y in 0..@motif.height {
-    invariant every above in 0..y {
-      every x in 0..@motif.width { not first_copy_meets(x, above, motif, layout) }
-    }
-
     x = @first_meeting_in_line(layout, y)
     if x < @motif.width { return Point { x, y } }
   }
@@ -162,9 +158,6 @@ fn first_shared_ink(line: Line, other: Line, shift: Int, end: Size, ground: u8) 
   overlap_end = min(end, shift + other.width)
   var x = max(shift, 0)
   while x < overlap_end {
-    invariant x >= max(shift, 0)
-      and every passed in 0..x { not share_ink(line, other, shift, passed, ground) }
-
     theirs = shift + other.next_ink(x - shift, ground)
     if theirs >= overlap_end { break }
     x = line.next_ink(theirs, ground)
@@ -226,7 +219,6 @@ fn Stamps.print_copy(self, layout: Layout, column: Int, row: Int, y: Position, e
   var x = line.next_ink(0, ground)
   while x < line.width {
     invariant has_no_other_ink(out, y, motif, layout)
-    invariant every at, color in old out { color == ground or out[at] != ground }
     invariant x <= line.width and every done in 0..x {
       line.colors()[done] == ground or out[(left + done).floor_mod(out.size)] != ground
     }

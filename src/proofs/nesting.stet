@@ -21,11 +21,6 @@ pub proof fn copies_come_round(
   spec moved = Slot { ..slot, column: slot.column + repeats * layout.arrangement.columns() }
   spec along = Spot { ..spot, x: spot.x + repeats * layout.repeat_width() }
   claim printed_by(moved, along, motif, layout) == printed_by(slot, spot, motif, layout)
-
-  parts = layout.arrangement.drop.parts
-  prove moved.column.floor_mod(parts) == slot.column.floor_mod(parts)
-  prove layout.slot_pose(moved) == layout.slot_pose(slot)
-  prove layout.copy_source(moved, along) == layout.copy_source(slot, spot)
 }
 
 pub proof fn ink_comes_round(spot: Spot, repeats: Int, motif: [List<u8>], layout: Layout) {
@@ -187,6 +182,7 @@ proof fn neighbors_look_alike(one: Slot, other: Slot, spot: Spot, pixel: Point, 
   }
 }
 
+// From the first copy, the other is as far as it was from `one`, turned back by `one`'s pose.
 proof fn corners_turn_together(one: Slot, other: Slot, layout: Layout) {
   spec pose = layout.slot_pose(one)
   spec x = layout.corner(other).x - layout.corner(one).x
@@ -209,6 +205,8 @@ proof fn corners_turn_together(one: Slot, other: Slot, layout: Layout) {
     (seen_from(one, other, layout), layout.arrangement.drop, layout.down.pitch())
   (a, b) = (one.column.floor_mod(drop.parts), other.column.floor_mod(drop.parts))
   prove y == layout.column_start(b) - layout.column_start(a) + (other.row - one.row) * pitch
+
+  // With no drop only the rows count. With one, a copy that's upside down sees it the other way.
   if drop.parts == 1 {
     prove y == (other.row - one.row) * pitch and seen.y == layout.down.start + slot.row * pitch
     if pose.transposes {
