@@ -1,22 +1,22 @@
 # Notes
 
 ## Open questions
-- **Should a spacing be offered if one repeat of it is too tall to write?** A spacing works whatever
-  the height, so `spacings -c 8 --row-spacing 1000000000` lists 0 for samples/sprig.txt. With just
-  those options `build` then asks for `--height`, since one repeat is over 1,000,000,000 rows. It
-  builds with any `--height`, and this is the only exception to rule 4.
+None.
 
 ## Rules that must always hold
 1. My pattern continues across the cylinder's join, pixel for pixel, whether or not it nests.
 2. My motif is never stretched.
 3. However my copies nest, each shows every pixel of its ink, and the cloth has no other ink.
 4. Every spacing or circumference that I'm offered builds with the same options, and no spacing in
-   my range that works is left out.
+   my range that works is left out. If one repeat is too tall to write, it's still offered, and
+   `build` asks me for `--height`.
 5. If no spacing in my range works, I'm told the nearest circumferences at which one does.
 6. A recovered motif rebuilds my artwork exactly.
 7. If my artwork shows whole repeats, or at least two, no smaller repeat whose copies don't nest
    would have rebuilt it.
 8. A run that fails doesn't damage my files.
+9. Printed together on the ground, my screens give exactly the cloth that the same options build,
+   with each inked pixel on just one screen.
 
 ## Other rules
 - The top and bottom are the cloth's edges, where the pattern is simply cut. Copies beyond them show
@@ -62,3 +62,13 @@
 - `--out` can't name the input file, even one that's read by `- < FILE`, though it can't tell where a
   pipe comes from. It replaces an old file only once the new one is complete. A run that's
   interrupted leaves a hidden `.saving~` file beside it, until the next save to that name.
+- With `--screens`, `build` writes a screen for each ink of the motif in place of the cloth, even for
+  one that `--height` cuts off. It has the cloth's size and format, with 0 for that ink and 255 for
+  the rest.
+- A screen's name is `--out`'s, with a hyphen and the color before the last dot of the file's own
+  name, or at its end if it has none. The summary is followed by their names, lowest color first.
+- `--screens` is refused with exit 2, before any spacing is tried, if there's no `--out`, the motif
+  has no ink, or a screen would replace the input file. `--out` itself isn't written, so here it may
+  name the input.
+- No old screen is replaced until all the new ones are complete, and a run that fails leaves the old
+  set.
