@@ -322,6 +322,20 @@ pub fn Grid.plain_rows(self) -> List<u8?> {
   @line_ids.map(id => colors[id])
 }
 
+// Returns each color that the grid has, apart from the ground's, from the lowest.
+pub fn Grid.inks(self, ground: u8) -> List<u8> {
+  var has_color = [false; 256], is_read = List.filled(@line_count(), false)
+  var row = List.filled(@width, u8(0))
+  for id in @line_ids {
+    if is_read[id] { continue }
+    is_read[id] = true
+    @line(id).unpack(0, edit row)
+    for color in row { has_color[color] = true }
+  }
+
+  List.filled_by(256, color => u8(color)).filter(color => has_color[color] and color != ground)
+}
+
 pub spec fn Grid.columns(self) -> [List<u8>] {
   opaque
 

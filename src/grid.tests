@@ -26,6 +26,21 @@ test "lines with the same hash are kept apart" {
   expect ["a", "b", "c", "b", "a"].map(line => rows.id_for(line, 0xffff_ffff)) == [0, 1, 2, 1, 0]
 }
 
+test "any color but the ground's is an ink" {
+  grid = Grid(2, 3, [12, 0, 12, 0, 255, 9])
+  expect grid.inks(0) == [9, 12, 255]
+  expect grid.inks(9) == [0, 12, 255]
+  expect grid.inks(1) == [0, 9, 12, 255]
+  expect Grid(2, 1, [5, 5]).inks(5) == []
+}
+
+test "the inks are those of the pixels" (picture: Picture, ground: u8) {
+  for grid in [picture.grid(), shapes(3 * picture.width, picture.height, picture.seed)] {
+    expect grid.inks(ground)
+      == Set.of(pixels_of(grid)).keys().filter(color => color != ground).sorted()
+  }
+}
+
 fn compare_with_bitmap(grid: Grid, left: Int, top: Int, width: Length, height: Length) {
   bitmap = as_bitmap(grid)
   columns = bitmap.transposed()
