@@ -2,6 +2,7 @@
 import ./grid { Grid, Length }
 import ./pgm
 import ./render { Renderer, pattern_row }
+import ./screens { View }
 import ./sequences { copies, cycled, cycling_copies }
 import ./text_grid { spelled }
 
@@ -53,12 +54,14 @@ pub fn encode_cylinder<E>(
   renderer: Renderer,
   circumference: Length,
   height: Length,
+  view: View,
   add: fn([u8]) fails E,
 ) -> ProofOnly<List<u8>> {
   require renderer.layout.closes(circumference)
   spec motif = renderer.motif
   spec layout = renderer.layout
-  spec rows = range_list(0, height).map(y => pattern_row(motif, layout, y, circumference))
+  spec rows =
+    range_list(0, height).map(y => view.shown(pattern_row(motif, layout, y, circumference)))
   claim if succeeds { result == file_for(format, circumference, height, rows) }
 
   width: Length = renderer.layout.repeat_width()
@@ -77,6 +80,7 @@ pub fn encode_cylinder<E>(
     prove pixels[..width] == pattern_row(motif, layout, y, width)
     proof render.rows_are_whole_repeats(motif, layout, y, drawn)
     proof render.rows_are_whole_repeats(motif, layout, y, repeats)
+    view.convert(edit pixels)
     encoder.add_row(pixels, width, repeats, add)
   }
 

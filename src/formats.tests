@@ -17,14 +17,18 @@ test "a file of several batches reads back the same" {
   expect pieces > 1 and input.read_grid(input.open("art")) == original
 }
 
-fn plain_file(format: Format, repeat: Grid, repeats: Length) -> List<u8> {
+fn plain_file(format: Format, repeat: Grid, repeats: Length, view: View) -> List<u8> {
   var file = List<u8>()
   if format is :pgm {
     file.extend("P5\n{repeats * repeat.width} {repeat.height}\n255\n")
   }
 
   for y in 0..repeat.height {
-    row = repeat.row(y).pixels().repeat(repeats)
+    var row = repeat.row(y).pixels().repeat(repeats)
+    if view is :screen(ink) {
+      row = row.map(color => u8(if color == ink { 0 } else { 255 }))
+    }
+
     match format {
       :text => file.extend(row.map(color => "{color}").join(" ") + "\n")
       :pgm => file.extend(row)
@@ -34,7 +38,7 @@ fn plain_file(format: Format, repeat: Grid, repeats: Length) -> List<u8> {
   file
 }
 
-fn compare_with_plain(format: Format, repeat: Grid, repeats: Length) {
+fn compare_with_plain(format: Format, repeat: Grid, repeats: Length, view: View = :cloth) {
   var file = List<u8>()
   layout = Layout {
     arrangement: named("straight"),
@@ -47,15 +51,25 @@ fn compare_with_plain(format: Format, repeat: Grid, repeats: Length) {
     Renderer(repeat, layout),
     repeats * repeat.width,
     repeat.height,
+    view,
     piece => file.extend(piece),
   )
-  expect file == plain_file(format, repeat, repeats)
+  expect file == plain_file(format, repeat, repeats, view)
 }
 
 test "repeats are written as they would be pixel by pixel" (picture: Picture, more: u8) {
   for format in Format.all {
     compare_with_plain(format, noise(picture.width, 2, 256, picture.seed), 1 + Int(more))
     compare_with_plain(format, shapes(2 * picture.width, 3, picture.seed), 1 + Int(more))
+  }
+}
+
+test "so are their screens" (picture: Picture, more: u8, format: Format) {
+  for repeat in [
+    noise(picture.width, 2, 4, picture.seed),
+    shapes(2 * picture.width, 3, picture.seed),
+  ] {
+    compare_with_plain(format, repeat, 1 + Int(more), :screen(repeat.at(0, 1)))
   }
 }
 

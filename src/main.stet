@@ -146,7 +146,7 @@ fn write_cylinder(
 
   renderer = render.Renderer(motif, layout)
   output.write((format, add) => {
-    _ = formats.encode_cylinder(format, renderer, circumference, height, add)
+    _ = formats.encode_cylinder(format, renderer, circumference, height, :cloth, add)
   })
 }
 
@@ -183,7 +183,7 @@ fn failure_for(refusal: plan.Refusal, motif: Grid, request: plan.Request) -> Fai
 
 fn build(file: cli.FileOrDash, options: BuildOptions<cli.File>) {
   // What's encoded is the motif that was read, in the layout that was chosen for these options.
-  claim before formats.encode_cylinder(_, renderer, circumference, height, _) {
+  claim before formats.encode_cylinder(_, renderer, circumference, height, _, _) {
     (padded, layout) = (renderer.motif, renderer.layout)
     circumference == options.circumference
       and height == (options.height else layout.repeat_height())

@@ -1,0 +1,27 @@
+// Each ink is printed by its own cylinder, whose screen is a picture of where that ink goes.
+
+// What one of build's files shows of the pattern.
+pub type View = cloth | screen(ink: u8)
+
+const black: u8 = 0
+const white: u8 = 255
+
+// What this view shows where the cloth has this color.
+pub spec fn View.shade(self, color: u8) -> u8 {
+  match self {
+    :cloth => color
+    :screen(ink) => if color == ink { 0 } else { 255 }
+  }
+}
+
+pub spec fn View.shown(self, row: [u8]) -> [u8] { row.map(color => @shade(color)) }
+
+// Turns a row of the cloth into this view's.
+pub simd fn View.convert(self, edit row: [u8]) {
+  claim row == @shown(old row)
+
+  :screen(ink) = self else return
+  for edit color in row {
+    color = if color == ink { black } else { white }
+  }
+}
