@@ -1,0 +1,97 @@
+// Saves files that only make sense together. Each is written as a hidden draft, and the drafts take
+// the old files' places once all of them are complete.
+import io
+import system
+import unix { FileControl }
+
+// A name with this prefix is a draft, or an old file that has made way for one.
+const hidden = ".fabric-saving~"
+
+fn draft_name(index: Size) -> Text { "{hidden}{index}" }
+
+// `fill` is given the index of each name in turn, and adds that file's bytes. After a failure the
+// files are as they were, unless it says that it `may_be_partly_done`. A crash leaves no file half
+// written, but may leave some old and some new, or one missing if the disk can't swap.
+pub fn save(path: Path, names: [Text], fill: fn(Size, fn([u8]) fails io.Error) fails io.Error) {
+  folder = io.Folder.open_to_edit(path)
+  _lock = folder.lock()  // Runs take turns, so any hidden files are from one that was interrupted.
+  for name in names { check_writable(folder, name) }
+  remove_hidden(folder)
+
+  var moves = List<Move>()
+  {
+    for index, name in names {
+      folder.stage_with(name, at: draft_name(index), add => fill(index, add)) catch e {
+        fail folder.error(name, e.reason)
+      }
+    }
+
+    for index, name in names {
+      put_in_place(folder, draft_name(index), name, edit moves) catch e {
+        fail folder.error(name, e.reason)
+      }
+    }
+
+    folder.sync()
+  } catch e {
+    undo(folder, moves) catch _ { fail io.Error { ..e, may_be_partly_done: true } }
+    tidy(folder)
+    fail e
+  }
+
+  tidy(folder)
+}
+
+// A rename would replace even a file that's read-only, which a single save refuses to do.
+fn check_writable(folder: io.Folder, name: Str) {
+  match FileControl.check_write_access_in(folder.handle, system.raw_name_bytes(name), true) {
+    :done | :unsupported => {}
+    :failed(reason) => fail folder.error(name, reason)
+  }
+}
+
+// A change of names that may have to be undone.
+type Move = swapped(Text, Text) | renamed(from: Text, to: Text)
+
+// The old file is kept under a hidden name.
+fn put_in_place(folder: io.Folder, draft: Str, name: Str, edit moves: List<Move>) {
+  if folder.exists(name) {
+    if folder.swap(draft, name, durable: false) {
+      moves.push(:swapped(draft, name))
+      return
+    }
+
+    // Some disks, such as a network's, can't swap.
+    rename(folder, name, "{draft}.old", edit moves)
+  }
+
+  rename(folder, draft, name, edit moves)
+}
+
+fn rename(folder: io.Folder, from: Str, to: Str, edit moves: List<Move>) {
+  folder.rename(from, to, durable: false)
+  moves.push(:renamed(from, to))
+}
+
+// This doesn't sync, since a folder whose sync has failed goes on failing.
+fn undo(folder: io.Folder, moves: [Move]) {
+  for move in reverse moves {
+    match move {
+      :swapped(draft, name) => folder.rename(draft, name, durable: false)
+      :renamed(from, to) => folder.rename(to, from, durable: false)
+    }
+  }
+}
+
+fn remove_hidden(folder: io.Folder) {
+  for name in folder.list_names() {
+    if name.starts_with(hidden) { folder.remove(name, durable: false) }
+  }
+}
+
+// By now the save has succeeded or failed, and the next one removes whatever this can't.
+fn tidy(folder: io.Folder) {
+  remove_hidden(folder) catch e {
+    system.ignore_failure(e, "a hidden file is left behind: {e}")
+  }
+}
