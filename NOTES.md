@@ -71,4 +71,10 @@ None.
   has no ink, or a screen would replace the input file. `--out` itself isn't written, so here it may
   name the input.
 - No old screen is replaced until all the new ones are complete, and a run that fails leaves the old
-  set.
+  set. One that's killed just as they change places may leave some old and some new (or one missing,
+  on a disk that can't swap two files), so build them again.
+- An interrupted run leaves hidden `.fabric-saving~` files, until screens are next saved in that
+  folder. Runs that save screens in one folder take turns.
+- A screen's name has to be free, or an ordinary file that may be written. Anything else, even a
+  link, stops the run with exit 3, as does an `--out` that ends in `/`, `.` or `..` for its own name.
+- A screen from an earlier run is left alone if the motif no longer has its ink. It isn't listed.

@@ -1,9 +1,10 @@
-// The command line. This is the only module that writes files.
+// The command line. This is the only module that chooses files to write.
 import cli
 import io
 import system { Stat }
 import ./arrangement { Arrangement }
 import ./closing { Spacing, SpacingRange }
+import ./file_set
 import ./formats { Format }
 import ./grid { Grid, Length, max_length }
 import ./input
@@ -14,11 +15,13 @@ import ./plan
 import ./recover { Recovery }
 import ./render
 import ./report
+import ./screens
 import ./text_grid
 
 // The only way to change a file is a save that's all or nothing.
-claim never uses files except [files.read, io.save_or_print]
+claim never uses files except [files.read, io.save_or_print, file_set.save]
 claim never uses io.save_or_print except [Output.write]
+claim never uses file_set.save except [write_screens]
 
 const straight = Arrangement { style: :straight }
 const touching = SpacingRange { low: 0, high: 0 }
@@ -46,6 +49,7 @@ data BuildOptions<Out> {
   height: Length?,                      // the rows to write, or else one repeat
   out: Out?,                            // where to write, or else standard output
   format: Format?,                      // text, unless the file's name ends in .pgm
+  screens: Bool,                        // write a file for each ink instead, named after --out
 }
 
 data SpacingsOptions {
@@ -88,11 +92,16 @@ table Trouble | exit_code: u8 {
 
 data Failure { trouble: Trouble, message: Text }
 
-// `out` may not be the file that's read, which may be the planner's only copy.
-fn read_grid(file: cli.FileOrDash, out: cli.File?) -> Grid {
-  (grid, source) = {
+// A grid, and the file that it was read from, unless that was a pipe.
+data Source { grid: Grid, file: Stat? }
+
+fn read_source(file: cli.FileOrDash) -> Source {
+  {
     opened = input.open(file.path())
-    (input.read_grid(opened), if opened is some(found) { found.stat() } else { none })
+    Source {
+      grid: input.read_grid(opened),
+      file: if opened is some(found) { found.stat() } else { none },
+    }
   } catch e {
     message = match e {
       io.Error(cause) => cause.unquoted()
@@ -102,16 +111,18 @@ fn read_grid(file: cli.FileOrDash, out: cli.File?) -> Grid {
 
     fail Failure { trouble: :bad_input, message }
   }
-
-  if source is some(read_from) and out is some(name) and is_named(read_from, name) {
-    fail Failure { trouble: :bad_input, message: "--out names the input file" }
-  }
-
-  grid
 }
 
-fn is_named(file: Stat, out: cli.File) -> Bool {
-  found = io.stat(out.path()) catch e {
+// No output may be the file that's read, which may be the planner's only copy.
+fn Source.check_out(self, out: cli.File?) {
+  if out is some(name) and @is_at(name.path()) {
+    fail Failure { trouble: :bad_input, message: "--out names the input file" }
+  }
+}
+
+fn Source.is_at(self, path: Path) -> Bool {
+  file = @file else return false
+  found = io.stat(path) catch e {
     fail Failure { trouble: :lost_output, message: e.unquoted() }
   }
 
@@ -127,11 +138,79 @@ fn print(text: Str) {
 // Where a grid goes, and in what format.
 data Output { file: cli.File?, format: Format? }
 
+fn Output.chosen_format(self) -> Format {
+  @format else formats.for_file_name(@file?.text() else "")
+}
+
 // A file is replaced only once all of its rows are written.
 fn Output.write(self, encode: fn(Format, fn([u8]) fails io.Error) fails io.Error) {
-  format = @format else formats.for_file_name(@file?.text() else "")
-  io.save_or_print(@file?.path(), add => encode(format, add)) catch e {
+  io.save_or_print(@file?.path(), add => encode(@chosen_format(), add)) catch e {
     fail Failure { trouble: :lost_output, message: e.unquoted() }
+  }
+}
+
+// A file for each of these inks, beside `out` and named after it.
+data Screens { out: cli.File, inks: List<u8> }
+
+fn Screens.folder(self) -> Path { "{@out.setting().parent_folder()}" }
+
+fn Screens.name(self, ink: u8) -> Text { screens.path_for(screens.own_name(@out.text()), ink) }
+
+fn screens_for(source: Source, options: BuildOptions<cli.File>) -> Screens {
+  out = options.out
+    else fail Failure { trouble: :bad_input, message: "--screens needs --out, to name them" }
+  wanted = Screens { out, inks: source.grid.inks(options.ground) }
+  if wanted.inks.is_empty() {
+    fail Failure { trouble: :bad_input, message: "the motif has no ink, only the ground's color" }
+  }
+
+  if screens.own_name(out.text()) is "" | "." | ".." {
+    fail Failure { trouble: :lost_output, message: io.error(out.path(), :is_folder).unquoted() }
+  }
+
+  for ink in wanted.inks {
+    path: Path = "{wanted.folder()}/{wanted.name(ink)}"
+
+    // This only looks where a link leads. The save follows none.
+    if source.is_at(path.any_links()) {
+      fail Failure {
+        trouble: :bad_input,
+        message: "the screen {screens.path_for(out.text(), ink)} would replace the input file",
+      }
+    }
+  }
+
+  wanted
+}
+
+fn write_screens(
+  wanted: Screens,
+  format: Format,
+  motif: Grid,
+  layout: Layout,
+  circumference: Length,
+  height: Length,
+) {
+  proved require layout.closes(circumference), ink_stays_apart(motif.rows(), layout)
+
+  renderer = render.Renderer(motif, layout)
+  file_set.save(wanted.folder(), wanted.inks.map(ink => wanted.name(ink)), (index, add) => {
+    _ = formats.encode_cylinder(
+      format,
+      renderer,
+      circumference,
+      height,
+      :screen(wanted.inks[index]),
+      add,
+    )
+  }) catch e {
+    warning = if e.may_be_partly_done {
+      "\nsome screens may be new, so build them all again"
+    } else {
+      ""
+    }
+
+    fail Failure { trouble: :lost_output, message: e.unquoted() + warning }
   }
 }
 
@@ -190,14 +269,29 @@ fn build(file: cli.FileOrDash, options: BuildOptions<cli.File>) {
       and any plan.choose_layout(motif, request) returned chosen {
         chosen == layout
           and request == options.request()
-          and read_grid(file, options.out) returned motif
+          and any read_source(read_from) returned source {
+            read_from == file and source.grid == motif
+          }
           and padded.rows() == motif.centered(layout.across.size, layout.down.size, layout.ground)
       }
   }
 
-  claim if succeeds { io.save_or_print returned _ } else { io.save_or_print never returned _ }
+  claim if succeeds and not options.screens {
+    io.save_or_print returned _
+  } else {
+    io.save_or_print never returned _
+  }
 
-  motif = read_grid(file, options.out)
+  claim if succeeds and options.screens {
+    file_set.save returned _
+  } else {
+    file_set.save never returned _
+  }
+
+  source = read_source(file)
+  wanted: Screens? = if options.screens { screens_for(source, options) } else { none }
+  if wanted is none { source.check_out(options.out) }
+  motif = take source.grid
   request = options.request()
   layout = plan.choose_layout(motif, request) catch refusal {
     fail failure_for(refusal, motif, request)
@@ -210,12 +304,18 @@ fn build(file: cli.FileOrDash, options: BuildOptions<cli.File>) {
 
   padded = motif.padded(layout.across.size, layout.down.size, layout.ground)
   output = Output { file: options.out, format: options.format }
-  write_cylinder(output, padded, layout, request.circumference, height)
-  io.print_error(report.built(layout, request.circumference, height))
+  summary = report.built(layout, request.circumference, height)
+  if wanted is some(set) {
+    write_screens(set, output.chosen_format(), padded, layout, request.circumference, height)
+    io.print_error("{summary}\n{report.screen_list(set.out.text(), set.inks)}")
+  } else {
+    write_cylinder(output, padded, layout, request.circumference, height)
+    io.print_error(summary)
+  }
 }
 
 fn list_spacings(file: cli.FileOrDash, options: SpacingsOptions) {
-  motif = read_grid(file, none)
+  motif = read_source(file).grid
   request = options.request()
   spacings = plan.working_spacings(motif, request) catch refusal {
     fail failure_for(refusal, motif, request)
@@ -230,7 +330,9 @@ fn recover_motif(file: cli.FileOrDash, options: RecoverOptions) {
   claim before formats.encode_grid(_, motif, _) {
     any rebuilds(_, found, artwork) returned true {
       found.motif == motif
-        and read_grid(file, options.out) returned artwork
+        and any read_source(read_from) returned source {
+          read_from == file and source.grid == artwork
+        }
         and render.shows_pattern(artwork, artwork.height, motif, found.layout)
     }
   }
@@ -241,7 +343,9 @@ fn recover_motif(file: cli.FileOrDash, options: RecoverOptions) {
 
   claim if succeeds { io.save_or_print returned _ } else { io.save_or_print never returned _ }
 
-  artwork = read_grid(file, options.out)
+  source = read_source(file)
+  source.check_out(options.out)
+  artwork = source.grid
   found = recover.recover(artwork, if options.swatch { :swatch } else { :cylinder })
   rebuild = report.rebuild_options(found.layout, artwork)
   if not rebuilds(rebuild, found, artwork) {

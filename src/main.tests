@@ -1,7 +1,7 @@
 // These tests run the real main on a simulated machine.
 import server/scenarios {
-  CommandResult, check_all_or_nothing, main_host, read_file, read_file_bytes, run_command,
-  write_file,
+  CommandResult, check_all_or_nothing, check_concurrent, main_host, read_file, read_file_bytes,
+  run_command, write_file,
 }
 import ./layout { Axis }
 import ./model { Circumference, Gap, Job, Kind, Order, Start, printed }
@@ -265,6 +265,95 @@ test "a step has to be at least one pixel" with scenarios {
       "nearest smaller circumference: none",
       "nearest larger circumference: none",
     ])
+  })
+}
+
+test "build writes a screen for each ink, in place of the cloth" with scenarios {
+  with_tool(() => {
+    write_file("m.txt", diamond)
+    expect run_command("build m.txt -c 8 -a half-drop -s -2..0 -o rose.txt --screens")
+      == CommandResult {
+        stderr: """
+          half-drop, 4 columns, spacing -1, row spacing 1, 8 x 4 pixels
+          color 1: rose-1.txt
+          color 2: rose-2.txt
+
+          """,
+      }
+
+    expect read_file("rose-1.txt") == """
+      255 0 255 0 255 0 255 0
+      0 255 0 255 0 255 0 255
+      255 0 255 0 255 0 255 0
+      0 255 0 255 0 255 0 255
+
+      """
+    expect read_file("rose-2.txt") == """
+      255 255 255 255 255 255 255 255
+      255 0 255 255 255 0 255 255
+      255 255 255 255 255 255 255 255
+      255 255 255 0 255 255 255 0
+
+      """
+    expect read_file("rose.txt") is none and read_file("rose-0.txt") is none
+  })
+}
+
+test "color 0 may be an ink, and an ink that's cut off gets a blank screen" with scenarios {
+  with_tool(() => {
+    write_file("m.txt", "0 9\n9 12\n")
+    write_file("job.v2/cloth-12", "7 7\n")
+    options = "-c 4 -a mirror --ground 9 --height 1 --format pgm -o job.v2/cloth --screens"
+    run = run_command("build m.txt {options}")
+    expect run.exit_code == 0 and run.stdout == ""
+    expect run.stderr.lines()[1..] == ["color 0: job.v2/cloth-0", "color 12: job.v2/cloth-12"]
+    expect run_command("build job.v2/cloth-0 -c 4").stdout == "0 255 255 0\n"
+    expect run_command("build job.v2/cloth-12 -c 4").stdout == "255 255 255 255\n"
+  })
+}
+
+test "screens need a name and some ink, which is checked before any spacing" with scenarios {
+  with_tool(() => {
+    expect run_command("build - -c 7 --screens", input: diamond)
+      == refused(2, ["--screens needs --out, to name them"])
+    expect run_command("build - -c 7 --ground 5 -o rose.txt --screens", input: "5 5\n5 5\n")
+      == refused(2, ["the motif has no ink, only the ground's color"])
+    expect run_command("build - -c 7 -o rose.txt --screens", input: diamond)
+      == run_command("build - -c 7 -o rose.txt", input: diamond)
+    expect read_file("rose-1.txt") is none
+  })
+}
+
+test "a screen may not replace the input, but may be named after it" with scenarios {
+  with_tool(() => {
+    write_file("rose-2.txt", diamond)
+    expect run_command("build rose-2.txt -c {each(6, 7)} -o ./rose.txt --screens")
+      == refused(2, ["the screen ./rose-2.txt would replace the input file"])
+    expect read_file("rose-1.txt") is none
+
+    expect run_command("build rose-2.txt -c 3 -o rose-2.txt --screens").exit_code == 0
+    expect read_file("rose-2-2.txt") == "255 255 255\n255 0 255\n255 255 255\n"
+    expect read_file("rose-2.txt") == diamond
+  })
+}
+
+test "if one screen can't be written, none is replaced" with scenarios {
+  with_tool(() => {
+    write_file("job/rose-1", "old")
+    write_file("job/rose-6/notes", "a folder is in the way")
+    expect run_command("build sprig -c 6 -o job/rose --screens")
+      == refused(3, ["job/rose-6: it's a folder"])
+    expect read_file("job/rose-1") == "old" and read_file("job/rose-2") is none
+    for out in ["no/folder", "job/", "job/.", "job/.."] {
+      expect run_command("build sprig -c 6 -o {out} --screens").exit_code == 3
+    }
+  })
+}
+
+test "two runs that write the same screens don't leave a mix of both" with scenarios {
+  with_tool(() => {
+    write_file("m", diamond)
+    check_concurrent("build m -c 3 -o rose --screens", "build m -c 6 -o rose --screens")
   })
 }
 

@@ -4,6 +4,7 @@ import ./grid { Grid, Length }
 import ./layout { Layout, Point }
 import ./plan { Refusal, Request }
 import ./recover { Recovery }
+import ./screens
 
 // Each of `spacings` has to close.
 pub fn spacing_table(design: Design, circumference: Length, spacings: [Spacing]) -> Text {
@@ -72,6 +73,10 @@ pub fn built(layout: Layout, circumference: Length, height: Length) -> Text {
   columns = circumference / layout.across.pitch()
   spacings = "spacing {layout.across.spacing}, row spacing {layout.down.spacing}"
   "{layout.arrangement}, {columns.with_noun("column")}, {spacings}, {circumference} x {height} pixels"
+}
+
+pub fn screen_list(out: Str, inks: [u8]) -> Text {
+  inks.map(ink => "color {ink}: {screens.path_for(out, ink)}").join("\n")
 }
 
 pub fn recovered(found: Recovery, artwork: Grid, rebuild: Str) -> Text {

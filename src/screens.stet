@@ -25,3 +25,13 @@ pub simd fn View.convert(self, edit row: [u8]) {
     color = if color == ink { black } else { white }
   }
 }
+
+// What follows a path's last slash.
+pub fn own_name(path: Str) -> Str { path.cut_last('/').1 else path }
+
+// Puts the ink before the last dot of the cloth's own name, or else at its end.
+pub fn path_for(cloth: Str, ink: u8) -> Text {
+  name = own_name(cloth)
+  at = cloth.size - name.size + name.cut_last('.').0.size
+  "{cloth[..at]}-{ink}{cloth[at..]}"
+}

@@ -9,16 +9,28 @@ ln -s art soft
 refused() {
   code=0
   "$PROGRAM" "$@" < art 2> message || code=$?
-  [ "$code" = 2 ] && grep -q "names the input file" message && cmp art original || {
+  [ "$code" = 2 ] && grep -q "$complaint the input file" message && cmp art original || {
     echo "not refused: $*"
     exit 1
   }
 }
 
+complaint=names
 for out in art hard soft; do
   for input in art -; do
     refused recover "$input" -o "$out"
     refused build "$input" -c 8 -o "$out"
+  done
+done
+
+# Nor does a screen, even by a link from another folder.
+complaint="would replace"
+mkdir job
+ln art hard-2
+ln -s ../art job/soft-2
+for out in hard job/soft; do
+  for input in art -; do
+    refused build "$input" -c 8 -o "$out" --screens
   done
 done
 
