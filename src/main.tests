@@ -4,7 +4,7 @@ import server/scenarios {
   run_command, write_file,
 }
 import ./layout { Axis }
-import ./model { Circumference, Gap, Job, Kind, Order, Start, printed }
+import ./model { Circumference, Gap, Job, Kind, Order, Start, Step, printed }
 import ./samples { named, noise, pixels_of, with_strays }
 
 fn with_tool(scene: fn()) {
@@ -543,6 +543,58 @@ test "with any spacings, both commands answer as the model does" (order: Order, 
     } else {
       expect listed.exit_code == 1 and built == listed
       expect_refusal(order, circumference, listed.stderr)
+    }
+  })
+}
+
+// Returns a file's numbers row by row, without the program's own parser.
+fn numbers_in(file: Str) -> List<List<Int>> {
+  text = read_file(file) else panic("{file} is missing")
+  text.lines().map(line => line.words().map(word => word.to_int() else panic("not a number")))
+}
+
+// Prints each of these screens in turn on plain cloth, and checks that no pixel is inked twice.
+fn printed_with(inks: [u8], ground: u8, width: Size, height: Size) -> List<List<Int>> {
+  var cloth = List.filled(height, List.filled(width, Int(ground)))
+  for ink in inks {
+    screen = numbers_in("rose-{ink}")
+    expect screen.size == height and screen.all(row => row.size == width)
+    for y, row in screen {
+      for x, shade in row {
+        if shade == 255 { continue }
+        expect shade == 0 and cloth[y][x] == ground
+        cloth[y][x] = ink
+      }
+    }
+  }
+
+  cloth
+}
+
+test "printed together, the screens give the cloth that the same options build" (
+  order: Order,
+  step: Step,
+  height: Circumference?,
+) with scenarios {
+  circumference = 2 * step * order.kind.columns
+  var build = "build - -a {order.kind.title} -c {circumference} --ground {order.ground} -o rose"
+  build += " -s {order.low()}..9 --start-x {order.start_x} --start-y {order.start_y}"
+  if order.row_spacing is some(given) { build += " --row-spacing {given}" }
+  if height is some(given) { build += " --height {given}" }
+  inks = Set.of(pixels_of(order.motif())).keys().filter(color => color != order.ground).sorted()
+  with_tool(() => {
+    separated = run_command("{build} --screens", input: as_text(order.motif()))
+    expect read_file("rose") is none
+    whole = run_command(build, input: as_text(order.motif()))
+    if inks.is_empty() {
+      expect separated == refused(2, ["the motif has no ink, only the ground's color"])
+    } else if whole.exit_code != 0 {
+      expect separated == whole and read_file("rose-{inks[0]}") is none
+    } else {
+      list = inks.map(ink => "color {ink}: rose-{ink}\n").join("")
+      expect separated == CommandResult { stderr: whole.stderr + list }
+      cloth = numbers_in("rose")
+      expect printed_with(inks, u8(order.ground), circumference, cloth.size) == cloth
     }
   })
 }
