@@ -4,7 +4,8 @@ import io
 import system
 import unix { FileControl }
 
-// A name with this prefix is a draft, or an old file that has made way for one.
+// This is in the name of a draft, of the unfinished save of one, and of an old file that has made
+// way.
 const hidden = ".fabric-saving~"
 
 fn draft_name(index: Size) -> Text { "{hidden}{index}" }
@@ -21,7 +22,12 @@ pub fn save(path: Path, names: [Text], fill: fn(Size, fn([u8]) fails io.Error) f
   var moves = List<Move>()
   {
     for index, name in names {
-      folder.stage_with(name, at: draft_name(index), add => fill(index, add)) catch e {
+      // An empty draft takes the old file's permissions. It's filled by a save, which is quicker
+      // than `stage_with`, since the disk gets to work before the last byte is added.
+      {
+        folder.stage(name, [], at: draft_name(index), durable: false)
+        folder.save_with(draft_name(index), add => fill(index, add))
+      } catch e {
         fail folder.error(name, e.reason)
       }
     }
@@ -85,7 +91,7 @@ fn undo(folder: io.Folder, moves: [Move]) {
 
 fn remove_hidden(folder: io.Folder) {
   for name in folder.list_names() {
-    if name.starts_with(hidden) { folder.remove(name, durable: false) }
+    if name.contains(hidden) { folder.remove(name, durable: false) }
   }
 }
 

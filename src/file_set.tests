@@ -25,7 +25,7 @@ fn listing() -> List<Text> {
   io.list_names("job").map(name => "{name}: {io.read_text("job/{name}")}")
 }
 
-fn visible_files() -> List<Text> { listing().filter(line => not line.starts_with(hidden)) }
+fn visible_files() -> List<Text> { listing().filter(line => not line.starts_with(".")) }
 
 test "a set replaces the old files, and outlasts a power cut" {
   set_up()
@@ -43,14 +43,22 @@ test "a disk that fills up at the last file leaves all the old ones" {
   expect listing() == old_files
 }
 
-// A save makes fewer calls than this, as the next test checks.
+// The faults below have to reach a save's last step.
 const max_calls = 120
+const max_changes = 45
+
+test "a save takes fewer steps than the faults cover" {
+  set_up()
+  Fs.supports_swaps = each(true, false)
+  (Fs.failing_calls, Fs.failing_changes) = ([max_calls], [max_changes])
+  save_set("new")
+  expect not Fs.failing_calls.is_empty() and not Fs.failing_changes.is_empty()
+}
 
 test "whichever call fails, the files are all new if the save succeeds, and all old if it doesn't" {
   set_up()
   Fs.supports_swaps = each(true, false)
-  passed = each(0..=max_calls)
-  Fs.failing_calls = [passed]
+  Fs.failing_calls = [each(0..max_calls)]
   is_saved = {
     save_set("new")
     true
@@ -58,7 +66,6 @@ test "whichever call fails, the files are all new if the save succeeds, and all 
     false
   }
 
-  if passed == max_calls { expect not Fs.failing_calls.is_empty() }
   Fs.failing_calls = []
   expect if is_saved { visible_files() == new_files } else { listing() == old_files }
 }
@@ -66,7 +73,7 @@ test "whichever call fails, the files are all new if the save succeeds, and all 
 test "if undoing fails too, the failure says so, and no old file is lost" {
   set_up()
   Fs.supports_swaps = each(true, false)
-  Fs.failing_changes = [each(0..30), each(0..4)]
+  Fs.failing_changes = [each(0..max_changes), each(0..4)]
   save_set("new") catch e {
     Fs.failing_changes = []
     expect e.may_be_partly_done or visible_files() == old_files
@@ -76,7 +83,7 @@ test "if undoing fails too, the failure says so, and no old file is lost" {
 
 test "a power cut leaves each file old or new, and the next save clears up" {
   set_up()
-  Disk.power_loss_after = each(0..30)
+  Disk.power_loss_after = each(0..max_changes)
   save_set("new") catch _ {}
   Disk.restart(each(0..5))
   Disk.power_loss_after = -1
