@@ -81,6 +81,12 @@ pub fn encode_cylinder<E>(
     proof render.rows_are_whole_repeats(motif, layout, y, drawn)
     proof render.rows_are_whole_repeats(motif, layout, y, repeats)
     view.convert(edit pixels)
+    spec repeat = pattern_row(motif, layout, y, width)
+    proof screens.showing_copies(view, repeat, drawn)
+    proof screens.showing_copies(view, repeat, repeats)
+    prove pixels[..width] == view.shown(repeat)
+    prove pixels == copies(pixels[..width], drawn) and pixels.size / width == drawn
+    prove rows[y] == copies(pixels[..width], repeats)
     encoder.add_row(pixels, width, repeats, add)
   }
 

@@ -322,18 +322,66 @@ pub fn Grid.plain_rows(self) -> List<u8?> {
   @line_ids.map(id => colors[id])
 }
 
+pub spec fn Grid.has_color(self, color: u8) -> Bool {
+  any row in @rows() { row.has(color) }
+}
+
 // Returns each color that the grid has, apart from the ground's, from the lowest.
 pub fn Grid.inks(self, ground: u8) -> List<u8> {
-  var has_color = [false; 256], is_read = List.filled(@line_count(), false)
+  claim every color: u8 { result.has(color) == (color != ground and @has_color(color)) }
+  claim every later in 0..result.size {
+    every i in 0..later { result[i] < result[later] }
+  }
+
+  var is_found = [false; 256], is_read = List.filled(@line_count(), false)
   var row = List.filled(@width, u8(0))
-  for id in @line_ids {
+  for y, id in @line_ids {
+    invariant row.size == @width and is_read.size == @line_count()
+    invariant every color: u8 {
+      if is_found[color] { @has_color(color) }
+    }
+
+    invariant every above in 0..y { is_read[@line_ids[above]] }
+    invariant every line, done in is_read {
+      if done {
+        every color in @colors_of(line) { is_found[color] }
+      }
+    }
+
     if is_read[id] { continue }
     is_read[id] = true
     @line(id).unpack(0, edit row)
-    for color in row { has_color[color] = true }
+    prove row == @rows()[y]
+    mark_colors(row, edit is_found)
   }
 
-  List.filled_by(256, color => u8(color)).filter(color => has_color[color] and color != ground)
+  prove every color: u8 { is_found[color] == @has_color(color) }
+  var inks = List<u8>()
+  for number in 0..256 {
+    invariant every color: u8 {
+      inks.has(color) == (color < number and color != ground and is_found[color])
+    }
+
+    invariant every later, ink in inks {
+      ink < number and every i in 0..later { inks[i] < ink }
+    }
+
+    if is_found[number] and number != ground { inks.push(u8(number)) }
+  }
+
+  inks
+}
+
+fn mark_colors(row: [u8], edit is_found: [Bool; 256]) {
+  claim every color: u8 { is_found[color] == ((old is_found)[color] or row.has(color)) }
+
+  for x, color in row {
+    invariant every other: u8 {
+      is_found[other] == ((old is_found)[other] or row[..x].has(other))
+    }
+
+    is_found[color] = true
+  }
 }
 
 pub spec fn Grid.columns(self) -> [List<u8>] {

@@ -192,6 +192,9 @@ fn write_screens(
   height: Length,
 ) {
   proved require layout.closes(circumference), ink_stays_apart(motif.rows(), layout)
+  claim before file_set.save(folder, names, _) {
+    folder.bytes == wanted.folder().bytes and names == wanted.inks.map(ink => wanted.name(ink))
+  }
 
   renderer = render.Renderer(motif, layout)
   file_set.save(wanted.folder(), wanted.inks.map(ink => wanted.name(ink)), (index, add) => {
@@ -275,6 +278,14 @@ fn build(file: cli.FileOrDash, options: BuildOptions<cli.File>) {
           and padded.rows() == motif.centered(layout.across.size, layout.down.size, layout.ground)
       }
   }
+
+  // There's a screen for each of that motif's inks, beside --out.
+  claim before write_screens(wanted) {
+    options.out == wanted.out
+      and any read_source(_) returned source { wanted.inks == source.grid.inks(options.ground) }
+  }
+
+  claim before formats.encode_cylinder(view: view) { (view is :screen(_)) == options.screens }
 
   claim if succeeds and not options.screens {
     io.save_or_print returned _
