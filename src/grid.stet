@@ -336,7 +336,6 @@ pub fn Grid.inks(self, ground: u8) -> List<u8> {
   var is_found = [false; 256], is_read = List.filled(@line_count(), false)
   var row = List.filled(@width, u8(0))
   for y, id in @line_ids {
-    invariant row.size == @width and is_read.size == @line_count()
     invariant every color: u8 {
       if is_found[color] { @has_color(color) }
     }
@@ -351,19 +350,13 @@ pub fn Grid.inks(self, ground: u8) -> List<u8> {
     if is_read[id] { continue }
     is_read[id] = true
     @line(id).unpack(0, edit row)
-    prove row == @rows()[y]
     mark_colors(row, edit is_found)
   }
 
-  prove every color: u8 { is_found[color] == @has_color(color) }
   var inks = List<u8>()
   for number in 0..256 {
     invariant every color: u8 {
       inks.has(color) == (color < number and color != ground and is_found[color])
-    }
-
-    invariant every later, ink in inks {
-      ink < number and every i in 0..later { inks[i] < ink }
     }
 
     if is_found[number] and number != ground { inks.push(u8(number)) }
@@ -375,13 +368,7 @@ pub fn Grid.inks(self, ground: u8) -> List<u8> {
 fn mark_colors(row: [u8], edit is_found: [Bool; 256]) {
   claim every color: u8 { is_found[color] == ((old is_found)[color] or row.has(color)) }
 
-  for x, color in row {
-    invariant every other: u8 {
-      is_found[other] == ((old is_found)[other] or row[..x].has(other))
-    }
-
-    is_found[color] = true
-  }
+  for color in row { is_found[color] = true }
 }
 
 pub spec fn Grid.columns(self) -> [List<u8>] {

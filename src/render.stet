@@ -62,11 +62,6 @@ pub proof fn shows_just_the_ink(motif: Grid, layout: Layout, x: Position, y: Pos
 pub proof fn shows_the_motifs_colors(motif: Grid, layout: Layout, x: Position, y: Position) {
   spec color = color_at(motif, layout, x, y)
   claim color == layout.ground or motif.has_color(color)
-
-  prove every slot: Slot {
-    printed = printed_by(slot, Spot { x, y }, motif.rows(), layout)
-    printed == layout.ground or motif.has_color(printed)
-  }
 }
 
 // By `layout.stays_inside_the_motif`, no source is outside a motif of the layout's size.
