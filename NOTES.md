@@ -1,7 +1,10 @@
 # Notes
 
 ## Open questions
-None.
+- **May the program's limits say `may edit anything`?** Screens go beside `--out`, and a limit can
+  name that file but not its folder. So the runtime no longer confines which files are read or
+  written. `may edit $--out, .` would, but `--screens` would then only work in and below the working
+  folder. The ticket gives no such limit, so I chose the wider one.
 
 ## Rules that must always hold
 1. My pattern continues across the cylinder's join, pixel for pixel, whether or not it nests.
@@ -59,9 +62,10 @@ None.
   numbers. A row may end with one comma or tab.
 - No length can be over 1,000,000,000 pixels, so that areas fit in 64 bits. So a swatch comes back
   at its full width if whole repeats would need a longer cylinder than that to rebuild it.
-- `--out` can't name the input file, even one that's read by `- < FILE`, though it can't tell where a
-  pipe comes from. It replaces an old file only once the new one is complete. A run that's
-  interrupted leaves a hidden `.saving~` file beside it, until the next save to that name.
+- Without `--screens`, `--out` can't name the input file, even one that's read by `- < FILE`, though
+  it can't tell where a pipe comes from. It replaces an old file only once the new one is complete.
+  A run that's interrupted leaves a hidden `.saving~` file beside it, until the next save to that
+  name.
 - With `--screens`, `build` writes a screen for each ink of the motif in place of the cloth, even for
   one that `--height` cuts off. It has the cloth's size and format, with 0 for that ink and 255 for
   the rest.
@@ -76,5 +80,5 @@ None.
 - An interrupted run leaves hidden `.fabric-saving~` files, until screens are next saved in that
   folder. Runs that save screens in one folder take turns.
 - A screen's name has to be free, or an ordinary file that may be written. Anything else, even a
-  link, stops the run with exit 3, as does an `--out` that ends in `/`, `.` or `..` for its own name.
+  link, stops the run with exit 3, as does an `--out` with no name of its own, such as `job/` or `..`.
 - A screen from an earlier run is left alone if the motif no longer has its ink. It isn't listed.

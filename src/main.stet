@@ -18,7 +18,7 @@ import ./report
 import ./screens
 import ./text_grid
 
-// The only way to change a file is a save that's all or nothing.
+// The only way to change a file is a save that's all or nothing, alone or with the rest of its set.
 claim never uses files except [files.read, io.save_or_print, file_set.save]
 claim never uses io.save_or_print except [Output.write]
 claim never uses file_set.save except [write_screens]
