@@ -67,3 +67,66 @@ I saw each of these. The ticket or the notes allow them, but they could hurt a p
    artwork shows whole or twice. Is that what's meant?
 6. **One wavy stripe is slow to recover.** On 12,800 x 32,000, a band 300 pixels wide that's shifted
    by `abs(y - 16000)` in row y takes 14 s. The README gives 0.05 s for flat shapes of that size.
+
+## 2027-01-08, second review, of 85ec107
+Two more bugs. I found no wrong pixel, spacing or circumference, and no panic. The code hasn't changed
+since the review above, so its bugs and points still stand.
+
+### What I tried
+- 119,000 cloths and swatches from a model of my own, with motifs up to 330 x 200 and flat and speckled
+  rows mixed. 7,900 were over 1 MB. `recover` gave the same answer from a file and from a pipe on
+  fewer cores, each rebuilt exactly, and none but those with a stray pixel took more cloth for each
+  copy than it was made with.
+- 18 weaves, dithers, tilings and waves at 12,800 x 32,000. Rows of 2^24 pixels, of one fewer and of
+  999,999,999, and a cloth of 300,000,000 rows.
+- Thin shapes whose rows nest deeply, where the last review timed nested columns.
+- Standard streams that are closed, full, partly read or open both ways. Named pipes, linked folders,
+  names that aren't UTF-8, and screens that are hard-linked, locked or open in another program.
+- Spreadsheet errors, odd PGM headers, files joined end to end, and odd or repeated options.
+- Not tried: files that are denied, since I ran as root too, and a disk that can't swap files.
+
+### Bugs
+**1. A flat motif whose rows nest takes minutes to be told that nothing closes.** Unlike bug 1 above,
+this needs no halftone and no negative `-s`, and no ink meets. The motif is one slanted line, 10 pixels
+wide, which makes a pinstripe when it's repeated every 51 rows:
+
+    import sys
+    w, h = 2200, 8000
+    out = sys.stdout.buffer
+    out.write(b"P5\n%d %d\n255\n" % (w, h))
+    for y in range(h):
+        out.write((b"\0" * (y * (w - 10) // (h - 1)) + b"\1" * 10).ljust(w, b"\0"))
+
+With that saved as line.pgm, run `fabric spacings line.pgm -c 12800 -a third-drop --row-spacing -7949`.
+- **Right:** exit 1 and the nearest circumferences, 12798 and 12801, in a second or so. The very same
+  report takes under 0.01 s without `--row-spacing`, and with it `-c 12798` is listed in 0.1 s.
+- **Seen:** that report, after 98 s of silence. `build` with those options and `-s 0..400` takes 19 s
+  to refuse. With `w = 3300` and `-c 12801 -a mirror --row-spacing -7950`, `spacings` takes 150 s.
+
+**2. The output replaces an input that's read by `- < FILE`, if a line was read from it first.** This
+loses data, but you have to name your own input as the output, which is why it's second. Here the
+shell skips a spreadsheet's headings:
+
+    printf 'a,b,c,d\n1,2,1,2\n1,2,1,2\n' > art.csv
+    { read names; fabric recover - -o art.csv; } < art.csv
+
+- **Right:** exit 2, with art.csv kept. NOTES.md says that `--out` can't name the input, "even one
+  that's read by `- < FILE`", and makes an exception only for a pipe.
+- **Seen:** exit 0, and art.csv holds just the motif, `1`. `build` does the same, and so does
+  `--screens` when the input has a screen's name. Without `--screens`, it also happens if the file is
+  open both ways, as in `fabric build - -c 6 -o m.txt <> m.txt`.
+
+### For the owner to decide
+I saw each of these. The notes allow them or say nothing, but they could hurt a planner.
+1. **A spreadsheet's error cell can drop a row, with no warning.** `#N/A` and `#REF!` begin a comment.
+   So the rows `1,2,3`, `#N/A,5,6` and `7,8,9` build as a motif of 3 x 2, with exit 0. A last column of
+   errors is dropped too. Should a comment need a space after its `#`?
+2. **A text file that's cut short inside a row's last number gives a wrong color.** The first 12 bytes
+   of the rows `1 2 3`, `4 5 255` and `7 8 9` build as `1 2 3` and `4 5 25`, with exit 0. Should a
+   last line with no line end get a warning?
+3. **A run that waits its turn to save screens tells you to end the other one.** After 10 s it prints
+   "waiting for the lock on s: end the run that has it", and advice about WASI. The other run was
+   sound, with 40 screens of another design, and both finished after 34 s. Ending it loses that work.
+4. **`recover` can cost more than the README suggests,** on 12,800 x 32,000. Random pixels inside a
+   plain border of 500 take 1.2 GB, which is three times their size and not twice. A hatched wave over
+   a fine dotted ground takes 17 s, or 25 s with `--swatch`, much like point 6 above.
