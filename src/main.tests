@@ -675,6 +675,27 @@ test "bad input exits with 2" with scenarios {
   })
 }
 
+test "a spreadsheet's error cell is refused by every command" with scenarios {
+  with_tool(() => {
+    command = each("build - -c 3", "spacings - -c 3", "recover -")
+    advice = "expected a color number, or a comment, which needs a space after its #"
+    expect run_command(command, input: "1,2,3\n#N/A,5,6\n7,8,9\n")
+      == refused(2, ["-: line 2, column 1: {advice}"])
+    expect run_command(command, input: "1\t2\t#REF!\n4\t5\t#REF!\n")
+      == refused(2, ["-: line 1, column 5: {advice}"])
+  })
+}
+
+test "a comment's # is followed by a space, a tab or the line's end, except in a PGM"
+    with scenarios {
+  with_tool(() => {
+    text = "#\r\n# a rose, was #N/A\n1 2 # top\n3,4,#\tmiddle\n5 6#"
+    expect run_command("build - -c 4", input: text).stdout == "1 2 1 2\n3 4 3 4\n5 6 5 6\n"
+    expect run_command("build - -c 4 -a mirror", input: "P5\n#Studio\n2 1\n255\nab").stdout
+      == "97 98 98 97\n"
+  })
+}
+
 test "the help names every arrangement" with scenarios {
   with_tool(() => {
     help = run_command("--help").stdout
