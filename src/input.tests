@@ -56,6 +56,40 @@ test "any mix of line ends keeps each row, and each line's number" (picture: Pic
   expect read_grid(open("art"), band_bytes) fails text_grid.TextError.bad_color(line_count + 1, 1)
 }
 
+type Count = Int where 1 <= it <= 4
+type Mark = Int where 0x21 <= it <= 0x7e
+
+// What's typed in one cell. It often begins with #, as a spreadsheet's errors do.
+data Entry { at: u8, first: Mark?, rest: List<Mark> }
+
+// A comma would end the cell, and a # at its end would begin a comment.
+fn Entry.text(self) -> Text {
+  typed = ([@first else '#'].list() + @rest).map(mark => "{Char(u8(mark))}").join("")
+  typed.replace(",", ".") + if typed.ends_with("#") { "!" } else { "" }
+}
+
+// This starts from the cells, so it doesn't share a parser's idea of what a comment is.
+test "each of a spreadsheet's cells is read as its color, or the first that isn't one is refused" (
+  width: Count,
+  height: Count,
+  entries: List<Entry>,
+  band: u8,
+) {
+  separator = each(",", "\t", " ", ", ")
+  var cells = List.filled_by(width * height, i => "{i}")
+  for entry in entries { cells[Int(entry.at) % cells.size] = entry.text() }
+  rows = cells.chunks(width).map(row => row.join(separator))
+  Fs.files["art"] = concat(["# cells\n", rows.join("\n")])
+  colors = cells.filter_map(cell => u8.of(try cell.parse_digits(10)))
+  found = read_grid(open("art"), 1 + Int(band)) catch text_grid.TextError(e) {
+    first = cells.find_where(cell => not (cell.parse_digits(10) is some(color) and color <= 255))
+    expect first is some(at) and "{e}".starts_with("line {2 + at / width}, column ")
+    return
+  }
+
+  expect colors.size == cells.size and found == Grid(width, height, colors)
+}
+
 test "bands may be cut anywhere" {
   for file in [
     "\u{feff}1 2\r\n\n\n# only a comment\n\n3,4\n5 6",
