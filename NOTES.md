@@ -20,6 +20,7 @@
 8. A run that fails doesn't damage my files.
 9. Printed together on the ground, my screens give exactly the cloth that the same options build,
    with each inked pixel on just one screen.
+10. Outside a comment, every cell of my grid is read as its color or refused. None is dropped.
 
 ## Other rules
 - The top and bottom are the cloth's edges, where the pattern is simply cut. Copies beyond them show
@@ -57,7 +58,7 @@
 - Mirrored copies never share a line of ink. So a mirror whose axis runs through a line of pixels is
   only found if that line is plain, and `1 2 3 2 1 2 3 2` comes back as a straight `1 2 3 2`.
 - A PGM's gray levels are taken as color numbers, unscaled, and its maximum is written as 255.
-- In a text grid, a line ends with LF, CR or CR LF. Blank lines and anything after a `#` are skipped.
+- In a text grid, a line ends with LF, CR or CR LF. Blank lines and comments are skipped.
 - An empty cell before a comma or a tab is refused, so tabs can't indent a row or line up its
   numbers. A row may end with one comma or tab.
 - No length can be over 1,000,000,000 pixels, so that areas fit in 64 bits. So a swatch comes back

@@ -7,6 +7,7 @@ pub type TextError =
   | empty
   | too_large
   | bad_color(line: Int, column: Int)
+  | bad_comment(line: Int, column: Int)
   | uneven_row(line: Int, found: Int, expected: Int)
 
 pub TextError is Shown {
@@ -16,6 +17,7 @@ pub TextError is Shown {
       :too_large => "it has a side of over {grid.max_length} pixels"
       :bad_color(line, column) =>
         "line {line}, column {column}: expected a color number from 0 to 255"
+      :bad_comment(line, column) => "line {line}, column {column}: expected a color number, or a comment, which needs a space after its #"
       :uneven_row(line, found, expected) =>
         "line {line}: the row's width is {found}, but the first row's is {expected}"
     }
@@ -100,8 +102,8 @@ fn Parser.parse(edit self, line: [u8], line_number: Int) -> Size {
   parse_row(line, line_number, edit @pixels)
 }
 
-// Returns the row's width. The rest of a line after a # is skipped. A comma or a tab has to follow
-// a number, or a spreadsheet's empty cell would shift the rest of its row.
+// Returns the row's width. A comment is skipped. A comma or a tab has to follow a number, or a
+// spreadsheet's empty cell would shift the rest of its row.
 simd fn parse_row(line: [u8], line_number: Int, edit pixels: [u8]) -> Size {
   require pixels.size > line.size / 2
 
@@ -112,8 +114,10 @@ simd fn parse_row(line: [u8], line_number: Int, edit pixels: [u8]) -> Size {
         ' ' => {}
         ',' if allows_comma => allows_comma = false
         '\t' if allows_tab => allows_tab = false
-        '\t' if line[at..].trim_start().starts_with("#") => break
-        '#' => break
+        '\t' | '#' if line[at..].trim_start().starts_with("#") => {
+          check_comment(line, line_number)
+          break
+        }
         else => fail TextError.bad_color(line_number, at + 1)
       }
 
@@ -148,6 +152,14 @@ simd fn parse_row(line: [u8], line_number: Int, edit pixels: [u8]) -> Size {
   }
 
   count
+}
+
+// A spreadsheet's errors, such as #N/A, begin with # too, but have no space after it.
+fn check_comment(line: [u8], line_number: Int) {
+  at = line.find_or_end('#')
+  if line.get(at + 1) is some(next) and next is not ' ' | '\t' {
+    fail TextError.bad_comment(line_number, at + 1)
+  }
 }
 
 // Returns how far the text goes on repeating its first word, short of its last block. It paints at

@@ -33,6 +33,16 @@ test "a mistake is reported with its place" {
   expect parse("1,,2") fails :bad_color(1, 3)
 }
 
+test "a # that doesn't begin a comment is refused, wherever the text is cut" {
+  size = each(1..9)
+  expect parse("#N/A,2", size) fails :bad_comment(1, 1)
+  expect parse("1 2\n3 4#5\n", size) fails :bad_comment(2, 4)
+  expect parse("1,#,3", size) fails :bad_comment(1, 3)
+  expect parse("1\n## title\n", size) fails :bad_comment(2, 1)
+  expect parse("1\t\t #REF! # note", size) fails :bad_comment(1, 5)
+  expect parse("#\r\t#\t#N/A\n1#\n2 #", size) == Grid(1, 2, [1, 2])
+}
+
 test "an empty cell between tabs is refused" {
   expect parse("7\t\t\n\t7\t\n\t\t7\n") fails :bad_color(1, 3)
   expect parse("\t7\n7\t\n") fails :bad_color(1, 1)
@@ -84,6 +94,9 @@ table Ending | text: Str {
   tab        | "\t"
   comment    | "# 1"
   tabbed     | "\t # 1"
+  bare       | "#"
+  error      | "#REF!"
+  indented   | "\t\t#1"
   letter     | "x"
 }
 

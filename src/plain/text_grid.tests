@@ -5,7 +5,7 @@ import ./bitmap { Bitmap }
 
 const byte_order_mark: [u8; 3] = [0xef, 0xbb, 0xbf]
 
-// Blank lines are skipped, and so is the rest of a line after a #.
+// Blank lines are skipped, and so is a comment, whose # is followed by a space, a tab or nothing.
 pub fn parse(input: [u8]) -> Bitmap {
   var pixels = List<u8>(), width = 0, line_number = 0
   text = (input.strip_prefix(byte_order_mark) else input).replace("\r\n", "\n").replace("\r", "\n")
@@ -14,6 +14,11 @@ pub fn parse(input: [u8]) -> Bitmap {
     row_start = pixels.size
     (numbers, comment) = line.cut('#')
     parse_row(if comment is none { numbers } else { numbers.trim_end() }, line_number, edit pixels)
+    if comment is some(words)
+        and not (words.is_empty() or words.starts_with(" ") or words.starts_with("\t")) {
+      fail TextError.bad_comment(line_number, line.size - words.size)
+    }
+
     found = pixels.size - row_start
     if width == 0 { width = found }
     if found != 0 and found != width { fail TextError.uneven_row(line_number, found, width) }
