@@ -337,6 +337,19 @@ test "a screen may not replace the input, but may be named after it" with scenar
   })
 }
 
+test "saving screens keeps the files whose names are only like its drafts'" with scenarios {
+  with_tool(() => {
+    write_file("m.fabric-saving~.txt", "1 2\n")
+    write_file("old.fabric-saving~0", "7 8\n")
+    run = run_command("build m.fabric-saving~.txt -c 2 -o y.fabric-saving~.txt --screens")
+    expect run.exit_code == 0 and run.stderr.contains("color 2: y.fabric-saving~-2.txt")
+    expect read_file("m.fabric-saving~.txt") == "1 2\n"
+    expect read_file("y.fabric-saving~-1.txt") == "0 255\n"
+    expect read_file("y.fabric-saving~-2.txt") == "255 0\n"
+    expect read_file("old.fabric-saving~0") == "7 8\n"
+  })
+}
+
 test "if one screen can't be written, none is replaced" with scenarios {
   with_tool(() => {
     write_file("job/rose-1", "old")
