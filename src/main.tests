@@ -363,6 +363,90 @@ test "if one screen can't be written, none is replaced" with scenarios {
   })
 }
 
+// What interrupted runs have been seen to leave. The last two are from saves of x.txt.
+const drafts: List<Text> = [
+  ".fabric-saving~0",
+  ".fabric-saving~254",
+  ".fabric-saving~1.old",
+  "..fabric-saving~0.8e3746896d1d4fc3.saving~",
+  "..fabric-saving~0.8e3746896d1d4fc3-2.saving~",
+  ".x.txt.ab8af240ffd029a1.saving~",
+  ".x.txt.ab8af240ffd029a1-2.saving~",
+]
+
+// The planner's own files have ordinary names, or a draft's with something added or changed.
+fn own_names() -> List<Text> {
+  var names: List<Text> = ["x.txt", "x-1.txt", "x-3.txt", ".hidden", ".fabric-saving~"]
+  for draft in drafts {
+    names.extend(["m{draft}", "{draft}.txt", "{draft}~", "{draft[1..]}", "below/{draft}.txt"])
+    names.extend(["~00", "~+0", "~255", "~0.m"].map(changed => draft.replace("~0", changed)))
+  }
+
+  names.filter(name => not drafts.has(name))
+}
+
+// A save to some other name might leave this too.
+fn is_like_a_draft(name: Str) -> Bool {
+  drafts.has(name) or (name.starts_with(".") and name.ends_with(".saving~"))
+}
+
+table Use | arguments: Str {
+  cloth   | "build -c 2"
+  screens | "build -c 2 --screens"
+  misfit  | "build -c 3 --screens"
+  motif   | "recover"
+  list    | "spacings -c 2"
+}
+
+fn all_files() -> Map<Text, List<u8>> { main_host().edit_disk(disk => copy disk.files) }
+
+// Runs the command on a disk that has a motif under every one of those names.
+fn expect_no_file_harmed(use: Use, input: Str, out: Str) {
+  with_tool(() => {
+    for name in own_names() + drafts { write_file(name, "1 2\n# {name}\n") }
+    before = all_files()
+    run = run_command("{use.arguments} {input}" + if use is :list { "" } else { " -o {out}" })
+    after = all_files()
+
+    wanted: List<Text> = match use {
+      :cloth | :motif => [out]
+      :screens | :misfit => [screens.path_for(out, 1), screens.path_for(out, 2)]
+      :list => []
+    }
+
+    // Stet's runtime keeps names like a second draft's for its own saves.
+    is_denied = use is :cloth | :motif and is_like_a_draft(out) and out.ends_with("-2.saving~")
+    may_be_refused = wanted.has(input) or (wanted + [input]).any(name => is_like_a_draft(name))
+    expect run.exit_code == (if is_denied { 3 } else { u8(use is :misfit) })
+      or (run.exit_code == 2 and may_be_refused)
+    outputs = if run.exit_code == 0 { wanted } else { [] }
+    expect after.get(input) == before.get(input)
+    for name in outputs {
+      expect after.has(name) and after.get(name) != before.get(name)
+    }
+
+    for name in before.keys() + after.keys() {
+      is_cleared = drafts.has(name) and not after.has(name)
+      expect outputs.has(name) or is_cleared or after.get(name) == before.get(name)
+    }
+  })
+}
+
+test "a run changes only its outputs and its drafts, and never its input" (
+  use: Use,
+  input: u8,
+  out: u8,
+) with scenarios {
+  names = drafts + own_names()
+  expect_no_file_harmed(use, names[Int(input) % names.size], names[Int(out) % names.size])
+}
+
+test "an input or a screen that has the very name of a draft is never lost" with scenarios {
+  (use, draft) = (each(Use.all), each(drafts))
+  (input, out) = each((copy draft, "x.txt"), ("x.txt", copy draft))
+  expect_no_file_harmed(use, input, out)
+}
+
 test "two runs that write the same screens don't leave a mix of both" with scenarios {
   with_tool(() => {
     write_file("m", diamond)
