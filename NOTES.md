@@ -1,10 +1,7 @@
 # Notes
 
 ## Open questions
-- **May the program's limits say `may edit anything`?** Screens go beside `--out`, and a limit can
-  name that file but not its folder. So the runtime no longer confines which files are read or
-  written. `may edit $--out, .` would, but `--screens` would then only work in and below the working
-  folder. The ticket gives no such limit, so I chose the wider one.
+None.
 
 ## Rules that must always hold
 1. My pattern continues across the cylinder's join, pixel for pixel, whether or not it nests.
@@ -21,6 +18,8 @@
 9. Printed together on the ground, my screens give exactly the cloth that the same options build,
    with each inked pixel on just one screen.
 10. Outside a comment, every cell of my grid is read as its color or refused. None is dropped.
+11. A run never changes the file that it reads, or any file but its outputs and the program's own
+    hidden drafts. Every screen that it lists is there.
 
 ## Other rules
 - The top and bottom are the cloth's edges, where the pattern is simply cut. Copies beyond them show
@@ -78,8 +77,12 @@
 - No old screen is replaced until all the new ones are complete, and a run that fails leaves the old
   set. One that's killed just as they change places may leave some old and some new (or one missing,
   on a disk that can't swap two files), so build them again.
-- An interrupted run leaves hidden `.fabric-saving~` files, until screens are next saved in that
-  folder. Runs that save screens in one folder take turns.
+- An interrupted run leaves hidden drafts, until screens are next saved in that folder. Those are
+  ordinary files named `.fabric-saving~N`, `.fabric-saving~N.old` or
+  `..fabric-saving~N.HASH.saving~`, with N from 0 to 254. Runs that save screens in one folder take
+  turns.
+- An input is refused with exit 2 if it's one of those drafts in the screens' folder, or if it's named
+  like any `.NAME.HASH.saving~` and a cloth or a motif is to be saved. So is a screen of such a name.
 - A screen's name has to be free, or an ordinary file that may be written. Anything else, even a
   link, stops the run with exit 3, as does an `--out` with no name of its own, such as `job/` or `..`.
 - A screen from an earlier run is left alone if the motif no longer has its ink. It isn't listed.

@@ -3,21 +3,18 @@
 import io
 import system
 import unix { FileControl }
-
-// This is in the name of a draft, of the unfinished save of one, and of an old file that has made
-// way.
-const hidden = ".fabric-saving~"
-
-fn draft_name(index: Size) -> Text { "{hidden}{index}" }
+import ./drafts
 
 // `fill` is given the index of each name in turn, and adds that file's bytes. After a failure the
 // files are as they were, unless it says that it `may_be_partly_done`. A crash leaves no file half
 // written, but may leave some old and some new, or one missing if the disk can't swap.
 pub fn save(path: Path, names: [Text], fill: fn(Size, fn([u8]) fails io.Error) fails io.Error) {
+  require names.size <= drafts.max_set_size, not names.any(name => drafts.is_from_a_set(name))
+
   folder = io.Folder.open_to_edit(path)
-  _lock = folder.lock()  // Runs take turns, so any hidden files are from one that was interrupted.
+  _lock = folder.lock()  // Runs take turns, so any drafts are from one that was interrupted.
   for name in names { check_writable(folder, name) }
-  remove_hidden(folder)
+  remove_drafts(folder)
 
   var moves = List<Move>()
   {
@@ -25,15 +22,15 @@ pub fn save(path: Path, names: [Text], fill: fn(Size, fn([u8]) fails io.Error) f
       // An empty draft takes the old file's permissions. It's filled by a save, which is quicker
       // than `stage_with`, since the disk gets to work before the last byte is added.
       {
-        folder.stage(name, [], at: draft_name(index), durable: false)
-        folder.save_with(draft_name(index), add => fill(index, add))
+        folder.stage(name, [], at: drafts.name_for(index), durable: false)
+        folder.save_with(drafts.name_for(index), add => fill(index, add))
       } catch e {
         fail folder.error(name, e.reason)
       }
     }
 
     for index, name in names {
-      put_in_place(folder, draft_name(index), name, edit moves) catch e {
+      put_in_place(folder, drafts.name_for(index), name, edit moves) catch e {
         fail folder.error(name, e.reason)
       }
     }
@@ -68,7 +65,7 @@ fn put_in_place(folder: io.Folder, draft: Str, name: Str, edit moves: List<Move>
     }
 
     // Some disks, such as a network's, can't swap.
-    rename(folder, name, "{draft}.old", edit moves)
+    rename(folder, name, drafts.old_name(draft), edit moves)
   }
 
   rename(folder, draft, name, edit moves)
@@ -89,15 +86,18 @@ fn undo(folder: io.Folder, moves: [Move]) {
   }
 }
 
-fn remove_hidden(folder: io.Folder) {
+// No run makes a link or a folder, so those are the planner's, whatever their names.
+fn remove_drafts(folder: io.Folder) {
   for name in folder.list_names() {
-    if name.contains(hidden) { folder.remove(name, durable: false) }
+    if drafts.is_from_a_set(name) and folder.stat(name)?.kind == :file {
+      folder.remove(name, durable: false)
+    }
   }
 }
 
 // By now the save has succeeded or failed, and the next one removes whatever this can't.
 fn tidy(folder: io.Folder) {
-  remove_hidden(folder) catch e {
+  remove_drafts(folder) catch e {
     system.ignore_failure(e, "a hidden file is left behind: {e}")
   }
 }

@@ -106,6 +106,14 @@ test "a file that's read-only stops the whole set, and the others keep their per
     and found.mode & 0o777 == 0o640
 }
 
+test "a link or a folder isn't cleared, even if it has a draft's name" {
+  set_up()
+  file_details.make_symlink("other", "job/.fabric-saving~7")
+  io.make_folders("job/.fabric-saving~8")
+  save_set("new")
+  expect io.list_names("job") == [".fabric-saving~7", ".fabric-saving~8", "a", "b", "c", "other"]
+}
+
 test "a link isn't followed or replaced" {
   set_up()
   file_details.make_symlink("other", "job/b")

@@ -13,6 +13,14 @@ pub fn open(path: Path?) -> io.File? {
   if path is some(name) { io.open(name) } else { io.open_stdin() }
 }
 
+const stdin_path: Path = "/dev/stdin"
+
+// Follows any links to the input. Returns none if that has no path, as a pipe hasn't, or if its
+// path can't be looked up.
+pub fn real_path(path: Path?) -> Text? {
+  io.real_path(path else stdin_path) catch _ { none }
+}
+
 // Reads standard input if there's no file. A large file is cut into bands of whole rows, of about
 // `band_bytes` each, which are read on all cores.
 pub fn read_grid(opened: io.File?, band_bytes: Size = 1 << 20) -> Grid {

@@ -4,6 +4,7 @@ import io
 import system { Stat }
 import ./arrangement { Arrangement }
 import ./closing { Spacing, SpacingRange }
+import ./drafts
 import ./file_set
 import ./formats { Format }
 import ./grid { Grid, Length, max_length }
@@ -92,8 +93,8 @@ table Trouble | exit_code: u8 {
 
 data Failure { trouble: Trouble, message: Text }
 
-// A grid, and the file that it was read from, unless that was a pipe.
-data Source { grid: Grid, file: Stat? }
+// A grid, and the file that it was read from, unless that was a pipe. `name` is that file's own.
+data Source { grid: Grid, file: Stat?, name: Text }
 
 fn read_source(file: cli.FileOrDash) -> Source {
   {
@@ -101,6 +102,7 @@ fn read_source(file: cli.FileOrDash) -> Source {
     Source {
       grid: input.read_grid(opened),
       file: if opened is some(found) { found.stat() } else { none },
+      name: screens.own_name(input.real_path(file.path()) else file.text()),
     }
   } catch e {
     message = match e {
@@ -115,8 +117,18 @@ fn read_source(file: cli.FileOrDash) -> Source {
 
 // No output may be the file that's read, which may be the planner's only copy.
 fn Source.check_out(self, out: cli.File?) {
-  if out is some(name) and @is_at(name.path()) {
+  given = out else return
+  if @is_at(given.path()) {
     fail Failure { trouble: :bad_input, message: "--out names the input file" }
+  }
+
+  if drafts.is_unfinished_save(@name) { fail named_like_a_draft("the input file") }
+}
+
+fn named_like_a_draft(what: Str) -> Failure {
+  Failure {
+    trouble: :bad_input,
+    message: "{what} has the name of a hidden draft, which a save may clear, so give it another",
   }
 }
 
@@ -127,6 +139,12 @@ fn Source.is_at(self, path: Path) -> Bool {
   }
 
   found is some(existing) and existing.is_same_file(file)
+}
+
+// This only looks where a link leads. The save of a set follows none.
+fn Source.is_in(self, folder: Path, name: Str) -> Bool {
+  path: Path = "{folder}/{name}"
+  @is_at(path.any_links())
 }
 
 fn print(text: Str) {
@@ -169,15 +187,16 @@ fn screens_for(source: Source, options: BuildOptions<cli.File>) -> Screens {
   }
 
   for ink in wanted.inks {
-    path: Path = "{wanted.folder()}/{wanted.name(ink)}"
-
-    // This only looks where a link leads. The save follows none.
-    if source.is_at(path.any_links()) {
-      fail Failure {
-        trouble: :bad_input,
-        message: "the screen {screens.path_for(out.text(), ink)} would replace the input file",
-      }
+    screen = "the screen {screens.path_for(out.text(), ink)}"
+    if source.is_in(wanted.folder(), wanted.name(ink)) {
+      fail Failure { trouble: :bad_input, message: "{screen} would replace the input file" }
     }
+
+    if drafts.is_unfinished_save(wanted.name(ink)) { fail named_like_a_draft(screen) }
+  }
+
+  if drafts.is_from_a_set(source.name) and source.is_in(wanted.folder(), source.name) {
+    fail named_like_a_draft("the input file")
   }
 
   wanted

@@ -364,7 +364,7 @@ test "if one screen can't be written, none is replaced" with scenarios {
 }
 
 // What interrupted runs have been seen to leave. The last two are from saves of x.txt.
-const drafts: List<Text> = [
+const leftovers: List<Text> = [
   ".fabric-saving~0",
   ".fabric-saving~254",
   ".fabric-saving~1.old",
@@ -377,17 +377,17 @@ const drafts: List<Text> = [
 // The planner's own files have ordinary names, or a draft's with something added or changed.
 fn own_names() -> List<Text> {
   var names: List<Text> = ["x.txt", "x-1.txt", "x-3.txt", ".hidden", ".fabric-saving~"]
-  for draft in drafts {
+  for draft in leftovers {
     names.extend(["m{draft}", "{draft}.txt", "{draft}~", "{draft[1..]}", "below/{draft}.txt"])
     names.extend(["~00", "~+0", "~255", "~0.m"].map(changed => draft.replace("~0", changed)))
   }
 
-  names.filter(name => not drafts.has(name))
+  names.filter(name => not leftovers.has(name))
 }
 
 // A save to some other name might leave this too.
 fn is_like_a_draft(name: Str) -> Bool {
-  drafts.has(name) or (name.starts_with(".") and name.ends_with(".saving~"))
+  leftovers.has(name) or (name.starts_with(".") and name.ends_with(".saving~"))
 }
 
 table Use | arguments: Str {
@@ -403,7 +403,7 @@ fn all_files() -> Map<Text, List<u8>> { main_host().edit_disk(disk => copy disk.
 // Runs the command on a disk that has a motif under every one of those names.
 fn expect_no_file_harmed(use: Use, input: Str, out: Str) {
   with_tool(() => {
-    for name in own_names() + drafts { write_file(name, "1 2\n# {name}\n") }
+    for name in own_names() + leftovers { write_file(name, "1 2\n# {name}\n") }
     before = all_files()
     run = run_command("{use.arguments} {input}" + if use is :list { "" } else { " -o {out}" })
     after = all_files()
@@ -426,7 +426,7 @@ fn expect_no_file_harmed(use: Use, input: Str, out: Str) {
     }
 
     for name in before.keys() + after.keys() {
-      is_cleared = drafts.has(name) and not after.has(name)
+      is_cleared = leftovers.has(name) and not after.has(name)
       expect outputs.has(name) or is_cleared or after.get(name) == before.get(name)
     }
   })
@@ -437,14 +437,22 @@ test "a run changes only its outputs and its drafts, and never its input" (
   input: u8,
   out: u8,
 ) with scenarios {
-  names = drafts + own_names()
+  names = leftovers + own_names()
   expect_no_file_harmed(use, names[Int(input) % names.size], names[Int(out) % names.size])
 }
 
 test "an input or a screen that has the very name of a draft is never lost" with scenarios {
-  (use, draft) = (each(Use.all), each(drafts))
+  (use, draft) = (each(Use.all), each(leftovers))
   (input, out) = each((copy draft, "x.txt"), ("x.txt", copy draft))
   expect_no_file_harmed(use, input, out)
+}
+
+test "screens clear the drafts of an earlier set, however large that was" with scenarios {
+  with_tool(() => {
+    for draft in leftovers { write_file(draft, "old") }
+    expect run_command("build sprig -c 3 -o rose --screens").exit_code == 0
+    expect leftovers.filter(draft => read_file(draft) is not none) == leftovers.last_items(2)
+  })
 }
 
 test "two runs that write the same screens don't leave a mix of both" with scenarios {

@@ -34,6 +34,21 @@ for out in hard job/soft; do
   done
 done
 
+# Nor is an input cleared for having a draft's name, even if it's read by another.
+for draft in .fabric-saving~0 .x.txt.ab8af240ffd029a1.saving~; do
+  cp art "$draft"
+  ln -sf "$draft" link
+  for input in "$draft" link -; do
+    code=0
+    options=$([ "$draft" != .fabric-saving~0 ] || echo --screens)
+    "$PROGRAM" build "$input" -c 8 -o x.txt $options < link 2> message || code=$?
+    [ "$code" = 2 ] && grep -q "the name of a hidden draft" message && cmp "$draft" art || {
+      echo "not refused: $draft, as $input"
+      exit 1
+    }
+  done
+done
+
 # Any other file can still be replaced.
 "$PROGRAM" build - -c 8 -o original < art
 [ "$(cat original)" = "1 2 1 2 1 2 1 2" ]
