@@ -49,6 +49,20 @@ for draft in .fabric-saving~0 .x.txt.ab8af240ffd029a1.saving~; do
   done
 done
 
+# It makes no difference if the shell has read the headings, or opened the file both ways.
+printf 'a,b,c,d\n1,2,1,2\n1,2,1,2\n' > art.csv
+cp art.csv original.csv
+code=0
+{ read names; "$PROGRAM" recover - -o art.csv || code=$?; } < art.csv
+cmp art.csv original.csv
+[ "$code" = 2 ]
+for options in "-o art" "-o hard --screens"; do
+  code=0
+  "$PROGRAM" build - -c 8 $options <> art || code=$?
+  cmp art original
+  [ "$code" = 2 ]
+done
+
 # Any other file can still be replaced.
 "$PROGRAM" build - -c 8 -o original < art
 [ "$(cat original)" = "1 2 1 2 1 2 1 2" ]
