@@ -62,10 +62,13 @@ None.
   numbers. A row may end with one comma or tab.
 - No length can be over 1,000,000,000 pixels, so that areas fit in 64 bits. So a swatch comes back
   at its full width if whole repeats would need a longer cylinder than that to rebuild it.
-- Without `--screens`, `--out` can't name the input file, even one that's read by `- < FILE`, though
-  it can't tell where a pipe comes from. It replaces an old file only once the new one is complete.
-  A run that's interrupted leaves a hidden `.saving~` file beside it, until the next save to that
-  name.
+- No output may be the input file, even one that's read by `-`, however that was opened and however
+  much was read first. A pipe is the exception, since there's no telling where it comes from. Standard
+  input's file is found by `/dev/stdin`, which on Linux needs /proc.
+- That goes for standard output too, if the run would print there, and for standard error. Each is
+  refused with exit 2, and the last with no message, which would land in the input.
+- `--out` replaces an old file only once the new one is complete. A run that's interrupted leaves a
+  hidden `.NAME.HASH.saving~` file beside it, until the next save to that name.
 - With `--screens`, `build` writes a screen for each ink of the motif in place of the cloth, even for
   one that `--height` cuts off. It has the cloth's size and format, with 0 for that ink and 255 for
   the rest.

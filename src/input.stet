@@ -1,6 +1,7 @@
 // Reads a grid a piece at a time, so that a file never has to fit in memory.
 import cores
 import io
+import system { Stat }
 import ./grid { Builder, Grid, max_length }
 import ./pgm
 import ./text_grid
@@ -8,12 +9,19 @@ import ./text_grid
 // What follows a file's header.
 type Body = text | pgm(pgm.Header)
 
-// Opens standard input if there's no path. Returns none if that isn't redirected from a file.
+// Opens standard input if there's no path. Returns none if that has to be read in order, which is
+// so of a pipe, but also of a file that's partly read or open both ways.
 pub fn open(path: Path?) -> io.File? {
   if path is some(name) { io.open(name) } else { io.open_stdin() }
 }
 
 const stdin_path: Path = "/dev/stdin"
+
+// Describes the input if it's an ordinary file, however that was opened.
+pub fn stat(path: Path?) -> Stat? {
+  found = try io.stat(path else stdin_path)
+  if found.kind is :file { found } else { none }
+}
 
 // Follows any links to the input. Returns none if that has no path, as a pipe hasn't, or if its
 // path can't be looked up.

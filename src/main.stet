@@ -101,7 +101,7 @@ fn read_source(file: cli.FileOrDash) -> Source {
     opened = input.open(file.path())
     Source {
       grid: input.read_grid(opened),
-      file: if opened is some(found) { found.stat() } else { none },
+      file: if opened is some(found) { found.stat() } else { input.stat(none) },
       name: screens.own_name(input.real_path(file.path()) else file.text()),
     }
   } catch e {
@@ -117,7 +117,15 @@ fn read_source(file: cli.FileOrDash) -> Source {
 
 // No output may be the file that's read, which may be the planner's only copy.
 fn Source.check_out(self, out: cli.File?) {
-  given = out else return
+  given = out else {
+    // A terminal may well be both read and written.
+    if @file?.kind == :file and @is_at("/dev/stdout") {
+      fail Failure { trouble: :bad_input, message: "standard output goes to the input file" }
+    }
+
+    return
+  }
+
   if @is_at(given.path()) {
     fail Failure { trouble: :bad_input, message: "--out names the input file" }
   }
@@ -345,7 +353,9 @@ fn build(file: cli.FileOrDash, options: BuildOptions<cli.File>) {
 }
 
 fn list_spacings(file: cli.FileOrDash, options: SpacingsOptions) {
-  motif = read_source(file).grid
+  source = read_source(file)
+  source.check_out(none)
+  motif = source.grid
   request = options.request()
   spacings = plan.working_spacings(motif, request) catch refusal {
     fail failure_for(refusal, motif, request)
@@ -405,8 +415,26 @@ fn run(command: Command) {
   }
 }
 
+// Returns true if standard error goes to the command's input, which even a complaint would change.
+// If the input can't be looked at, it's left for the command to say why.
+fn reports_into_input(command: Command) -> Bool {
+  file = match command {
+    :build(motif, _) | :spacings(motif, _) => motif
+    :recover(artwork, _) => artwork
+  }
+
+  {
+    input.stat(file.path()) is some(found)
+      and io.stat("/dev/stderr") is some(log)
+      and log.is_same_file(found)
+  } catch _ {
+    false
+  }
+}
+
 fn main() -> u8 {
   command = cli.read<Command>("fabric") catch e { return cli.report(e) }
+  if reports_into_input(command) { return Trouble.bad_input.exit_code }
   run(command) catch failure {
     io.print_error("fabric: {failure.message}")
     return failure.trouble.exit_code
