@@ -1,3 +1,4 @@
+import ./model { Bound, Kind }
 import ./samples { named }
 
 fn design(name: Str, motif_width: Length) -> Design {
@@ -57,4 +58,37 @@ test "no cylinder suits a brick that can't be halved, or one that's too wide" {
   expect design("mirror", max_length)
       .nearest_larger(range(0, 5), max_length, _ => true, proof_only([]))
     is none
+}
+
+// To be sure that a spacing is clear, all of its ink has to be looked at. So a search may only do
+// that once for each number of repeats.
+test "a search doesn't ask about a spacing if a clear one with as many repeats comes nearer" (
+  kind: Kind,
+  width: u8,
+  low: Bound,
+  more: u8,
+  size: u8,
+  blocked: u16,
+) {
+  (sprig, circumference) = (design(kind.title, 1 + Int(width) % 20), 1 + Int(size))
+  allowed = range(low, low + more)
+  clear = List
+    .filled_by(Int(more) + 1, i => low + i)
+    .filter(spacing => (blocked >> spacing.floor_mod(16)) & 1 == 0)
+  widths = clear.filter_map(spacing => sprig.repeat_width(spacing))
+  _ = sprig.nearest_smaller(allowed, circumference, spacing => {
+    asked = sprig.repeat_width(spacing) else panic("it has no repeat")
+    repeats = (circumference - 1) / asked
+    is_beaten = widths.any(other => other > asked and (circumference - 1) / other == repeats)
+    if is_beaten { panic("spacing {spacing} can't be the nearest smaller") }
+    clear.has(spacing)
+  }, proof_only([]))
+
+  _ = sprig.nearest_larger(allowed, circumference, spacing => {
+    asked = sprig.repeat_width(spacing) else panic("it has no repeat")
+    repeats = circumference / asked
+    is_beaten = widths.any(other => other < asked and circumference / other == repeats)
+    if is_beaten { panic("spacing {spacing} can't be the nearest larger") }
+    clear.has(spacing)
+  }, proof_only([]))
 }
