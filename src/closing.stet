@@ -72,7 +72,7 @@ pub data Cylinder { circumference: Length, spacing: Spacing }
 
 // Returns the largest smaller cylinder around which an allowed spacing closes and is clear, with
 // the least such spacing. `is_clear` may be slow, so it's only asked about a spacing that would
-// give a nearer one. `blocked` says which it will turn down.
+// give a better answer. `blocked` says which it will turn down.
 pub fn Design.nearest_smaller(
   self,
   allowed: SpacingRange,
@@ -103,26 +103,47 @@ pub fn Design.nearest_smaller(
     }
   }
 
+  // Of the spacings that fit in as many repeats, the widest comes nearest. So this goes down, and
+  // the first of them that's clear settles the rest.
   var nearest: Cylinder? = none
-  for spacing in max(allowed.low, @least_spacing())..min(allowed.high + 1, circumference) {
-    invariant if nearest is some(found) { found.spacing < spacing }
-    invariant every tried in allowed.low..spacing {
+  var ties = List<Spacing>()  // Tighter spacings that close around it too, from the tightest.
+  for spacing in reverse max(allowed.low, @least_spacing())..min(allowed.high + 1, circumference) {
+    invariant if nearest is some(found) {
+      found.spacing >= spacing and every tie in ties {
+        max(spacing, allowed.low) <= tie < found.spacing and @closes(tie, found.circumference)
+      }
+    }
+
+    invariant every later in 0..ties.size {
+      every i in 0..later { ties[i] < ties[later] }
+    }
+
+    invariant every tried in max(spacing, allowed.low)..=allowed.high {
       every other in 1..circumference {
         if @closes(tried, other) and not blocked.has(tried) {
           nearest is some(found)
             and other <= found.circumference
-            and (other < found.circumference or found.spacing <= tried)
+            and (other < found.circumference or found.spacing <= tried or ties.has(tried))
         }
       }
     }
 
     width = @repeat_width(spacing) else continue
     smaller = Length.of((circumference - 1).round_down(width)) else continue
-    if nearest is some(found) and found.circumference >= smaller { continue }
-    if is_clear(spacing) { nearest = Cylinder { circumference: smaller, spacing } }
+    if nearest is some(found) and found.circumference >= smaller {
+      if found.circumference == smaller { ties.insert(0, spacing) }
+    } else if is_clear(spacing) {
+      nearest = Cylinder { circumference: smaller, spacing }
+      ties.clear()
+    }
   }
 
-  nearest
+  widest = try nearest
+  for spacing in ties {
+    if is_clear(spacing) { return Cylinder { ..widest, spacing } }
+  }
+
+  widest
 }
 
 // Like `nearest_smaller`, but returns the smallest larger cylinder.
