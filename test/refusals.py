@@ -34,3 +34,22 @@ line(3300, 8000)
 assert refusal("spacings -c 12801 -a mirror --row-spacing -7950") == [
     "mirror doesn't close around 12801 pixels with spacing 0..1000000000",
     "12800, with spacing 3100", "12802, with spacing 3101"]
+
+
+def disc(width, height, dots, rows):
+    """Saves a disc that's filled with `dots`, slanting by half their period. `rows` take the place of its own."""
+    def row(y):
+        half = int(max(0, (width // 2 - 10) ** 2 - (y - height // 2) ** 2) ** 0.5)
+        shift = (y * (len(dots) // 2) - half) % len(dots)
+        return rows.get(y) or (dots * (width // len(dots) + 2))[shift:][:2 * half].center(width, b"\0")
+    save(width, height, row)
+
+
+# At every odd step the dots fit between each other, and only the base meets.
+SOLID = b"\1" * 6000
+meets = "straight closes around 12800 pixels with spacing -2800, but ink meets at x 1399, y 1475 of the motif"
+disc(6000, 8000, b"\1\0", {y: SOLID for y in range(7900, 8000)})
+for low in [-5600, -2800]:
+    assert refusal(f"build -c 12800 -s {low}..0") == [meets, "12000, with spacing 0", "18000, with spacing 0"]
+disc(6000, 8000, b"\1\0", {})
+assert refusal("build -c 12800 -s -5600..0") == [meets, "12796, with spacing -2801", "12801, with spacing -1733"]
