@@ -53,3 +53,22 @@ for low in [-5600, -2800]:
     assert refusal(f"build -c 12800 -s {low}..0") == [meets, "12000, with spacing 0", "18000, with spacing 0"]
 disc(6000, 8000, b"\1\0", {})
 assert refusal("build -c 12800 -s -5600..0") == [meets, "12796, with spacing -2801", "12801, with spacing -1733"]
+
+
+def specks(places):
+    row = bytearray(6000)
+    for x in places:
+        row[x] = 1
+    return bytes(row)
+
+
+# So it goes for any texture, wherever the rows are that meet: in one place, in two that take turns
+# from one step to the next, or in one that moves with the step. Combs and a wedge only stop the odd
+# steps, so the dots have to stop the rest.
+TEXTURES = [b"\1\0", b"\1\0\0\0", b"\1\1\0\0\0\0", b"\1" * 4 + b"\0" * 16]
+combs = {0: specks([0, *range(1, 6000, 4)]), 7999: specks([0, *range(3, 6000, 4)])}
+wedge = {5000 + y: specks([0, 2 * y + 1]) for y in range(3000)}
+bars = [(dots, {y: SOLID}) for dots in TEXTURES for y in [5000, 7999]]
+for dots, rows in bars + [(b"\1\0", combs), (b"\1\0", wedge)]:
+    disc(6000, 8000, dots, rows)
+    assert refusal("spacings -c 12803 -s -5600..-100")[1:] == ["none", "none"], (dots, min(rows))
