@@ -1,5 +1,6 @@
 // Which spacings close around a cylinder, and which cylinders would do if none does.
 import ./arrangement { Arrangement }
+import ./clues { Clues }
 import ./grid { Length, max_length }
 
 // The pixels of ground between one copy and the next. If it's negative, they overlap by that much.
@@ -71,18 +72,21 @@ pub fn Design.closing_spacings(
 pub data Cylinder { circumference: Length, spacing: Spacing }
 
 // Returns the largest smaller cylinder around which an allowed spacing closes and is clear, with
-// the least such spacing. `is_clear` may be slow, so it's only asked about a spacing that would
-// give a better answer. `blocked` says which it will turn down.
+// the least such spacing. `obstacle` returns none for a spacing that's clear, and otherwise the
+// clues for its next call. It may be slow, so it's only asked about a spacing that would give a
+// better answer. `blocked` says which it will turn down.
 pub fn Design.nearest_smaller(
   self,
   allowed: SpacingRange,
   circumference: Length,
-  is_clear: pure fn(Spacing) -> Bool,
+  obstacle: pure fn(Spacing, Clues) -> Clues?,
   blocked: ProofOnly<List<Int>>,
 ) -> Cylinder? {
   proved require every spacing: Spacing {
     if @repeat_width(spacing) is not none {
-      if is_clear(spacing) returns clear { clear != blocked.has(spacing) }
+      every clues: Clues {
+        if obstacle(spacing, clues) returns found { (found is not none) == blocked.has(spacing) }
+      }
     }
   }
 
@@ -105,7 +109,7 @@ pub fn Design.nearest_smaller(
 
   // Of the spacings that fit in as many repeats, the widest comes nearest. So this goes down, and
   // the first of them that's clear settles the rest.
-  var nearest: Cylinder? = none
+  var nearest: Cylinder? = none, clues = Clues {}
   var ties = List<Spacing>()  // Tighter spacings that close around it too, from the tightest.
   for spacing in reverse max(allowed.low, @least_spacing())..min(allowed.high + 1, circumference) {
     invariant if nearest is some(found) {
@@ -132,15 +136,23 @@ pub fn Design.nearest_smaller(
     smaller = Length.of((circumference - 1).round_down(width)) else continue
     if nearest is some(found) and found.circumference >= smaller {
       if found.circumference == smaller { ties.insert(0, spacing) }
-    } else if is_clear(spacing) {
+    } else if obstacle(spacing, clues) is some(newer) {
+      clues = newer
+    } else {
       nearest = Cylinder { circumference: smaller, spacing }
       ties.clear()
     }
   }
 
   widest = try nearest
-  for spacing in ties {
-    if is_clear(spacing) { return Cylinder { ..widest, spacing } }
+  prove every tighter in allowed.low..widest.spacing {
+    if @closes(tighter, widest.circumference) and not blocked.has(tighter) { ties.has(tighter) }
+  }
+
+  for done, spacing in ties {
+    invariant every tie in ties[..done] { blocked.has(tie) }
+
+    clues = obstacle(spacing, clues) else return Cylinder { ..widest, spacing }
   }
 
   widest
@@ -151,12 +163,14 @@ pub fn Design.nearest_larger(
   self,
   allowed: SpacingRange,
   circumference: Length,
-  is_clear: pure fn(Spacing) -> Bool,
+  obstacle: pure fn(Spacing, Clues) -> Clues?,
   blocked: ProofOnly<List<Int>>,
 ) -> Cylinder? {
   proved require every spacing: Spacing {
     if @repeat_width(spacing) is not none {
-      if is_clear(spacing) returns clear { clear != blocked.has(spacing) }
+      every clues: Clues {
+        if obstacle(spacing, clues) returns found { (found is not none) == blocked.has(spacing) }
+      }
     }
   }
 
@@ -177,7 +191,7 @@ pub fn Design.nearest_larger(
     }
   }
 
-  var nearest: Cylinder? = none
+  var nearest: Cylinder? = none, clues = Clues {}
   for spacing in max(allowed.low, @least_spacing())..allowed.high + 1 {
     invariant if nearest is some(found) { found.spacing < spacing }
     invariant every tried in allowed.low..min(spacing, allowed.high + 1) {
@@ -195,7 +209,10 @@ pub fn Design.nearest_larger(
     width = @repeat_width(spacing) else continue
     larger = Length.of((circumference + 1).round_up(width)) else continue
     if nearest is some(found) and found.circumference <= larger { continue }
-    if is_clear(spacing) { nearest = Cylinder { circumference: larger, spacing } }
+    match obstacle(spacing, clues) {
+      some(newer) => clues = newer
+      none => nearest = Cylinder { circumference: larger, spacing }
+    }
   }
 
   nearest

@@ -3,6 +3,7 @@ part proofs/plan
 
 import ./arrangement { Arrangement }
 import ./closing { Cylinder, Design, Spacing, SpacingRange }
+import ./clues { Clues }
 import ./grid { Grid, Length, max_length }
 import ./layout { Axis, Layout, Point, Position }
 import ./nesting { ink_stays_apart }
@@ -247,7 +248,7 @@ pub fn working_spacings(motif: Grid, request: Request) -> List<Spacing> {
   closing = design.closing_spacings(request.spacings_to_try(), request.circumference)
   widest = closing.last() else fail Refusal.nothing_closes
   check = InkCheck(motif, request)
-  spacings = closing.filter(spacing => check.is_clear(spacing))
+  spacings = closing.filter(spacing => check.obstacle(spacing, Clues {}) is none)
   if spacings.is_empty() {
     fail Refusal.ink_meets(widest, check.first_meeting(widest) else panic("its ink just met"))
   }
@@ -293,13 +294,13 @@ pub fn nearest_cylinders(motif: Grid, request: Request) -> (Cylinder?, Cylinder?
     design.nearest_smaller(
       allowed,
       circumference,
-      spacing => check.is_clear(spacing),
+      (spacing, clues) => check.obstacle(spacing, clues),
       proof_only(blocked),
     ),
     design.nearest_larger(
       allowed,
       circumference,
-      spacing => check.is_clear(spacing),
+      (spacing, clues) => check.obstacle(spacing, clues),
       proof_only(blocked),
     ),
   )
@@ -340,14 +341,17 @@ fn InkCheck.new(motif: Grid, request: Request) -> InkCheck {
   InkCheck { motif, request, stamps, rows_meet }
 }
 
-fn InkCheck.is_clear(self, spacing: Spacing) -> Bool {
+// Returns none if no ink meets at this spacing, and otherwise the clues for the next.
+fn InkCheck.obstacle(self, spacing: Spacing, clues: Clues) -> Clues? {
   claim if has_repeat(spacing, @motif, @request) {
-    result == keeps_ink_apart(spacing, @motif, @request)
+    (result is none) == keeps_ink_apart(spacing, @motif, @request)
   }
 
-  if @rows_meet { return false }
+  if @rows_meet { return clues }
   (width, _) = place_for(@motif, @request.arrangement)
-  spacing >= (if @request.nests_rows() { width } else { 0 }) or @first_meeting(spacing) is none
+  if spacing >= (if @request.nests_rows() { width } else { 0 }) { return none }
+  stamps = @stamps else panic("a spacing that nests has stamps")
+  clues.with_row(try stamps.meeting_row(layout_at(spacing, @motif, @request), clues))
 }
 
 // The pixel is counted in the motif as it was supplied, and not in its square.

@@ -1,6 +1,7 @@
 // Copies that nest. Their rectangles overlap, so each is a stamp that prints only its ink, which is
 // every pixel that isn't the ground's color.
 import ./arrangement { Style }
+import ./clues { Clues, drift }
 import ./grid { Grid }
 import ./layout { Layout, Point, Position, Slot, Spot }
 import ./nesting { first_copy_meets, has_ink, ink_at, ink_stays_apart, meet, printed_by }
@@ -87,6 +88,44 @@ pub fn Stamps.first_meeting(self, layout: Layout) -> Point? {
   }
 
   proof nesting.the_first_copy_decides(motif, layout)
+  none
+}
+
+// Returns any of the motif's rows that meets other ink. One row is enough to rule a spacing out, so
+// this begins where the clues point, and only goes through them all if it has to.
+pub fn Stamps.meeting_row(self, layout: Layout, clues: Clues) -> Size? {
+  proved require @fit(layout)
+  claim (result is none) == ink_stays_apart(@motif.rows(), layout)
+
+  for row in clues.rows {
+    if @meeting_row_near(layout, row, drift) is some(found) { return found }
+  }
+
+  latest = clues.rows.first() else 0
+  found = @meeting_row_near(layout, latest, max(latest, @motif.height - latest))
+  proof if found is none { nesting.the_first_copy_decides(@motif.rows(), layout) }
+  found
+}
+
+// Looks at `reach` rows on each side of the middle row's top edge, the nearest first.
+fn Stamps.meeting_row_near(self, layout: Layout, middle: Size, reach: Size) -> Size? {
+  proved require @fit(layout)
+  spec motif = @motif.rows()
+  claim if result is not none { not ink_stays_apart(motif, layout) }
+  claim if result is none {
+    every y in 0..@motif.height {
+      if middle - reach <= y < middle + reach {
+        every x in 0..@motif.width { not first_copy_meets(x, y, motif, layout) }
+      }
+    }
+  }
+
+  for distance in 0..reach {
+    for y in [middle + distance, middle - distance - 1] {
+      if 0 <= y < @motif.height and @first_meeting_in_line(layout, y) < @motif.width { return y }
+    }
+  }
+
   none
 }
 

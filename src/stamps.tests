@@ -1,6 +1,6 @@
 import ./layout { Axis }
 import ./model { NestedJob }
-import ./samples { named, shapes }
+import ./samples { named, shapes, specks }
 
 fn meeting(motif: Grid, layout: Layout) -> Point? {
   Stamps(motif, layout.arrangement.style).first_meeting(layout)
@@ -43,4 +43,15 @@ test "so it is for flat shapes, which are kept as runs" (job: NestedJob) {
   layout = job.scaled_layout(8)
   motif = shapes(layout.across.size, layout.down.size, job.seed)
   expect meeting(motif, layout) == model.first_meeting(motif, layout)
+}
+
+test "whatever the clues, a row is found just if the model finds that ink meets" (
+  job: NestedJob,
+  rows: List<u8>,
+) {
+  layout = job.scaled_layout(each(1, 5))
+  motif = specks(layout.across.size, layout.down.size, 3 * job.ink, layout.ground, job.seed)
+  clues = Clues { rows: rows.map(row => Int(row) % motif.height) }
+  found = Stamps(motif, layout.arrangement.style).meeting_row(layout, clues)
+  expect (found is none) == (model.first_meeting(motif, layout) is none)
 }
