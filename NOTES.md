@@ -66,7 +66,8 @@ None.
   much was read first. A pipe is the exception, since there's no telling where it comes from. Standard
   input's file is found by `/dev/stdin`, which on Linux needs /proc.
 - That goes for standard output too, if the run would print there, and for standard error. Each is
-  refused with exit 2, and the last with no message, which would land in the input.
+  refused with exit 2, and the last with no message, which would land in the input. Options that
+  can't be read are still complained of, since the input isn't known yet.
 - `--out` replaces an old file only once the new one is complete. A run that's interrupted leaves a
   hidden `.NAME.HASH.saving~` file beside it, until the next save to that name.
 - With `--screens`, `build` writes a screen for each ink of the motif in place of the cloth, even for

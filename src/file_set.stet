@@ -11,6 +11,26 @@ import ./drafts
 pub fn save(path: Path, names: [Text], fill: fn(Size, fn([u8]) fails io.Error) fails io.Error) {
   require names.size <= drafts.max_set_size, not names.any(name => drafts.is_from_a_set(name))
 
+  // In that folder, only these files and their drafts change, and only drafts are removed.
+  claim never uses files except [
+    files.read,
+    io.Folder.open_to_edit,
+    io.Folder.lock,
+    FileControl.check_write_access_in,
+    io.Folder.stage,
+    io.Folder.save_with,
+    io.Folder.swap,
+    io.Folder.rename,
+    io.Folder.remove,
+    io.Folder.sync,
+  ]
+  claim before io.Folder.open_to_edit(opened) { opened.bytes == path.bytes }
+  claim before io.Folder.stage(at: draft) { is_ours(draft, names) }
+  claim before io.Folder.save_with(path: draft) { is_ours(draft, names) }
+  claim before io.Folder.swap(_, from, to, _) { is_ours(from, names) and is_ours(to, names) }
+  claim before io.Folder.rename(_, from, to, _) { is_ours(from, names) and is_ours(to, names) }
+  claim before io.Folder.remove(_, name, _) { drafts.is_from_a_set(name) }
+
   folder = io.Folder.open_to_edit(path)
   _lock = folder.lock()  // Runs take turns, so any drafts are from one that was interrupted.
   for name in names { check_writable(folder, name) }
@@ -43,6 +63,14 @@ pub fn save(path: Path, names: [Text], fill: fn(Size, fn([u8]) fails io.Error) f
   }
 
   tidy(folder)
+}
+
+// This is one of the set, its draft, or its old file that has made way.
+spec fn is_ours(name: Str, names: [Text]) -> Bool {
+  any index in 0..names.size {
+    draft = drafts.name_for(index)
+    name == names[index] or name == draft or name == drafts.old_name(draft)
+  }
 }
 
 // A rename would replace even a file that's read-only, which a single save refuses to do.

@@ -175,6 +175,14 @@ fn Output.write(self, encode: fn(Format, fn([u8]) fails io.Error) fails io.Error
   }
 }
 
+spec fn is_path_of(out: cli.File?, path: Path?) -> Bool {
+  if out is some(file) {
+    path is some(saved) and saved.bytes == file.path().bytes
+  } else {
+    path is none
+  }
+}
+
 // A file for each of these inks, beside `out` and named after it.
 data Screens { out: cli.File, inks: List<u8> }
 
@@ -309,7 +317,13 @@ fn build(file: cli.FileOrDash, options: BuildOptions<cli.File>) {
   // There's a screen for each of that motif's inks, beside --out.
   claim before write_screens(wanted) {
     options.out == wanted.out
+      and screens_for returned wanted
       and any read_source(_) returned source { wanted.inks == source.grid.inks(options.ground) }
+  }
+
+  // A cloth is saved only where --out says, and only once that's known not to be the input.
+  claim before io.save_or_print(path, _) {
+    is_path_of(options.out, path) and Source.check_out(out: options.out) returned _
   }
 
   claim before formats.encode_cylinder(view: view) { (view is :screen(_)) == options.screens }
@@ -353,6 +367,8 @@ fn build(file: cli.FileOrDash, options: BuildOptions<cli.File>) {
 }
 
 fn list_spacings(file: cli.FileOrDash, options: SpacingsOptions) {
+  claim never uses files except [files.read]
+
   source = read_source(file)
   source.check_out(none)
   motif = source.grid
@@ -381,6 +397,11 @@ fn recover_motif(file: cli.FileOrDash, options: RecoverOptions) {
     rebuilds(typed, found, artwork) returned true
   }
 
+  claim before io.save_or_print(path, _) {
+    is_path_of(options.out, path) and Source.check_out(out: options.out) returned _
+  }
+
+  claim file_set.save never called
   claim if succeeds { io.save_or_print returned _ } else { io.save_or_print never returned _ }
 
   source = read_source(file)
