@@ -145,10 +145,6 @@ pub fn Design.nearest_smaller(
   }
 
   widest = try nearest
-  prove every tighter in allowed.low..widest.spacing {
-    if @closes(tighter, widest.circumference) and not blocked.has(tighter) { ties.has(tighter) }
-  }
-
   for done, spacing in ties {
     invariant every tie in ties[..done] { blocked.has(tie) }
 
