@@ -87,6 +87,7 @@ None.
   turns.
 - An input is refused with exit 2 if it's one of those drafts in the screens' folder, or if it's named
   like any `.NAME.HASH.saving~` and a cloth or a motif is to be saved. So is a screen of such a name.
+  Any other output whose name ends in `.HASH-N.saving~` is denied by Stet's runtime, with exit 3.
 - A screen's name has to be free, or an ordinary file that may be written. Anything else, even a
   link, stops the run with exit 3, as does an `--out` with no name of its own, such as `job/` or `..`.
 - A screen from an earlier run is left alone if the motif no longer has its ink. It isn't listed.

@@ -390,6 +390,13 @@ fn is_like_a_draft(name: Str) -> Bool {
   leftovers.has(name) or (name.starts_with(".") and name.ends_with(".saving~"))
 }
 
+// Stet's runtime keeps each name that ends in .HASH-N.saving~ for its own saves, hidden or not.
+fn is_reserved(name: Str) -> Bool {
+  (hash, some(number)) =
+    (name.strip_suffix(".saving~")?.cut_last('.').1 else "").cut('-') else return false
+  hash.size == 16 and number.parse_digits(10) is not none
+}
+
 table Use | arguments: Str {
   cloth   | "build -c 2"
   screens | "build -c 2 --screens"
@@ -414,8 +421,7 @@ fn expect_no_file_harmed(use: Use, input: Str, out: Str) {
       :list => []
     }
 
-    // Stet's runtime keeps names like a second draft's for its own saves.
-    is_denied = use is :cloth | :motif and is_like_a_draft(out) and out.ends_with("-2.saving~")
+    is_denied = use is not :misfit and wanted.any(name => is_reserved(name))
     may_be_refused = wanted.has(input) or (wanted + [input]).any(name => is_like_a_draft(name))
     expect run.exit_code == (if is_denied { 3 } else { u8(use is :misfit) })
       or (run.exit_code == 2 and may_be_refused)
@@ -441,9 +447,9 @@ test "a run changes only its outputs and its drafts, and never its input" (
   expect_no_file_harmed(use, names[Int(input) % names.size], names[Int(out) % names.size])
 }
 
-test "an input or a screen that has the very name of a draft is never lost" with scenarios {
-  (use, draft) = (each(Use.all), each(leftovers))
-  (input, out) = each((copy draft, "x.txt"), ("x.txt", copy draft))
+test "an input or a screen is never lost, even if it has the very name of a draft" with scenarios {
+  (use, name) = (each(Use.all), each(leftovers + own_names()))
+  (input, out) = each((copy name, "x.txt"), ("x.txt", copy name))
   expect_no_file_harmed(use, input, out)
 }
 
