@@ -46,6 +46,16 @@ test "build covers the cylinder" with scenarios {
   })
 }
 
+test "a drop is reported in its lowest terms, and its rows move apart to make it whole"
+    with scenarios {
+  with_tool(() => {
+    expect run_command("build - -c 5 -a 4/10-drop", input: "1\n2\n") == CommandResult {
+      stdout: "1 0 2 0 0\n2 0 0 1 0\n0 1 0 2 0\n0 2 0 0 1\n0 0 1 0 2\n",
+      stderr: "2/5-drop, 5 columns, spacing 0, row spacing 3, 5 x 5 pixels\n",
+    }
+  })
+}
+
 test "PGM is chosen by name or by option, and is recognized when it's read" with scenarios {
   with_tool(() => {
     pgm = "P5\n4 1\n255\nabba"
@@ -117,6 +127,12 @@ test "a build that fails leaves the files alone" with scenarios {
 
     expect run_command("build sprig -c 3 -o cloth").stdout == ""
     expect read_file("cloth") == "1 2 3\n4 5 6\n"
+  })
+}
+
+test "--out may not name the input, which is checked before any spacing" with scenarios {
+  with_tool(() => {
+    expect run_command("build sprig -c 7 -o ./sprig") == refused(2, ["--out names the input file"])
   })
 }
 
@@ -214,6 +230,16 @@ test "a spacing may work although a wider one doesn't" with scenarios {
       "straight doesn't close around 7 pixels with spacing -2..-1",
       "nearest smaller circumference: 4, with spacing -1",
       "nearest larger circumference: 8, with spacing -1",
+    ])
+  })
+}
+
+test "a nearest circumference comes with the tightest spacing that works there" with scenarios {
+  with_tool(() => {
+    expect run_command("spacings - -c 13 -s -5..0", input: "1 0 0 0 2 0\n") == refused(1, [
+      "straight closes around 13 pixels with spacing -5, but ink meets at x 0, y 0 of the motif",
+      "nearest smaller circumference: 12, with spacing -3",
+      "nearest larger circumference: 15, with spacing -3",
     ])
   })
 }
@@ -453,6 +479,18 @@ test "an input or a screen is never lost, even if it has the very name of a draf
   expect_no_file_harmed(use, input, out)
 }
 
+test "an input with a draft's name is refused for screens, but its cloth can be printed"
+    with scenarios {
+  with_tool(() => {
+    write_file(".fabric-saving~0", "97 98 99\n100 101 102\n")
+    expect run_command("build .fabric-saving~0 -c 6 -o rose.txt --screens") == refused(2, [
+      "the input file has the name of a hidden draft, which a save may clear, so give it another",
+    ])
+    printing = run_command("build .fabric-saving~0 -c 6 -a half-turn --format pgm")
+    expect printing.exit_code == 0 and printing.stdout == "P5\n6 2\n255\nabcfeddefcba"
+  })
+}
+
 test "screens clear the drafts of an earlier set, however large that was" with scenarios {
   with_tool(() => {
     for draft in leftovers { write_file(draft, "old") }
@@ -488,6 +526,35 @@ test "recover writes the motif, and says how it's laid out" with scenarios {
 
     expect run_command("recover cloth.pgm -o cloth.pgm")
       == refused(2, ["--out names the input file"])
+  })
+}
+
+test "recover takes the plain lines around a motif for its spacing and its ground" with scenarios {
+  with_tool(() => {
+    two_repeats = """
+      1 2 3 9 9 9 9 9 1 2 3 9 9 9 9 9
+      4 5 6 9 9 9 9 9 4 5 6 9 9 9 9 9
+      9 9 9 9 1 2 3 9 9 9 9 9 1 2 3 9
+      9 9 9 9 4 5 6 9 9 9 9 9 4 5 6 9
+
+      """
+    build = "fabric build MOTIF -c 16 --height 8 -a half-drop -s 1 --row-spacing 2 --ground 9"
+    expect run_command("recover -", input: two_repeats.repeat(2)) == CommandResult {
+      stdout: "1 2 3\n4 5 6\n",
+      stderr: "half-drop, motif 3 x 2, repeat 8 x 4\nto rebuild: {build}\n",
+    }
+  })
+}
+
+test "artwork with a column too many comes back whole, unless it's a swatch" with scenarios {
+  with_tool(() => {
+    artwork = "1 2 3 1 2 3 1\n4 5 6 4 5 6 4\n"
+    whole = run_command("recover -", input: artwork)
+    expect whole.exit_code == 0 and whole.stdout == artwork
+    expect whole.stderr.contains("it would close at 6 or 9")
+    swatch = run_command("recover - --swatch", input: artwork)
+    expect swatch.exit_code == 0 and swatch.stdout == "1 2 3\n4 5 6\n"
+    expect swatch.stderr.contains("the swatch is the left 7 pixels of that cylinder")
   })
 }
 
