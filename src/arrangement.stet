@@ -28,11 +28,11 @@ pub table Style | columns: Length | rows: Length | poses: [Pose; 4] {
 pub fn Style.reverses_x(self) -> Bool { @poses.any(pose => pose.reverses_x) }
 pub fn Style.reverses_y(self) -> Bool { @poses.any(pose => pose.reverses_y) }
 
-// Each column starts `steps / parts` of a row lower than the one before it.
-pub data Drop { steps: Int, parts: Length } where 0 <= steps < parts
+// Each column starts `numerator / parts` of a step lower than the one before it.
+pub data Drop { numerator: Int, parts: Length } where 0 <= numerator < parts
 
-const no_drop = Drop { steps: 0, parts: 1 }
-const half = Drop { steps: 1, parts: 2 }
+const no_drop = Drop { numerator: 0, parts: 1 }
+const half = Drop { numerator: 1, parts: 2 }
 
 pub data Arrangement { style: Style, drop: Drop = no_drop }
   where drop.parts == 1 or style is :straight or (drop.parts == 2 and style is :mirror | :half_turn)
@@ -41,8 +41,8 @@ pub data Arrangement { style: Style, drop: Drop = no_drop }
 pub const catalog: List<(Text, Arrangement)> = [
   ("straight", Arrangement { style: :straight }),
   ("half-drop", Arrangement { style: :straight, drop: half }),
-  ("third-drop", Arrangement { style: :straight, drop: Drop { steps: 1, parts: 3 } }),
-  ("quarter-drop", Arrangement { style: :straight, drop: Drop { steps: 1, parts: 4 } }),
+  ("third-drop", Arrangement { style: :straight, drop: Drop { numerator: 1, parts: 3 } }),
+  ("quarter-drop", Arrangement { style: :straight, drop: Drop { numerator: 1, parts: 4 } }),
   ("brick", Arrangement { style: :brick }),
   ("mirror", Arrangement { style: :mirror }),
   ("mirror-rows", Arrangement { style: :mirror_rows }),
@@ -69,7 +69,7 @@ pub Arrangement is Shown {
       if named == self { return name }
     }
 
-    "{@drop.steps}/{@drop.parts}-drop"
+    "{@drop.numerator}/{@drop.parts}-drop"
   }
 }
 
@@ -87,10 +87,10 @@ pub Arrangement is FromText {
 
 // Reads a fraction such as 2/5, and puts it in its lowest terms.
 fn parse_drop(text: Str) -> Drop? {
-  (numerator, denominator) = text.cut('/')
-  steps = try numerator.parse_digits(10)
-  parts = try (try denominator).parse_digits(10)
-  if not 0 < steps < parts { return none }
-  common = steps.gcd(parts)
-  Drop { steps: steps / common, parts: try Length.of(parts / common) }
+  (above, below) = text.cut('/')
+  numerator = try above.parse_digits(10)
+  parts = try (try below).parse_digits(10)
+  if not 0 < numerator < parts { return none }
+  common = numerator.gcd(parts)
+  Drop { numerator: numerator / common, parts: try Length.of(parts / common) }
 }

@@ -6,9 +6,9 @@ test "each name reads back as itself" {
 }
 
 test "any other drop is written as a fraction in its lowest terms" {
-  stepped = Arrangement { style: :straight, drop: Drop { steps: 2, parts: 5 } }
-  expect Arrangement.read(each("2/5-drop", "4/10-drop")) == stepped
-  expect "{stepped}" == "2/5-drop" and stepped.columns() == 5
+  dropped = Arrangement { style: :straight, drop: Drop { numerator: 2, parts: 5 } }
+  expect Arrangement.read(each("2/5-drop", "4/10-drop")) == dropped
+  expect "{dropped}" == "2/5-drop" and dropped.columns() == 5
   expect Arrangement.read("3/6-drop") == Arrangement.read("half-drop")
 }
 

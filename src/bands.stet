@@ -12,20 +12,20 @@ pub fn first_found<T: Plain>(
   height: Length,
   search: pure fn(Size, Size) -> T?,
 ) -> T? {
-  step = height_for(width)
+  band_height = height_for(width)
   var first: Size = 0
   while first < height {
-    count = round_size(first, step, height)
+    count = round_size(first, band_height, height)
     results = parallel.filled_by(count, index => {
-      top = first + index * step
-      search(top, min(top + step, height))
+      top = first + index * band_height
+      search(top, min(top + band_height, height))
     })
 
     for found in results {
       if found is not none { return found }
     }
 
-    first += count * step
+    first += count * band_height
   }
 
   none
@@ -33,11 +33,11 @@ pub fn first_found<T: Plain>(
 
 // Returns how many bands to search at once, from the row `first` down. Most searches end at once,
 // so each round takes more.
-pub fn round_size(first: Size, step: Length, height: Length) -> Size {
+pub fn round_size(first: Size, band_height: Length, height: Length) -> Size {
   require first < height
-  claim result > 0 and first + (result - 1) * step < height
+  claim result > 0 and first + (result - 1) * band_height < height
 
-  min(min(1 + 7 * (first / step), 256), (height - first).ceil_div(step))
+  min(min(1 + 7 * (first / band_height), 256), (height - first).ceil_div(band_height))
 }
 
 test "the first row that's wanted is found, in any round" {

@@ -39,9 +39,9 @@ pub fn Design.least_spacing(self) -> Spacing { 1 - @motif_width }
 // The distance around the cylinder after which the pattern starts again. It has none if its columns
 // don't move on, or if a brick's rows would have to shift by a fraction of a pixel.
 pub fn Design.repeat_width(self, spacing: Spacing) -> Int? {
-  pitch = @motif_width + spacing
-  if pitch < 1 or (@arrangement.style is :brick and pitch % 2 != 0) { return none }
-  @arrangement.columns() * pitch
+  step = @motif_width + spacing
+  if step < 1 or (@arrangement.style is :brick and step % 2 != 0) { return none }
+  @arrangement.columns() * step
 }
 
 pub fn Design.closes(self, spacing: Spacing, circumference: Length) -> Bool {

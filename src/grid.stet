@@ -216,17 +216,18 @@ fn Grid.from_bands(
   var whole = Builder(width)
 
   // Only a few bands are held at once.
-  step = bands.height_for(width)
-  for first in 0..height by 16 * step {
+  band_height = bands.height_for(width)
+  for first in 0..height by 16 * band_height {
     invariant whole.width == width and whole.rows() == rows[..min(first, height)]
 
-    drawn = parallel.filled_by(min(16, (height - first).ceil_div(step)), index => {
-      top = first + index * step
-      draw_band(top, min(step, height - top))
+    drawn = parallel.filled_by(min(16, (height - first).ceil_div(band_height)), index => {
+      top = first + index * band_height
+      draw_band(top, min(band_height, height - top))
     })
 
     for index, band in drawn {
-      invariant whole.width == width and whole.rows() == rows[..min(first + index * step, height)]
+      invariant whole.width == width
+        and whole.rows() == rows[..min(first + index * band_height, height)]
 
       whole.add_rows(band)
     }

@@ -13,15 +13,16 @@ pub type Position = Int where 0 <= it <= max_length
 // The copies along one direction: each one's size, the gap after it, and where the first begins.
 pub data Axis { size: Length, spacing: Spacing = 0, start: Position = 0 } where size + spacing >= 1
 
-pub fn Axis.pitch(self) -> Int { @size + @spacing }
+// The distance from the start of one copy to the start of the next.
+pub fn Axis.step(self) -> Int { @size + @spacing }
 
 pub data Layout { arrangement: Arrangement, across: Axis, down: Axis, ground: u8 = 0 }
   where is_exact(arrangement, across, down)
 
 // Returns true if every copy lands on whole pixels, and fits its place however it's turned.
 pub fn is_exact(arrangement: Arrangement, across: Axis, down: Axis) -> Bool {
-  down.pitch() % arrangement.drop.parts == 0 and match arrangement.style {
-    :brick => across.pitch() % 2 == 0
+  down.step() % arrangement.drop.parts == 0 and match arrangement.style {
+    :brick => across.step() % 2 == 0
     :quarter_turn => across.size == down.size and across.spacing == down.spacing
     :straight | :mirror | :mirror_rows | :mirror_both | :half_turn => true
   }
@@ -38,28 +39,28 @@ pub fn Layout.closes(self, circumference: Length) -> Bool {
 // Returns true if a spacing is negative, so that the copies' rectangles may overlap.
 pub fn Layout.nests(self) -> Bool { @across.spacing < 0 or @down.spacing < 0 }
 
-pub fn Layout.repeat_width(self) -> Int { @arrangement.columns() * @across.pitch() }
+pub fn Layout.repeat_width(self) -> Int { @arrangement.columns() * @across.step() }
 
-pub fn Layout.repeat_height(self) -> Int { @arrangement.style.rows * @down.pitch() }
+pub fn Layout.repeat_height(self) -> Int { @arrangement.style.rows * @down.step() }
 
 // The cloth that one copy takes up, with its share of the gaps.
-pub fn Layout.area_per_copy(self) -> Int { @across.pitch() * @down.pitch() }
+pub fn Layout.area_per_copy(self) -> Int { @across.step() * @down.step() }
 
-// The x at which a row's first copy begins. Each other row of bricks is shifted by half a pitch.
+// The x at which a row's first copy begins. Each other row of bricks is shifted by half a step.
 pub fn Layout.row_start(self, row: Int) -> Int {
   is_shifted = @arrangement.style is :brick and row.floor_mod(2) == 1
-  @across.start + if is_shifted { @across.pitch() / 2 } else { 0 }
+  @across.start + if is_shifted { @across.step() / 2 } else { 0 }
 }
 
 // The x at which a copy begins.
 pub fn Layout.left_edge(self, column: Int, row: Int) -> Int {
-  @row_start(row) + column * @across.pitch()
+  @row_start(row) + column * @across.step()
 }
 
 // The y at which a column's first copy begins.
 pub fn Layout.column_start(self, column: Int) -> Int {
   drop = @arrangement.drop
-  @down.start + column.floor_mod(drop.parts) * drop.steps * (@down.pitch() / drop.parts)
+  @down.start + column.floor_mod(drop.parts) * drop.numerator * (@down.step() / drop.parts)
 }
 
 // Returns the first of a column's rows whose copy reaches y, and the one after the last. They're
@@ -74,19 +75,19 @@ pub fn Layout.rows_over(self, column: Int, y: Int) -> (Int, Int) {
   along_column = y - @column_start(column)
   prove every slot: Slot {
     if slot.column == column {
-      y - @corner(slot).y == along_column - slot.row * @down.pitch()
-        and (slot.row <= along_column.floor_div(@down.pitch())) == (y - @corner(slot).y >= 0)
-        and (slot.row > (along_column - @down.size).floor_div(@down.pitch()))
+      y - @corner(slot).y == along_column - slot.row * @down.step()
+        and (slot.row <= along_column.floor_div(@down.step())) == (y - @corner(slot).y >= 0)
+        and (slot.row > (along_column - @down.size).floor_div(@down.step()))
           == (y - @corner(slot).y < @down.size)
     }
   } by {
-    adding_a_multiple(along_column, -slot.row, @down.pitch())
-    adding_a_multiple(along_column - @down.size, -slot.row, @down.pitch())
+    adding_a_multiple(along_column, -slot.row, @down.step())
+    adding_a_multiple(along_column - @down.size, -slot.row, @down.step())
   }
 
   (
-    (along_column - @down.size).floor_div(@down.pitch()) + 1,
-    along_column.floor_div(@down.pitch()) + 1,
+    (along_column - @down.size).floor_div(@down.step()) + 1,
+    along_column.floor_div(@down.step()) + 1,
   )
 }
 
@@ -95,15 +96,15 @@ data Place { column: Int, row: Int, inside: Point }
 
 fn Layout.place(self, x: Int, y: Int) -> Place {
   // Only bricks shift their rows, and they have no drop, so this row is right wherever it matters.
-  along_row = x - @row_start((y - @down.start).floor_div(@down.pitch()))
-  column = along_row.floor_div(@across.pitch())
+  along_row = x - @row_start((y - @down.start).floor_div(@down.step()))
+  column = along_row.floor_div(@across.step())
   along_column = y - @column_start(column)
   Place {
     column,
-    row: along_column.floor_div(@down.pitch()),
+    row: along_column.floor_div(@down.step()),
     inside: Point {
-      x: along_row.floor_mod(@across.pitch()),
-      y: along_column.floor_mod(@down.pitch()),
+      x: along_row.floor_mod(@across.step()),
+      y: along_column.floor_mod(@down.step()),
     },
   }
 }
@@ -134,8 +135,8 @@ pub spec fn Layout.slot_at(self, x: Position, y: Position) -> Slot {
 // A copy's top left.
 pub spec fn Layout.corner(self, slot: Slot) -> Spot {
   Spot {
-    x: @row_start(slot.row.floor_mod(2)) + slot.column * @across.pitch(),
-    y: @column_start(slot.column.floor_mod(@arrangement.drop.parts)) + slot.row * @down.pitch(),
+    x: @row_start(slot.row.floor_mod(2)) + slot.column * @across.step(),
+    y: @column_start(slot.column.floor_mod(@arrangement.drop.parts)) + slot.row * @down.step(),
   }
 }
 
@@ -153,27 +154,27 @@ pub spec fn Layout.copy_source(self, slot: Slot, spot: Spot) -> Point? {
 // What row y shows of a column, at this distance from the left edge of its copies.
 pub spec fn Layout.column_source(self, column: Position, offset: Int, y: Position) -> Point? {
   along_column = y - @column_start(column)
-  depth = along_column.floor_mod(@down.pitch())
+  depth = along_column.floor_mod(@down.step())
   if not (0 <= offset < @across.size and depth < @down.size) { return none }
-  pose = @arrangement.pose(column, along_column.floor_div(@down.pitch()))
+  pose = @arrangement.pose(column, along_column.floor_div(@down.step()))
   @posed_source(pose, Point { x: offset, y: depth })
 }
 
 // A row of the pattern is its first repeat's columns over and over, from where its first copy
 // begins.
 pub proof fn shows_the_first_repeat(layout: Layout, x: Position, y: Position) {
-  spec start = layout.row_start((y - layout.down.start).floor_div(layout.down.pitch()))
+  spec start = layout.row_start((y - layout.down.start).floor_div(layout.down.step()))
   spec at = (x - start).floor_mod(layout.repeat_width())
-  spec pitch = layout.across.pitch()
-  claim at / pitch < layout.arrangement.columns()
-    and layout.source(x, y) == layout.column_source(at / pitch, at % pitch, y)
+  spec step = layout.across.step()
+  claim at / step < layout.arrangement.columns()
+    and layout.source(x, y) == layout.column_source(at / step, at % step, y)
 
   repeats = (x - start).floor_div(layout.repeat_width())
   columns = repeats * layout.arrangement.columns()
-  column = at / pitch
-  adding_a_multiple(at, columns, pitch)
+  column = at / step
+  adding_a_multiple(at, columns, step)
   columns_come_round(layout, column, repeats, layout.place(x, y).row)
-  prove layout.place(x, y).column == column + columns and layout.place(x, y).inside.x == at % pitch
+  prove layout.place(x, y).column == column + columns and layout.place(x, y).inside.x == at % step
 }
 
 // Moving whole repeats along leaves the drop and the pose as they were.
@@ -193,13 +194,13 @@ pub proof fn continues_across_the_join(layout: Layout, circumference: Length, x:
   claim layout.source(x + circumference, y) == layout.source(x, y)
 
   // A lap moves a whole number of columns along, which leaves the drop and the pose as they were.
-  pitch = layout.across.pitch()
+  step = layout.across.step()
   parts = layout.arrangement.drop.parts
   repeats = circumference / layout.repeat_width()
   columns = repeats * layout.arrangement.columns()
-  prove circumference == columns * pitch
-  along_row = x - layout.row_start((y - layout.down.start).floor_div(layout.down.pitch()))
-  column = along_row.floor_div(pitch)
+  prove circumference == columns * step
+  along_row = x - layout.row_start((y - layout.down.start).floor_div(layout.down.step()))
+  column = along_row.floor_div(step)
   prove (column + columns).floor_mod(parts) == column.floor_mod(parts)
   prove layout.place(x + circumference, y)
     == Place { ..layout.place(x, y), column: column + columns }
@@ -212,11 +213,11 @@ pub proof fn repeats_downward(layout: Layout, x: Position, y: Position) {
   require y >= layout.repeat_height()
   claim layout.source(x, y) == layout.source(x, y - layout.repeat_height())
 
-  (rows, pitch) = (layout.arrangement.style.rows, layout.down.pitch())
+  (rows, step) = (layout.arrangement.style.rows, layout.down.step())
   above = y - layout.repeat_height()
   place = layout.place(x, above)
-  adding_a_multiple(above - layout.down.start, rows, pitch)
-  adding_a_multiple(above - layout.column_start(place.column), rows, pitch)
+  adding_a_multiple(above - layout.down.start, rows, step)
+  adding_a_multiple(above - layout.column_start(place.column), rows, step)
   prove layout.place(x, y) == Place { ..place, row: place.row + rows }
   prove layout.arrangement.pose(place.column, place.row + rows)
     == layout.arrangement.pose(place.column, place.row)
@@ -226,13 +227,13 @@ pub proof fn repeats_downward(layout: Layout, x: Position, y: Position) {
 pub proof fn every_copy_is_whole(layout: Layout, column: Int, row: Int, inside: Point, at: Point) {
   require not layout.nests(), 0 <= at.x <= max_length, 0 <= at.y <= max_length
   require 0 <= inside.x < layout.across.size, 0 <= inside.y < layout.down.size
-  require at.x == layout.row_start(row) + column * layout.across.pitch() + inside.x
-  require at.y == layout.column_start(column) + row * layout.down.pitch() + inside.y
+  require at.x == layout.row_start(row) + column * layout.across.step() + inside.x
+  require at.y == layout.column_start(column) + row * layout.down.step() + inside.y
   claim layout.source(at.x, at.y)
     == layout.posed_source(layout.arrangement.pose(column, row), inside)
 
-  adding_a_multiple(inside.x, column, layout.across.pitch())
-  adding_a_multiple(inside.y, row, layout.down.pitch())
+  adding_a_multiple(inside.x, column, layout.across.step())
+  adding_a_multiple(inside.y, row, layout.down.step())
   prove layout.place(at.x, at.y) == Place { column, row, inside }
 }
 

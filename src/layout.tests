@@ -9,13 +9,13 @@ fn spaced(name: Str) -> Layout {
   }
 }
 
-test "a half drop starts the second column half a pitch lower" {
+test "a half drop starts the second column half a step lower" {
   expect spaced("half-drop").source(4, 2) == Point { x: 0, y: 0 }
   expect spaced("half-drop").source(4, 0) == Point { x: 0, y: 2 }
   expect spaced("half-drop").source(4, 1) is none
 }
 
-test "a brick starts the second row half a pitch along" {
+test "a brick starts the second row half a step along" {
   expect spaced("brick").source(2, 4) == Point { x: 0, y: 0 }
 }
 

@@ -609,8 +609,8 @@ test "build writes what the model prints" (job: Job, extra_rows: Start, format: 
 
 // For the sprig, which is three pixels wide.
 fn model_closes(kind: Kind, spacing: Int, circumference: Int) -> Bool {
-  pitch = 3 + spacing
-  circumference % (kind.columns * pitch) == 0 and (kind is not :brick or pitch % 2 == 0)
+  step = 3 + spacing
+  circumference % (kind.columns * step) == 0 and (kind is not :brick or step % 2 == 0)
 }
 
 // Tries these circumferences in order.
@@ -660,7 +660,12 @@ test "a circumference that build suggests works with the same options" (
   extra: u8,
 ) with scenarios {
   // The sprig is two pixels tall.
-  gap = if kind.drop_steps > 0 { (2 + row_spacing).round_up(kind.columns) - 2 } else { row_spacing }
+  gap = if kind.drop_numerator > 0 {
+    (2 + row_spacing).round_up(kind.columns) - 2
+  } else {
+    row_spacing
+  }
+
   build = "build sprig -a {kind.title} -s {low}..{low + more} --row-spacing {gap}"
   with_tool(() => {
     for line in run_command("{build} -c {1 + Int(extra)}").stderr.lines() {

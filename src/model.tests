@@ -4,7 +4,7 @@ import ./grid { Grid, Length }
 import ./layout { Axis, Layout, Point }
 import ./samples { as_bitmap, named, noise, shapes, specks }
 
-pub table Kind     | title: Str         | columns: Int | drop_steps: Int = 0 {
+pub table Kind     | title: Str         | columns: Int | drop_numerator: Int = 0 {
   straight         | "straight"         | 1
   half_drop        | "half-drop"        | 2            | 1
   third_drop       | "third-drop"       | 3            | 1
@@ -65,20 +65,20 @@ fn stamped(motif: Grid, layout: Layout, circumference: Length, height: Length) -
   // An arrangement with no name is a plain drop.
   known = Kind.all.first_where(each => each.title == "{layout.arrangement}")
   kind = known else :straight
-  steps = known?.drop_steps else layout.arrangement.drop.steps
+  numerator = known?.drop_numerator else layout.arrangement.drop.numerator
   parts = known?.columns else layout.arrangement.drop.parts
   colors = as_bitmap(motif).pixels
-  pitch_x = motif.width + layout.across.spacing
-  pitch_y = motif.height + layout.down.spacing
+  step_x = motif.width + layout.across.spacing
+  step_y = motif.height + layout.down.spacing
   var cloth = List.filled(circumference * height, List<Int>())
-  for column in 0..circumference / pitch_x {
-    first_top = layout.down.start + column * steps * pitch_y / parts
-    for row in -(first_top + motif.height) / pitch_y - 1..(height - first_top) / pitch_y + 1 {
-      shift = if kind is :brick and row % 2 != 0 { pitch_x / 2 } else { 0 }
-      left = layout.across.start + column * pitch_x + shift
+  for column in 0..circumference / step_x {
+    first_top = layout.down.start + column * numerator * step_y / parts
+    for row in -(first_top + motif.height) / step_y - 1..(height - first_top) / step_y + 1 {
+      shift = if kind is :brick and row % 2 != 0 { step_x / 2 } else { 0 }
+      left = layout.across.start + column * step_x + shift
       shown = stamp(kind, upright(motif), column % 2 != 0, row % 2 != 0)
       for i, source in shown.sources {
-        y = first_top + row * pitch_y + i / shown.width
+        y = first_top + row * step_y + i / shown.width
         if 0 <= y < height and colors[source] != layout.ground {
           cloth[y * circumference + (left + i % shown.width) % circumference].push(source)
         }
@@ -132,10 +132,10 @@ pub data Job {
 pub fn Job.layout(self) -> Layout {
   var across = Axis { size: @width, spacing: @spacing, start: @start_x }
   var down = Axis { size: @height, spacing: @row_spacing, start: @start_y }
-  if @kind is :brick { across.size += across.pitch() % 2 }
+  if @kind is :brick { across.size += across.step() % 2 }
   if @kind is :quarter_turn { down = Axis { ..across, start: @start_y } }
-  if @kind.drop_steps > 0 {
-    down.size += down.pitch().round_up(@kind.columns) - down.pitch()
+  if @kind.drop_numerator > 0 {
+    down.size += down.step().round_up(@kind.columns) - down.step()
   }
 
   Layout { arrangement: named(@kind.title), across, down, ground: u8(@ground) }
@@ -145,7 +145,7 @@ pub fn Job.motif(self) -> Grid {
   noise(@layout().across.size, @layout().down.size, @colors, @seed)
 }
 
-pub fn Job.circumference(self) -> Length { @repeats * @kind.columns * @layout().across.pitch() }
+pub fn Job.circumference(self) -> Length { @repeats * @kind.columns * @layout().across.step() }
 
 pub fn Job.artwork(self, height: Length) -> Grid {
   printed(@motif(), @layout(), @circumference(), height)
@@ -154,9 +154,9 @@ pub fn Job.artwork(self, height: Length) -> Grid {
 // The job's layout at a larger scale, filled with flat shapes as a mill's designs are.
 pub fn Job.flat_artwork(self, scale: Few, extra_rows: Start) -> Grid {
   small = @layout()
-  across = Axis { ..small.across, size: 8 * scale * small.across.pitch() - small.across.spacing }
+  across = Axis { ..small.across, size: 8 * scale * small.across.step() - small.across.spacing }
   taller = if @kind is :quarter_turn { 8 * scale } else { scale }
-  down = Axis { ..small.down, size: taller * small.down.pitch() - small.down.spacing }
+  down = Axis { ..small.down, size: taller * small.down.step() - small.down.spacing }
   layout = Layout { ..small, across, down }
   motif = shapes(across.size, down.size, @seed)
   printed(motif, layout, @repeats * layout.repeat_width(), layout.repeat_height() + extra_rows)
@@ -182,7 +182,7 @@ pub data NestedJob {
 pub fn NestedJob.scaled_layout(self, scale: Int) -> Layout {
   (width, height) = (scale * @width + 1, scale * @height + 1)
   step_x = (scale * @step_x).round_up(if @kind is :brick { 2 } else { 1 })
-  step_y = (scale * @step_y).round_up(if @kind.drop_steps > 0 { @kind.columns } else { 1 })
+  step_y = (scale * @step_y).round_up(if @kind.drop_numerator > 0 { @kind.columns } else { 1 })
   across = Axis { size: width, spacing: step_x - width, start: @start_x }
   down = if @kind is :quarter_turn {
     Axis { ..across, start: @start_y }
@@ -229,7 +229,7 @@ pub fn Order.placed(self) -> Grid {
 }
 
 fn Order.drops_evenly(self, row_spacing: Int) -> Bool {
-  @kind.drop_steps == 0 or (@height + row_spacing) % @kind.columns == 0
+  @kind.drop_numerator == 0 or (@height + row_spacing) % @kind.columns == 0
 }
 
 pub fn Order.has_bad_row_spacing(self) -> Bool {

@@ -382,12 +382,12 @@ pub fn Line.signature(self) -> u32 {
   total
 }
 
-// Adds up a hash of each column's pixels. A run only adds to `steps`, which has the change from the
-// column before, so that it takes the same time however long it is.
-pub type ColumnHashes { totals: List<u32>, steps: List<u32> }
+// Adds up a hash of each column's pixels. A run only adds to `changes`, which has the change from
+// the column before, so that it takes the same time however long it is.
+pub type ColumnHashes { totals: List<u32>, changes: List<u32> }
 
 pub fn ColumnHashes.new(width: Length) -> ColumnHashes {
-  ColumnHashes { totals: List.filled(width, u32(0)), steps: List.filled(width, u32(0)) }
+  ColumnHashes { totals: List.filled(width, u32(0)), changes: List.filled(width, u32(0)) }
 }
 
 pub simd fn ColumnHashes.add(edit self, line: Line, salt: u32) {
@@ -401,7 +401,7 @@ pub simd fn ColumnHashes.add(edit self, line: Line, salt: u32) {
   for index in 0..line.run_count() {
     run = line.run(index)
     hash = salted(run.color, salt)
-    @steps[left] = @steps[left] +% hash -% before
+    @changes[left] = @changes[left] +% hash -% before
     (left, before) = (run.end, hash)
   }
 }
@@ -411,14 +411,14 @@ inline fn salted(color: u8, salt: u32) -> u32 { kernels.scrambled(u32(color) *% 
 pub fn ColumnHashes.merge(edit self, other: ColumnHashes) {
   for x in 0..@totals.size {
     @totals[x] = @totals[x] +% other.totals[x]
-    @steps[x] = @steps[x] +% other.steps[x]
+    @changes[x] = @changes[x] +% other.changes[x]
   }
 }
 
 pub fn ColumnHashes.finish(take self) -> List<u32> {
   var level: u32 = 0
   for x in 0..@totals.size {
-    level = level +% @steps[x]
+    level = level +% @changes[x]
     @totals[x] = @totals[x] +% level
   }
 

@@ -155,7 +155,7 @@ pub fn Renderer.new(motif: Grid, layout: Layout) -> Renderer {
 
 pub spec fn Renderer.has_blank_gaps(self, unrotated: [u8]) -> Bool {
   unrotated.size == @layout.repeat_width() and every at, color in unrotated {
-    at % @layout.across.pitch() < @motif.width or color == @layout.ground
+    at % @layout.across.step() < @motif.width or color == @layout.ground
   }
 }
 
@@ -185,20 +185,20 @@ pub fn Renderer.fill_row(self, y: Position, edit unrotated: [u8], edit out: [u8]
     return
   }
 
-  spec pitch = @layout.across.pitch()
+  spec step = @layout.across.step()
   for column in 0..@layout.arrangement.columns() {
     invariant @has_blank_gaps(unrotated)
     invariant every at, color in unrotated {
-      if at / pitch < column { color == @unrotated_color(at, y) }
+      if at / step < column { color == @unrotated_color(at, y) }
     }
 
-    left = column * @layout.across.pitch()
+    left = column * @layout.across.step()
     spec before = unrotated
     @draw(@stroke(column, y), edit unrotated[left..left + @motif.width], edit out[..@motif.width])
     prove every at, color in unrotated {
-      if at / pitch == column { color == @unrotated_color(at, y) } else { color == before[at] }
+      if at / step == column { color == @unrotated_color(at, y) } else { color == before[at] }
     } by {
-      prove (at / pitch == column) == (left <= at < left + pitch)
+      prove (at / step == column) == (left <= at < left + step)
     }
   }
 
@@ -214,8 +214,8 @@ pub fn Renderer.fill_row(self, y: Position, edit unrotated: [u8], edit out: [u8]
 spec fn Renderer.unrotated_color(self, at: Int, y: Position) -> u8 {
   require 0 <= at < @layout.repeat_width()
 
-  pitch = @layout.across.pitch()
-  @stroke_color(@stroke(at / pitch, y), at % pitch)
+  step = @layout.across.step()
+  @stroke_color(@stroke(at / step, y), at % step)
 }
 
 spec fn Renderer.stroke_color(self, stroke: Stroke, offset: Int) -> u8 {
@@ -234,9 +234,9 @@ proof fn draws_the_pattern(renderer: Renderer, x: Position, y: Position) {
   claim color_at(renderer.motif, layout, x, y) == renderer.unrotated_color(at, y)
 
   shows_the_first_repeat(layout, x, y)
-  start = layout.row_start((y - layout.down.start).floor_div(layout.down.pitch()))
+  start = layout.row_start((y - layout.down.start).floor_div(layout.down.step()))
   prove at == (x - start).floor_mod(layout.repeat_width())
-  strokes_show_the_column(renderer, at / layout.across.pitch(), at % layout.across.pitch(), y)
+  strokes_show_the_column(renderer, at / layout.across.step(), at % layout.across.step(), y)
 }
 
 proof fn strokes_show_the_column(renderer: Renderer, column: Position, offset: Size, y: Position) {
@@ -254,9 +254,9 @@ type Stroke = line(id: u32, pose: Pose) | gap
 
 fn Renderer.stroke(self, column: Int, y: Position) -> Stroke {
   along_column = y - @layout.column_start(column)
-  depth = along_column.floor_mod(@layout.down.pitch())
+  depth = along_column.floor_mod(@layout.down.step())
   if depth >= @motif.height { return :gap }
-  pose = @layout.arrangement.pose(column, along_column.floor_div(@layout.down.pitch()))
+  pose = @layout.arrangement.pose(column, along_column.floor_div(@layout.down.step()))
   row = if pose.reverses_y { @motif.height - 1 - depth } else { depth }
   :line(@lines_for(pose).line_ids[row], pose)
 }
@@ -267,7 +267,7 @@ fn Renderer.lines_for(self, pose: Pose) -> read Grid {
 
 // Columns are in different rows only if they're dropped, and then all rows start alike.
 fn Renderer.rotation(self, y: Position) -> Int {
-  row = (y - @layout.down.start).floor_div(@layout.down.pitch())
+  row = (y - @layout.down.start).floor_div(@layout.down.step())
   @layout.row_start(row) % @layout.repeat_width()
 }
 
@@ -345,24 +345,24 @@ pub fn first_mismatch(motif: Grid, layout: Layout, artwork: Grid) -> Point? {
   first_rows = artwork.first_rows()
 
   // This is `bands.first_found` written out, since each band's proof rests on those above it.
-  step = bands.height_for(artwork.width)
+  band_height = bands.height_for(artwork.width)
   var first: Size = 0
   while first < artwork.height {
     // The earlier rounds' rows are all right.
     invariant shows_pattern(artwork, first, motif, layout)
 
-    results = parallel.filled_by(bands.round_size(first, step, artwork.height), band => {
-      top = first + band * step
-      renderer.first_mismatch_in(artwork, first_rows, top, min(top + step, artwork.height))
+    results = parallel.filled_by(bands.round_size(first, band_height, artwork.height), band => {
+      top = first + band * band_height
+      renderer.first_mismatch_in(artwork, first_rows, top, min(top + band_height, artwork.height))
     })
 
     for band, found in results {
-      invariant shows_pattern(artwork, first + band * step, motif, layout)
+      invariant shows_pattern(artwork, first + band * band_height, motif, layout)
 
       if found is not none { return found }
     }
 
-    first += results.size * step
+    first += results.size * band_height
   }
 
   none

@@ -70,7 +70,7 @@ pub fn refusal(reason: Refusal, motif: Grid, request: Request) -> Text {
 }
 
 pub fn built(layout: Layout, circumference: Length, height: Length) -> Text {
-  columns = circumference / layout.across.pitch()
+  columns = circumference / layout.across.step()
   spacings = "spacing {layout.across.spacing}, row spacing {layout.down.spacing}"
   "{layout.arrangement}, {columns.with_noun("column")}, {spacings}, {circumference} x {height} pixels"
 }

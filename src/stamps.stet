@@ -55,7 +55,7 @@ fn Stamps.line(self, layout: Layout, column: Int, row: Int, y: Int) -> Line {
   }
 
   pose = layout.arrangement.pose(column, row)
-  depth = y - layout.column_start(column) - row * layout.down.pitch()
+  depth = y - layout.column_start(column) - row * layout.down.step()
   index = if pose.reverses_y { @motif.height - 1 - depth } else { depth }
   prove pose == layout.slot_pose(slot) and depth == y - layout.corner(slot).y
   lines = match (pose.transposes, pose.reverses_x) {
@@ -142,7 +142,7 @@ fn Stamps.first_meeting_in_line(self, layout: Layout, depth: Size) -> Size {
   var first: Size = line.width
   if line.next_ink(0, layout.ground) == line.width { return first }
 
-  reach = line.width.ceil_div(layout.across.pitch())
+  reach = line.width.ceil_div(layout.across.step())
   for column in -reach..reach + 1 {
     invariant first <= line.width
       and if first < line.width { first_copy_meets(first, depth, motif, layout) }
@@ -170,7 +170,7 @@ fn Stamps.first_meeting_in_line(self, layout: Layout, depth: Size) -> Size {
 
   prove every other: Slot { misses(other, first, y, motif, layout) } by {
     if not -reach <= other.column <= reach {
-      prove reach * layout.across.pitch() >= line.width
+      prove reach * layout.across.step() >= line.width
       prove not -line.width < layout.corner(other).x - layout.across.start < line.width
     }
   }

@@ -14,10 +14,10 @@ pub fn arrangements_for(width: Length, height: Length) -> List<Arrangement> {
   common = width.gcd(height)
   for parts in 2..=common {
     if common % parts != 0 { continue }
-    for steps in 1..parts {
-      dropped = Arrangement { style: :straight, drop: Drop { steps, parts } }
+    for numerator in 1..parts {
+      dropped = Arrangement { style: :straight, drop: Drop { numerator, parts } }
       is_named = catalog.any(((_, named)) => named == dropped)
-      if steps.gcd(parts) == 1 and not is_named { candidates.push(dropped) }
+      if numerator.gcd(parts) == 1 and not is_named { candidates.push(dropped) }
     }
   }
 
@@ -33,14 +33,14 @@ pub fn cut_motif(repeat: Bitmap, layout: Layout) -> Bitmap {
 // Returns the ways in which an arrangement fills the repeat. It has to be one that divides it.
 pub fn layouts(repeat: Bitmap, arrangement: Arrangement, edit finder: Finder) -> List<Layout> {
   style = arrangement.style
-  pitch_x = repeat.width / arrangement.columns()
-  pitch_y = repeat.height / style.rows
-  drop = arrangement.drop.steps * pitch_y / arrangement.drop.parts
+  step_x = repeat.width / arrangement.columns()
+  step_y = repeat.height / style.rows
+  drop = arrangement.drop.numerator * step_y / arrangement.drop.parts
 
   // The arrangement needs a symmetry that takes its first copy to a neighbor.
   moves = match style {
-    :straight => finder.shifts(pitch_x, drop)
-    :brick => finder.shifts(pitch_x / 2, pitch_y)
+    :straight => finder.shifts(step_x, drop)
+    :brick => finder.shifts(step_x / 2, step_y)
     :mirror => finder.mirrors(drop)
     :mirror_rows => finder.flips()
     :half_turn | :mirror_both | :quarter_turn => finder.half_turns()
@@ -48,11 +48,11 @@ pub fn layouts(repeat: Bitmap, arrangement: Arrangement, edit finder: Finder) ->
 
   // A neighbor that runs right to left is in the next column. One that's upside down is in the next
   // row, or else in the next column, which may be dropped.
-  offset_y = if style.rows == 2 { pitch_y } else { drop }
+  offset_y = if style.rows == 2 { step_y } else { drop }
   var found = List<Layout>()
   for move in moves {
-    for across in axes(move.reverses_x, move.corner.x - pitch_x, pitch_x, repeat.width) {
-      for down in axes(move.reverses_y, move.corner.y - offset_y, pitch_y, repeat.height) {
+    for across in axes(move.reverses_x, move.corner.x - step_x, step_x, repeat.width) {
+      for down in axes(move.reverses_y, move.corner.y - offset_y, step_y, repeat.height) {
         if fitted(repeat, arrangement, across, down) is some(layout) { found.push(layout) }
       }
     }
@@ -64,12 +64,12 @@ pub fn layouts(repeat: Bitmap, arrangement: Arrangement, edit finder: Finder) ->
 // Returns each place for the first copy along one direction. If no copy runs backward, any place
 // will do. Otherwise its first and last lines have to add up to `sum`, modulo the period, which may
 // take a gap of one line. Wider gaps are found by trimming.
-fn axes(is_reversed: Bool, sum: Int, pitch: Length, period: Length) -> List<Axis> {
-  if not is_reversed { return [Axis { size: pitch }] }
+fn axes(is_reversed: Bool, sum: Int, step: Length, period: Length) -> List<Axis> {
+  if not is_reversed { return [Axis { size: step }] }
 
   var found = List<Axis>()
-  for spacing in 0..min(2, pitch) {
-    size = pitch - spacing
+  for spacing in 0..min(2, step) {
+    size = step - spacing
     twice_start = (sum - (size - 1)).floor_mod(period)
     for twice in [twice_start, twice_start + period] {
       if twice % 2 == 0 { found.push(Axis { size, spacing, start: twice / 2 }) }
@@ -84,8 +84,8 @@ fn fitted(repeat: Bitmap, arrangement: Arrangement, across: Axis, down: Axis) ->
   if not is_exact(arrangement, across, down) { return none }
 
   // If there's any gap, the far corner of the first copy's place is in it.
-  right = (across.start + across.pitch() - 1) % repeat.width
-  bottom = (down.start + down.pitch() - 1) % repeat.height
+  right = (across.start + across.step() - 1) % repeat.width
+  bottom = (down.start + down.step() - 1) % repeat.height
   layout = Layout { arrangement, across, down, ground: repeat.at(right, bottom) }
   mismatch = render.first_mismatch(cut_motif(repeat, layout), layout, repeat)
   if mismatch is none { layout } else { none }

@@ -30,8 +30,8 @@ pub fn Renderer.fill_row(edit self, y: Position, edit out: [u8]) {
   var row = 0
   for column in 0..layout.arrangement.columns() {
     along_column = y - layout.column_start(column)
-    row = along_column.floor_div(layout.down.pitch())
-    @draw_copy(column, row, along_column.floor_mod(layout.down.pitch()))
+    row = along_column.floor_div(layout.down.step())
+    @draw_copy(column, row, along_column.floor_mod(layout.down.step()))
   }
 
   // Columns are in different rows only if they're dropped, and then all rows start alike.
@@ -42,7 +42,7 @@ pub fn Renderer.fill_row(edit self, y: Position, edit out: [u8]) {
 
 // Draws one line of a copy, or of the gap below it. The gap beside it is never drawn over.
 fn Renderer.draw_copy(edit self, column: Int, row: Int, line: Int) {
-  left = column * @layout.across.pitch()
+  left = column * @layout.across.step()
   edit out = @unrotated[left..left + @motif.width]
   if line >= @motif.height {
     out.fill(@layout.ground)

@@ -151,7 +151,7 @@ pub proof fn meets_in_the_first_copy(
 // Where `other` goes when the pattern is moved and turned so that `one` becomes the first copy.
 spec fn seen_from(one: Slot, other: Slot, layout: Layout) -> Slot {
   pose = layout.slot_pose(one)
-  (steps, parts) = (layout.arrangement.drop.steps, layout.arrangement.drop.parts)
+  (numerator, parts) = (layout.arrangement.drop.numerator, layout.arrangement.drop.parts)
   (columns, rows) = (other.column - one.column, other.row - one.row)
   right = if pose.reverses_x { -columns } else { columns }
   down = if pose.reverses_y { -rows } else { rows }
@@ -163,7 +163,7 @@ spec fn seen_from(one: Slot, other: Slot, layout: Layout) -> Slot {
   // Drops that add up to a whole row move a column's copies on by one.
   drops = other.column.floor_mod(parts) - one.column.floor_mod(parts)
   is_behind = (if pose.reverses_y { -drops } else { drops }) < 0
-  Slot { column: right, row: if is_behind { down - steps } else { down } }
+  Slot { column: right, row: if is_behind { down - numerator } else { down } }
 }
 
 proof fn neighbors_look_alike(one: Slot, other: Slot, spot: Spot, pixel: Point, layout: Layout) {
@@ -201,32 +201,31 @@ proof fn corners_turn_together(one: Slot, other: Slot, layout: Layout) {
     cases one.row.floor_mod(2)
   }
 
-  (slot, drop, pitch) =
-    (seen_from(one, other, layout), layout.arrangement.drop, layout.down.pitch())
+  (slot, drop, step) = (seen_from(one, other, layout), layout.arrangement.drop, layout.down.step())
   (a, b) = (one.column.floor_mod(drop.parts), other.column.floor_mod(drop.parts))
-  prove y == layout.column_start(b) - layout.column_start(a) + (other.row - one.row) * pitch
+  prove y == layout.column_start(b) - layout.column_start(a) + (other.row - one.row) * step
 
   // With no drop only the rows count. With one, a copy that's upside down sees it the other way.
   if drop.parts == 1 {
-    prove y == (other.row - one.row) * pitch and seen.y == layout.down.start + slot.row * pitch
+    prove y == (other.row - one.row) * step and seen.y == layout.down.start + slot.row * step
     if pose.transposes {
-      prove x == (other.column - one.column) * pitch
-      prove slot.row * pitch == right
+      prove x == (other.column - one.column) * step
+      prove slot.row * step == right
     } else {
-      prove slot.row * pitch == down
+      prove slot.row * step == down
     }
   } else if pose.reverses_y {
     prove slot.column == one.column - other.column and not pose.transposes
-    prove slot.row == one.row - other.row - if a < b { drop.steps } else { 0 }
-    prove slot.row * pitch
-      == (one.row - other.row) * pitch - if a < b { drop.steps * pitch } else { 0 }
+    prove slot.row == one.row - other.row - if a < b { drop.numerator } else { 0 }
+    prove slot.row * step
+      == (one.row - other.row) * step - if a < b { drop.numerator * step } else { 0 }
     prove seen.y == layout.down.start - y
   } else {
     prove slot.column.floor_mod(drop.parts) == (other.column - one.column).floor_mod(drop.parts)
       and not pose.transposes
-    prove slot.row == other.row - one.row - if b < a { drop.steps } else { 0 }
-    prove slot.row * pitch
-      == (other.row - one.row) * pitch - if b < a { drop.steps * pitch } else { 0 }
+    prove slot.row == other.row - one.row - if b < a { drop.numerator } else { 0 }
+    prove slot.row * step
+      == (other.row - one.row) * step - if b < a { drop.numerator * step } else { 0 }
     prove seen.y == layout.down.start + y
   }
 }
@@ -239,8 +238,8 @@ proof fn drops_add_up(from: Int, to: Int, layout: Layout) {
   claim layout.column_start((to - from).floor_mod(drop.parts)) - layout.down.start
     == layout.column_start(b)
       - layout.column_start(a)
-      + if b < a { drop.steps * layout.down.pitch() } else { 0 }
+      + if b < a { drop.numerator * layout.down.step() } else { 0 }
 
   prove (to - from).floor_mod(drop.parts) == if b < a { b - a + drop.parts } else { b - a }
-  prove layout.down.pitch() == drop.parts * (layout.down.pitch() / drop.parts)
+  prove layout.down.step() == drop.parts * (layout.down.step() / drop.parts)
 }
