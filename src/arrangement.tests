@@ -1,11 +1,11 @@
-test "each name reads back as itself" {
+test "each arrangement's name reads back as itself" {
   for (name, named) in catalog {
     expect Arrangement.read(name) == named
     expect "{named}" == name
   }
 }
 
-test "any other drop is written as a fraction in its lowest terms" {
+test "a drop with no name is written as a fraction in its lowest terms" {
   dropped = Arrangement { style: :straight, drop: Drop { numerator: 2, parts: 5 } }
   expect Arrangement.read(each("2/5-drop", "4/10-drop")) == dropped
   expect "{dropped}" == "2/5-drop" and dropped.columns() == 5

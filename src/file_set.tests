@@ -70,7 +70,7 @@ test "whichever call fails, the files are all new if the save succeeds, and all 
   expect if is_saved { visible_files() == new_files } else { listing() == old_files }
 }
 
-test "if undoing fails too, the failure says so, and no old file is lost" {
+test "if a failed save can't be undone, the failure says so, and no old file is lost" {
   set_up()
   Fs.supports_swaps = each(true, false)
   Fs.failing_changes = [each(0..max_changes), each(0..4)]

@@ -64,7 +64,11 @@ test "repeats are written as they would be pixel by pixel" (picture: Picture, mo
   }
 }
 
-test "so are their screens" (picture: Picture, more: u8, format: Format) {
+test "a screen of repeats is written as it would be pixel by pixel" (
+  picture: Picture,
+  more: u8,
+  format: Format,
+) {
   for repeat in [
     noise(picture.width, 2, 4, picture.seed),
     shapes(2 * picture.width, 3, picture.seed),

@@ -58,7 +58,7 @@ test "windows and transposes match a bitmap's" (whole: Picture, part: Picture, l
   }
 }
 
-test "a grid of many bands matches a bitmap too" {
+test "windows and transposes match a bitmap's in a grid of many bands" {
   grid = if each(true, false) { shapes(1100, 1090, 1) } else { noise(300, 290, 256, 1) }
   compare_with_bitmap(grid, 77, 33, grid.width - 5, grid.height)
 }

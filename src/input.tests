@@ -90,7 +90,7 @@ test "each of a spreadsheet's cells is read as its color, or the first that isn'
   expect colors.size == cells.size and found == Grid(width, height, colors)
 }
 
-test "bands may be cut anywhere" {
+test "a file's bands may be cut anywhere" {
   for file in [
     "\u{feff}1 2\r\n\n\n# only a comment\n\n3,4\n5 6",
     "1 2\n\u{feff}3 4\n",

@@ -98,7 +98,7 @@ test "a quarter turn takes its row spacing as its spacing, if the range allows" 
   })
 }
 
-test "both commands refuse a row spacing before they try any spacing" with scenarios {
+test "build and spacings refuse a row spacing before they try any spacing" with scenarios {
   with_tool(() => {
     run = "{each("build", "spacings")} sprig -c {each(6, 7)} -s 0"
     expect run_command("{run} -a half-drop --row-spacing 1") == refused(2, [
@@ -704,8 +704,10 @@ fn expect_refusal(order: Order, circumference: Int, message: Str) {
   expect lines[2] == "nearest larger circumference: {larger}"
 }
 
-test "with any spacings, both commands answer as the model does" (order: Order, size: Circumference)
-    with scenarios {
+test "with any spacings, build and spacings answer as the model does" (
+  order: Order,
+  size: Circumference,
+) with scenarios {
   circumference = size * if order.seed % 4 == 0 { 1 } else { order.kind.columns }
   var options = "- -a {order.kind.title} -c {circumference} --ground {order.ground}"
   options += " -s {order.low()}..{order.high()}"

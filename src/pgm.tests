@@ -23,7 +23,7 @@ test "a damaged file is refused" {
   expect parse_bytes("P5 1 1 96 a") fails :above_maximum
 }
 
-test "what's written reads back the same" (picture: Picture, cut: u8) {
+test "a grid that's written as PGM reads back the same" (picture: Picture, cut: u8) {
   original = picture.grid()
   file = concat([header(original.width, original.height), pixels_of(original)])
   expect parse_bytes(file, 1 + Int(cut)) == original

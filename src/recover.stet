@@ -8,7 +8,7 @@ import ./symmetry { Finder }
 import ./trim
 
 // A cylinder's artwork goes once around it. A swatch was cut out anywhere, and has no join.
-pub type Source = cylinder | swatch
+pub type ArtworkKind = cylinder | swatch
 
 pub data Recovery {
   motif: Grid,
@@ -25,15 +25,15 @@ pub fn Recovery.rebuilds(self, artwork: Grid) -> Bool {
 }
 
 // The artwork's top and bottom may be cut anywhere.
-pub fn recover(artwork: Grid, source: Source = :cylinder) -> Recovery {
+pub fn recover(artwork: Grid, kind: ArtworkKind = :cylinder) -> Recovery {
   claim result.motif.width == result.layout.across.size
     and result.motif.height == result.layout.down.size
   claim render.shows_pattern(artwork, artwork.height, result.motif, result.layout)
-  claim if source is :cylinder { result.layout.closes(artwork.width) }
+  claim if kind is :cylinder { result.layout.closes(artwork.width) }
 
   row_period = periods.row_period(artwork)
   column_period = periods.column_period(artwork)
-  widths = match source {
+  widths = match kind {
     :cylinder => [periods.whole_period(artwork.width, column_period)].list()
     :swatch => swatch_periods(artwork.width, column_period)
   }
@@ -50,7 +50,7 @@ pub fn recover(artwork: Grid, source: Source = :cylinder) -> Recovery {
   }
 
   var found = best else panic("a repeat is always a straight layout of itself")
-  if source is :cylinder {
+  if kind is :cylinder {
     if not found.layout.closes(artwork.width) { panic("the recovered layout doesn't close") }
     is_broken = 2 * column_period < artwork.width and artwork.width % column_period != 0
     if is_broken { found.broken_period = column_period }

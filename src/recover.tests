@@ -76,7 +76,7 @@ test "artwork with no design is rebuilt" (width: Few, height: Few, scale: Few, s
   _ = checked_recovery(noise(width * scale, height * scale, 2, seed))
 }
 
-test "a swatch of any width is rebuilt, and two repeats show the smallest" (
+test "a swatch of any width is rebuilt, and two repeats give the smallest layout" (
   job: Job,
   extra_columns: Start,
 ) {
@@ -93,7 +93,7 @@ test "a swatch of any width is rebuilt, and two repeats show the smallest" (
   }
 }
 
-test "a swatch of exactly one repeat shows the smallest too" (job: Job) {
+test "a swatch of exactly one repeat gives the smallest layout" (job: Job) {
   layout = job.layout()
   swatch = printed(job.motif(), layout, layout.repeat_width(), layout.repeat_height())
   expect recover(swatch, :swatch).layout.area_per_copy() <= layout.area_per_copy()

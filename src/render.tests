@@ -12,7 +12,7 @@ fn rendered(motif: Grid, layout: Layout, circumference: Length, height: Length) 
   Grid(circumference, height, pixels)
 }
 
-test "the rows match the model's" (job: Job, extra_rows: Start) {
+test "rows of copies that don't nest match the model's" (job: Job, extra_rows: Start) {
   height = 1 + extra_rows
   expect rendered(job.motif(), job.layout(), job.circumference(), height) == job.artwork(height)
 }
@@ -26,7 +26,7 @@ test "every pixel is the one that the layout defines" (job: Job, extra_rows: Sta
   }
 }
 
-test "a motif that's several vectors wide matches the model too" {
+test "a motif that's several vectors wide is drawn as the model prints it" {
   kind = each(Kind.all)
   motif = noise(53, 53, 256, 1)
   layout = Layout {
@@ -72,7 +72,7 @@ test "ink may go around a narrow cylinder several times" {
   expect pixels_of(rendered(motif, layout, 4, 1)) == [3, 1, 0, 2]
 }
 
-test "the check finds any one wrong pixel" (job: Job, position: u16) {
+test "the check of artwork finds any one wrong pixel" (job: Job, position: u16) {
   artwork = job.artwork(7)
   expect first_mismatch(job.motif(), job.layout(), artwork) is none
 
@@ -84,7 +84,7 @@ test "the check finds any one wrong pixel" (job: Job, position: u16) {
 }
 
 // The check passes over rows that it has seen, so they're where a mistake could hide.
-test "the check finds a row that belongs somewhere else" (job: Job, from: u8, to: u8) {
+test "the check of artwork finds a row that belongs somewhere else" (job: Job, from: u8, to: u8) {
   artwork = job.artwork(40)
   (width, y) = (artwork.width, Int(to) % 40)
   misplaced = artwork.row(Int(from) % 40).pixels()

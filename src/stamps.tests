@@ -39,7 +39,9 @@ test "the pixel that meets other ink is the one that the model finds" (job: Nest
   expect meeting(job.motif(), job.layout()) == model.first_meeting(job.motif(), job.layout())
 }
 
-test "so it is for flat shapes, which are kept as runs" (job: NestedJob) {
+test "in flat shapes, which are kept as runs, ink first meets where the model says" (
+  job: NestedJob,
+) {
   layout = job.scaled_layout(8)
   motif = shapes(layout.across.size, layout.down.size, job.seed)
   expect meeting(motif, layout) == model.first_meeting(motif, layout)

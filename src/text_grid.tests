@@ -66,7 +66,7 @@ test "a row is written with single spaces" {
   expect text == "255 100 10 0\n7\n".bytes
 }
 
-test "what's written reads back the same" (picture: Picture) {
+test "a grid that's written as text reads back the same" (picture: Picture) {
   original = picture.grid()
   expect parse(encoded(original, :text)) == original
 }

@@ -1,4 +1,4 @@
-// A rectangle of color numbers: a motif, a repeat or a whole cylinder's artwork.
+// A plain stand-in for src/grid.stet's Grid, with a byte for every pixel.
 import codec
 import ../grid { Length }
 import ../kernels

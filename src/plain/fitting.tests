@@ -1,4 +1,4 @@
-// Finds the layouts that fill one repeat exactly.
+// A plain version of src/fitting.stet, which finds the layouts that fill one repeat exactly.
 import ../arrangement { Arrangement, Drop, catalog }
 import ../grid { Length }
 import ./bitmap { Bitmap }

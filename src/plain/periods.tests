@@ -1,4 +1,4 @@
-// Finds where a sequence repeats or mirrors itself, in linear time.
+// A plain version of src/periods.stet, which finds where a sequence repeats or mirrors itself.
 import ../grid { Length }
 import ./bitmap { Bitmap }
 

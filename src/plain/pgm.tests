@@ -1,4 +1,4 @@
-// Binary PGM files, for large artwork. Each gray level stands for the color with that number.
+// A plain version of src/pgm.stet's parser, which is given a whole file at once.
 import ../grid { Length }
 import ../pgm { PgmError }
 import ./bitmap { Bitmap }

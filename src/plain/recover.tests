@@ -1,5 +1,4 @@
-// This folder has the program as it was before it was tuned, with a byte for every pixel. The tests
-// expect the same answers from both, down to how ties are broken.
+// A plain version of src/recover.stet, which recovers the motif and its layout from artwork.
 import ./fitting
 import ../grid { Length }
 import ./bitmap { Bitmap }
@@ -10,7 +9,7 @@ import ./symmetry { Finder }
 import ./trim
 
 // A cylinder's artwork goes once around it. A swatch was cut out anywhere, and has no join.
-pub type Source = cylinder | swatch
+pub type ArtworkKind = cylinder | swatch
 
 pub data Recovery {
   motif: Bitmap,
@@ -24,13 +23,13 @@ pub fn Recovery.rebuilds(self, artwork: Bitmap) -> Bool {
 }
 
 // The artwork's top and bottom may be cut anywhere.
-pub fn recover(artwork: Bitmap, source: Source = :cylinder) -> Recovery {
+pub fn recover(artwork: Bitmap, kind: ArtworkKind = :cylinder) -> Recovery {
   claim result.rebuilds(artwork)
-  claim if source is :cylinder { result.layout.closes(artwork.width) }
+  claim if kind is :cylinder { result.layout.closes(artwork.width) }
 
   row_period = periods.row_period(artwork)
   column_period = periods.row_period(artwork.window(0, 0, artwork.width, row_period).transposed())
-  widths = match source {
+  widths = match kind {
     :cylinder => [periods.whole_period(artwork.width, column_period)].list()
     :swatch => likely_periods(artwork.width, column_period)
   }
@@ -43,7 +42,7 @@ pub fn recover(artwork: Bitmap, source: Source = :cylinder) -> Recovery {
   }
 
   var found = best else panic("a repeat is always a straight layout of itself")
-  if source is :cylinder {
+  if kind is :cylinder {
     if not found.layout.closes(artwork.width) { panic("the recovered layout doesn't close") }
     is_broken = 2 * column_period < artwork.width and artwork.width % column_period != 0
     if is_broken { found.broken_period = column_period }

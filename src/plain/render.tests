@@ -1,4 +1,4 @@
-// Builds the pattern a row at a time, so that a cylinder never has to fit in memory.
+// A plain version of src/render.stet and its check of artwork, for copies that don't nest.
 import ./bitmap { Bitmap }
 import ../kernels
 import ../layout { Layout, Point, Position }

@@ -1,4 +1,5 @@
-// Finds the moves that leave one repeat unchanged. A repeat wraps around at all four of its edges.
+// A plain version of src/symmetry.stet, which finds the moves that leave one repeat unchanged. A
+// repeat wraps around at all four of its edges.
 import ./bitmap { Bitmap }
 import ../kernels
 import ../layout { Point }

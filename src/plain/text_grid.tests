@@ -1,4 +1,4 @@
-// Grids as text: a line for each row, with spaces, tabs or commas between its color numbers.
+// A plain version of src/text_grid.stet's parser, which is given a whole text at once.
 import ../grid { Length }
 import ../text_grid { TextError }
 import ./bitmap { Bitmap }

@@ -1,4 +1,4 @@
-// Takes the plain ground off a recovered motif, and counts it as spacing. The pattern is unchanged.
+// A plain version of src/trim.stet, which counts the ground around a recovered motif as spacing.
 import ./fitting { cut_motif }
 import ../grid { Length }
 import ./bitmap { Bitmap }
