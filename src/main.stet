@@ -2,15 +2,15 @@
 import cli
 import io
 import system { Stat }
-import ./arrangement { Arrangement }
-import ./closing { Spacing, SpacingRange }
 import ./drafts
+import ./failure { Failure, Trouble, bad_input, lost_output }
 import ./file_set
 import ./formats { Format }
-import ./grid { Grid, Length, max_length }
+import ./grid { Grid, Length }
 import ./input
-import ./layout { Layout, Position }
+import ./layout { Layout }
 import ./nesting { ink_stays_apart }
+import ./options { BuildOptions, Command, RecoverOptions, SpacingsOptions }
 import ./pgm
 import ./plan
 import ./recover { Recovery }
@@ -23,75 +23,6 @@ import ./text_grid
 claim never uses files except [files.read, io.save_or_print, file_set.save]
 claim never uses io.save_or_print except [Output.write]
 claim never uses file_set.save except [write_screens]
-
-const straight = Arrangement { style: :straight }
-const touching = SpacingRange { low: 0, high: 0 }
-
-// Lays a motif out in repeats that close around a printing cylinder, or recovers the motif.
-//
-// The arrangements are straight, half-drop, third-drop, quarter-drop, any other drop such as
-// 2/5-drop, brick, mirror, mirror-rows, mirror-both, half-drop-mirror, half-turn, half-drop-turn
-// and quarter-turn. All lengths are in pixels. With a negative spacing, copies nest: the ground's
-// color is see-through, and a spacing only works if no ink lands on other ink.
-type Command =
-  | build(motif: cli.FileOrDash, BuildOptions<cli.File>)  // cover the cylinder with a motif
-  | spacings(motif: cli.FileOrDash, SpacingsOptions)      // list the spacings that work
-  | recover(artwork: cli.FileOrDash, RecoverOptions)      // find the motif of finished artwork
-
-// `Out` is Text when recover reads back the options that it prints, which name no file.
-data BuildOptions<Out> {
-  circumference: Length,                // the distance around the cylinder
-  arrangement: Arrangement = straight,  // one of those that `fabric --help` lists
-  spacing: SpacingRange = touching,     // the gaps allowed, of which the least that works is used
-  row_spacing: Spacing?,                // the gap between rows, if it's not to follow the spacing
-  ground: u8 = 0,                       // the color of the gaps, which is see-through in a motif
-  start_x: Position = 0,                // where the first copy's left edge is
-  start_y: Position = 0,                // where the first copy's top edge is
-  height: Length?,                      // the rows to write, or else one repeat
-  out: Out?,                            // where to write, or else standard output
-  format: Format?,                      // text, unless the file's name ends in .pgm
-  screens: Bool,                        // write a file for each ink instead, named after --out
-}
-
-data SpacingsOptions {
-  circumference: Length,                // the distance around the cylinder
-  arrangement: Arrangement = straight,  // one of those that `fabric --help` lists
-  spacing: SpacingRange?,               // the gaps to try, or else all from 0 up
-  row_spacing: Spacing?,                // the gap between rows, if it's not to follow the spacing
-  ground: u8 = 0,                       // the color of the gaps, which is see-through in a motif
-}
-
-data RecoverOptions {
-  swatch: Bool,     // the artwork was cut out anywhere, and doesn't go once around a cylinder
-  out: cli.File?,   // where to write the motif, or else standard output
-  format: Format?,  // text, unless the file's name ends in .pgm
-}
-
-Command is cli.Cli
-
-BuildOptions<Out: cli.Cli> is cli.Cli {
-  circumference as "-c --circumference N",
-  arrangement as "-a --arrangement NAME",
-  spacing as "-s --spacing MIN..MAX",
-  out as "-o --out FILE",
-  format as "--format"
-}
-
-SpacingsOptions is cli.Cli {
-  circumference as "-c --circumference N",
-  arrangement as "-a --arrangement NAME",
-  spacing as "-s --spacing MIN..MAX"
-}
-
-RecoverOptions is cli.Cli { out as "-o --out FILE", format as "--format" }
-
-table Trouble | exit_code: u8 {
-  no_answer   | 1
-  bad_input   | 2
-  lost_output | 3
-}
-
-data Failure { trouble: Trouble, message: Text }
 
 // A grid, and the file that it was read from, unless that was a pipe. `name` is that file's own.
 data Source { grid: Grid, file: Stat?, name: Text }
@@ -111,7 +42,7 @@ fn read_source(file: cli.FileOrDash) -> Source {
       text_grid.TextError(cause) => "{file.text()}: {cause}"
     }
 
-    fail Failure { trouble: :bad_input, message }
+    fail bad_input(message)
   }
 }
 
@@ -120,31 +51,24 @@ fn Source.check_out(self, out: cli.File?) {
   given = out else {
     // A terminal may well be both read and written.
     if @file?.kind == :file and @is_at("/dev/stdout") {
-      fail Failure { trouble: :bad_input, message: "standard output goes to the input file" }
+      fail bad_input("standard output goes to the input file")
     }
 
     return
   }
 
-  if @is_at(given.path()) {
-    fail Failure { trouble: :bad_input, message: "--out names the input file" }
-  }
+  if @is_at(given.path()) { fail bad_input("--out names the input file") }
 
   if drafts.is_unfinished_save(@name) { fail named_like_a_draft("the input file") }
 }
 
 fn named_like_a_draft(what: Str) -> Failure {
-  Failure {
-    trouble: :bad_input,
-    message: "{what} has the name of a hidden draft, which a save may clear, so give it another",
-  }
+  bad_input("{what} has the name of a hidden draft, which a save may clear, so give it another")
 }
 
 fn Source.is_at(self, path: Path) -> Bool {
   file = @file else return false
-  found = io.stat(path) catch e {
-    fail Failure { trouble: :lost_output, message: e.unquoted() }
-  }
+  found = io.stat(path) catch e { fail lost_output(e.unquoted()) }
 
   found is some(existing) and existing.is_same_file(file)
 }
@@ -156,9 +80,7 @@ fn Source.is_in(self, folder: Path, name: Str) -> Bool {
 }
 
 fn print(text: Str) {
-  io.write_stdout(text) catch e {
-    fail Failure { trouble: :lost_output, message: e.unquoted() }
-  }
+  io.write_stdout(text) catch e { fail lost_output(e.unquoted()) }
 }
 
 // Where a grid goes, and in what format.
@@ -171,7 +93,7 @@ fn Output.chosen_format(self) -> Format {
 // A file is replaced only once all of its rows are written.
 fn Output.write(self, encode: fn(Format, fn([u8]) fails io.Error) fails io.Error) {
   io.save_or_print(@file?.path(), add => encode(@chosen_format(), add)) catch e {
-    fail Failure { trouble: :lost_output, message: e.unquoted() }
+    fail lost_output(e.unquoted())
   }
 }
 
@@ -191,21 +113,20 @@ fn Screens.folder(self) -> Path { "{@out.setting().parent_folder()}" }
 fn Screens.name(self, ink: u8) -> Text { screens.path_for(screens.own_name(@out.text()), ink) }
 
 fn screens_for(source: Source, options: BuildOptions<cli.File>) -> Screens {
-  out = options.out
-    else fail Failure { trouble: :bad_input, message: "--screens needs --out, to name them" }
+  out = options.out else fail bad_input("--screens needs --out, to name them")
   wanted = Screens { out, inks: source.grid.inks(options.ground) }
   if wanted.inks.is_empty() {
-    fail Failure { trouble: :bad_input, message: "the motif has no ink, only the ground's color" }
+    fail bad_input("the motif has no ink, only the ground's color")
   }
 
   if screens.own_name(out.text()) is "" | "." | ".." {
-    fail Failure { trouble: :lost_output, message: io.error(out.path(), :is_folder).unquoted() }
+    fail lost_output(io.error(out.path(), :is_folder).unquoted())
   }
 
   for ink in wanted.inks {
     screen = "the screen {screens.path_for(out.text(), ink)}"
     if source.is_in(wanted.folder(), wanted.name(ink)) {
-      fail Failure { trouble: :bad_input, message: "{screen} would replace the input file" }
+      fail bad_input("{screen} would replace the input file")
     }
 
     if drafts.is_unfinished_save(wanted.name(ink)) { fail named_like_a_draft(screen) }
@@ -248,7 +169,7 @@ fn write_screens(
       ""
     }
 
-    fail Failure { trouble: :lost_output, message: e.unquoted() + warning }
+    fail lost_output(e.unquoted() + warning)
   }
 }
 
@@ -265,28 +186,6 @@ fn write_cylinder(
   output.write((format, add) => {
     _ = formats.encode_cylinder(format, renderer, circumference, height, :cloth, add)
   })
-}
-
-fn BuildOptions.request(self) -> plan.Request {
-  plan.Request {
-    arrangement: @arrangement,
-    circumference: @circumference,
-    spacing: @spacing,
-    row_spacing: @row_spacing,
-    start_x: @start_x,
-    start_y: @start_y,
-    ground: @ground,
-  }
-}
-
-fn SpacingsOptions.request(self) -> plan.Request {
-  plan.Request {
-    arrangement: @arrangement,
-    circumference: @circumference,
-    spacing: @spacing else SpacingRange { low: 0, high: max_length },
-    row_spacing: @row_spacing,
-    ground: @ground,
-  }
 }
 
 fn failure_for(refusal: plan.Refusal, motif: Grid, request: plan.Request) -> Failure {
@@ -349,10 +248,9 @@ fn build(file: cli.FileOrDash, options: BuildOptions<cli.File>) {
     fail failure_for(refusal, motif, request)
   }
 
-  height = options.height else Length.of(layout.repeat_height()) else fail Failure {
-    trouble: :bad_input,
-    message: "one repeat is too tall to write, so give --height",
-  }
+  height = options.height
+    else Length.of(layout.repeat_height())
+    else fail bad_input("one repeat is too tall to write, so give --height")
 
   padded = motif.padded(layout.across.size, layout.down.size, layout.ground)
   output = Output { file: options.out, format: options.format }
@@ -439,13 +337,8 @@ fn run(command: Command) {
 // Returns true if standard error goes to the command's input, which even a complaint would change.
 // If the input can't be looked at, it's left for the command to say why.
 fn reports_into_input(command: Command) -> Bool {
-  file = match command {
-    :build(motif, _) | :spacings(motif, _) => motif
-    :recover(artwork, _) => artwork
-  }
-
   {
-    input.stat(file.path()) is some(found)
+    input.stat(command.input().path()) is some(found)
       and io.stat("/dev/stderr") is some(log)
       and log.is_same_file(found)
   } catch _ {

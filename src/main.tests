@@ -6,6 +6,7 @@ import server/scenarios {
 import ./layout { Axis }
 import ./model { Circumference, Gap, Job, Kind, Order, Start, Step, printed }
 import ./samples { named, noise, pixels_of, with_strays }
+import ./arrangement
 
 fn with_tool(scene: fn()) {
   files = [("sprig", "1 2 3\n4 5 6\n"), ("torn", "1 2 3\n4 5\n")]
