@@ -5,4 +5,4 @@ limits src/main.stet
   // Screens go beside --out, and a limit can't name an option's folder. Claims in src/main.stet
   // narrow the ways in which a file is saved.
   may edit anything
-  only src/main, src/file_set may use files except files.read
+  only src/output, src/file_set may use files except files.read

@@ -7,6 +7,7 @@ import ./layout { Axis }
 import ./model { Circumference, Gap, Job, Kind, Order, Start, Step, printed }
 import ./samples { named, noise, pixels_of, with_strays }
 import ./arrangement
+import ./screens
 
 fn with_tool(scene: fn()) {
   files = [("sprig", "1 2 3\n4 5 6\n"), ("torn", "1 2 3\n4 5\n")]

@@ -76,6 +76,10 @@ pub fn Command.input(self) -> cli.FileOrDash {
   }
 }
 
+pub fn chosen_format(format: Format?, out: cli.File?) -> Format {
+  format else formats.for_file_name(out?.text() else "")
+}
+
 pub fn BuildOptions.request(self) -> plan.Request {
   plan.Request {
     arrangement: @arrangement,

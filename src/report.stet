@@ -2,9 +2,9 @@
 import ./closing { Cylinder, Design, Spacing }
 import ./grid { Grid, Length }
 import ./layout { Layout, Point }
+import ./output { Output }
 import ./plan { Refusal, Request }
 import ./recover { Recovery }
-import ./screens
 
 // Each of `spacings` has to close.
 pub fn spacing_table(design: Design, circumference: Length, spacings: [Spacing]) -> Text {
@@ -69,14 +69,16 @@ pub fn refusal(reason: Refusal, motif: Grid, request: Request) -> Text {
   }
 }
 
-pub fn built(layout: Layout, circumference: Length, height: Length) -> Text {
-  columns = circumference / layout.across.step()
+// The summary is followed by a line for each screen, if there are any.
+pub fn built(layout: Layout, circumference: Length, height: Length, output: Output) -> Text {
+  columns = (circumference / layout.across.step()).with_noun("column")
   spacings = "spacing {layout.across.spacing}, row spacing {layout.down.spacing}"
-  "{layout.arrangement}, {columns.with_noun("column")}, {spacings}, {circumference} x {height} pixels"
-}
+  var lines = "{layout.arrangement}, {columns}, {spacings}, {circumference} x {height} pixels"
+  if output is :screens(set) {
+    for ink in set.inks { lines += "\ncolor {ink}: {set.shown_path(ink)}" }
+  }
 
-pub fn screen_list(out: Str, inks: [u8]) -> Text {
-  inks.map(ink => "color {ink}: {screens.path_for(out, ink)}").join("\n")
+  lines
 }
 
 pub fn recovered(found: Recovery, artwork: Grid, rebuild: Str) -> Text {
