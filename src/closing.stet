@@ -1,6 +1,6 @@
 // Which spacings close around a cylinder, and which cylinders would do if none does.
 import ./arrangement { Arrangement }
-import ./clues { Clues }
+import ./clues { Clues, Verdict }
 import ./grid { Length, max_length }
 
 // The pixels of ground between one copy and the next. If it's negative, they overlap by that much.
@@ -71,21 +71,23 @@ pub fn Design.closing_spacings(
 
 pub data Cylinder { circumference: Length, spacing: Spacing }
 
+// The cylinders that come nearest to one that won't do.
+pub data Nearest { smaller: Cylinder?, larger: Cylinder? }
+
 // Returns the largest smaller cylinder around which an allowed spacing closes and is clear, with
-// the least such spacing. `obstacle` returns none for a spacing that's clear, and otherwise the
-// clues for its next call. It may be slow, so it's only asked about a spacing that would give a
-// better answer. `blocked` says which it will turn down.
+// the least such spacing. `judge` may be slow, so it's only asked about a spacing that would give a
+// better answer. `blocked` lists, for proofs, the spacings that it will turn down.
 pub fn Design.nearest_smaller(
   self,
   allowed: SpacingRange,
   circumference: Length,
-  obstacle: pure fn(Spacing, Clues) -> Clues?,
+  judge: pure fn(Spacing, Clues) -> Verdict,
   blocked: ProofOnly<List<Int>>,
 ) -> Cylinder? {
   proved require every spacing: Spacing {
     if @repeat_width(spacing) is not none {
       every clues: Clues {
-        if obstacle(spacing, clues) returns found { (found is not none) == blocked.has(spacing) }
+        if judge(spacing, clues) returns verdict { (verdict is :clear) != blocked.has(spacing) }
       }
     }
   }
@@ -136,19 +138,27 @@ pub fn Design.nearest_smaller(
     smaller = Length.of((circumference - 1).round_down(width)) else continue
     if nearest is some(found) and found.circumference >= smaller {
       if found.circumference == smaller { ties.insert(0, spacing) }
-    } else if obstacle(spacing, clues) is some(newer) {
-      clues = newer
-    } else {
-      nearest = Cylinder { circumference: smaller, spacing }
-      ties.clear()
+      continue
+    }
+
+    match judge(spacing, clues) {
+      :blocked(newer) => clues = newer
+      :clear => {
+        nearest = Cylinder { circumference: smaller, spacing }
+        ties.clear()
+      }
     }
   }
 
+  // The circumference is settled, and the tightest tie that's clear is its spacing.
   widest = try nearest
   for done, spacing in ties {
     invariant every tie in ties[..done] { blocked.has(tie) }
 
-    clues = obstacle(spacing, clues) else return Cylinder { ..widest, spacing }
+    match judge(spacing, clues) {
+      :blocked(newer) => clues = newer
+      :clear => return Cylinder { ..widest, spacing }
+    }
   }
 
   widest
@@ -159,13 +169,13 @@ pub fn Design.nearest_larger(
   self,
   allowed: SpacingRange,
   circumference: Length,
-  obstacle: pure fn(Spacing, Clues) -> Clues?,
+  judge: pure fn(Spacing, Clues) -> Verdict,
   blocked: ProofOnly<List<Int>>,
 ) -> Cylinder? {
   proved require every spacing: Spacing {
     if @repeat_width(spacing) is not none {
       every clues: Clues {
-        if obstacle(spacing, clues) returns found { (found is not none) == blocked.has(spacing) }
+        if judge(spacing, clues) returns verdict { (verdict is :clear) != blocked.has(spacing) }
       }
     }
   }
@@ -205,9 +215,9 @@ pub fn Design.nearest_larger(
     width = @repeat_width(spacing) else continue
     larger = Length.of((circumference + 1).round_up(width)) else continue
     if nearest is some(found) and found.circumference <= larger { continue }
-    match obstacle(spacing, clues) {
-      some(newer) => clues = newer
-      none => nearest = Cylinder { circumference: larger, spacing }
+    match judge(spacing, clues) {
+      :blocked(newer) => clues = newer
+      :clear => nearest = Cylinder { circumference: larger, spacing }
     }
   }
 

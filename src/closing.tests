@@ -39,24 +39,26 @@ test "each arrangement closes on whole repeats only" {
 test "the nearest cylinders may need different spacings" {
   sprig = design("half-drop", 10)
   expect sprig.closing_spacings(range(0, 2), 63) == []
-  expect sprig.nearest_smaller(range(0, 2), 63, (_, _) => none, proof_only([]))
+  expect sprig.nearest_smaller(range(0, 2), 63, (_, _) => :clear, proof_only([]))
     == Cylinder { circumference: 60, spacing: 0 }
-  expect sprig.nearest_larger(range(0, 2), 63, (_, _) => none, proof_only([]))
+  expect sprig.nearest_larger(range(0, 2), 63, (_, _) => :clear, proof_only([]))
     == Cylinder { circumference: 66, spacing: 1 }
 }
 
 test "there's no smaller cylinder than one repeat" {
   wide = design("mirror", 50)
-  expect wide.nearest_smaller(range(3, max_length), 40, (_, _) => none, proof_only([])) is none
-  expect wide.nearest_larger(range(3, max_length), 40, (_, _) => none, proof_only([]))
+  expect wide.nearest_smaller(range(3, max_length), 40, (_, _) => :clear, proof_only([])) is none
+  expect wide.nearest_larger(range(3, max_length), 40, (_, _) => :clear, proof_only([]))
     == Cylinder { circumference: 106, spacing: 3 }
 }
 
 test "no cylinder suits a brick that can't be halved, or one that's too wide" {
-  expect design("brick", 5).nearest_smaller(range(0, 0), 40, (_, _) => none, proof_only([])) is none
-  expect design("brick", 5).nearest_larger(range(0, 0), 40, (_, _) => none, proof_only([])) is none
+  expect design("brick", 5).nearest_smaller(range(0, 0), 40, (_, _) => :clear, proof_only([]))
+    is none
+  expect design("brick", 5).nearest_larger(range(0, 0), 40, (_, _) => :clear, proof_only([]))
+    is none
   expect design("mirror", max_length)
-      .nearest_larger(range(0, 5), max_length, (_, _) => none, proof_only([]))
+      .nearest_larger(range(0, 5), max_length, (_, _) => :clear, proof_only([]))
     is none
 }
 
@@ -81,7 +83,7 @@ test "a search doesn't ask about a spacing if a clear one with as many repeats c
     repeats = (circumference - 1) / asked
     is_beaten = widths.any(other => other > asked and (circumference - 1) / other == repeats)
     if is_beaten { panic("spacing {spacing} can't be the nearest smaller") }
-    if clear.has(spacing) { none } else { clues }
+    if clear.has(spacing) { :clear } else { :blocked(clues) }
   }, proof_only([]))
 
   _ = sprig.nearest_larger(allowed, circumference, (spacing, clues) => {
@@ -89,6 +91,6 @@ test "a search doesn't ask about a spacing if a clear one with as many repeats c
     repeats = circumference / asked
     is_beaten = widths.any(other => other < asked and circumference / other == repeats)
     if is_beaten { panic("spacing {spacing} can't be the nearest larger") }
-    if clear.has(spacing) { none } else { clues }
+    if clear.has(spacing) { :clear } else { :blocked(clues) }
   }, proof_only([]))
 }

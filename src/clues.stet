@@ -5,6 +5,9 @@
 // not at the next, so it takes several.
 pub data Clues { rows: List<Size> = [] }
 
+// What a search learns of one spacing. If its ink meets, these are the clues to try the next with.
+pub type Verdict = clear | blocked(Clues)
+
 const max_clues = 16
 
 // How many rows a meeting may move from one spacing to the next, and count as the same.

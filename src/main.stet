@@ -1,7 +1,7 @@
 // The three commands. Each reads a grid, works out its answer and writes that.
 import cli
 import io
-import ./failure { Failure, Trouble, bad_input }
+import ./failure { Failure, Trouble, bad_input, no_answer }
 import ./file_set
 import ./formats { Format }
 import ./grid { Grid, Length }
@@ -48,13 +48,19 @@ spec fn is_checked_path(out: cli.File?, path: Path?) -> Bool {
     }
 }
 
+// If no spacing works, this searches for the nearest cylinders, which may take a while.
 fn failure_for(refusal: plan.Refusal, motif: Grid, request: plan.Request) -> Failure {
-  trouble: Trouble = match refusal {
-    :nothing_closes | :ink_meets(_, _) => :no_answer
-    :no_step_down(_) | :fractional_drop(_) | :unequal_spacings => :bad_input
+  match refusal {
+    :nothing_closes => {
+      design = plan.design_for(motif, request.arrangement)
+      no_answer(report.nothing_closes(design, request, plan.nearest_cylinders(motif, request)))
+    }
+    :ink_meets(widest, pixel) =>
+      no_answer(report.ink_meets(widest, pixel, request, plan.nearest_cylinders(motif, request)))
+    :no_step_down(next) => bad_input(report.no_step_down(next))
+    :fractional_drop(next) => bad_input(report.fractional_drop(next))
+    :unequal_spacings => bad_input(report.unequal_spacings(request))
   }
-
-  Failure { trouble, message: report.refusal(refusal, motif, request) }
 }
 
 fn build(file: cli.FileOrDash, options: BuildOptions<cli.File>) {

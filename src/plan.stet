@@ -2,8 +2,8 @@
 part proofs/plan
 
 import ./arrangement { Arrangement }
-import ./closing { Cylinder, Design, Spacing, SpacingRange }
-import ./clues { Clues }
+import ./closing { Design, Nearest, Spacing, SpacingRange }
+import ./clues { Clues, Verdict }
 import ./grid { Grid, Length, max_length }
 import ./layout { Axis, Layout, Point, Position }
 import ./nesting { ink_stays_apart }
@@ -248,7 +248,7 @@ pub fn working_spacings(motif: Grid, request: Request) -> List<Spacing> {
   closing = design.closing_spacings(request.spacings_to_try(), request.circumference)
   widest = closing.last() else fail Refusal.nothing_closes
   check = InkCheck(motif, request)
-  spacings = closing.filter(spacing => check.obstacle(spacing, Clues {}) is none)
+  spacings = closing.filter(spacing => check.judge(spacing, Clues {}) is :clear)
   if spacings.is_empty() {
     fail Refusal.ink_meets(widest, check.first_meeting(widest) else panic("its ink just met"))
   }
@@ -258,21 +258,21 @@ pub fn working_spacings(motif: Grid, request: Request) -> List<Spacing> {
 
 // Returns the nearest smaller and larger cylinders around which some spacing works. The request's
 // row spacing has to be one that isn't refused.
-pub fn nearest_cylinders(motif: Grid, request: Request) -> (Cylinder?, Cylinder?) {
+pub fn nearest_cylinders(motif: Grid, request: Request) -> Nearest {
   require request.spacing.low <= request.spacings_to_try().low <= request.spacing.high
   spec wanted = request.circumference
-  claim if result.0 is some(found) {
+  claim if result.smaller is some(found) {
     found.circumference < wanted and is_tightest(found.spacing, found.circumference, motif, request)
   }
 
-  claim if result.1 is some(found) {
+  claim if result.larger is some(found) {
     found.circumference > wanted and is_tightest(found.spacing, found.circumference, motif, request)
   }
 
   claim every spacing: Spacing {
     every other: Length {
       if other < wanted and works(spacing, other, motif, request) {
-        result.0 is some(found) and other <= found.circumference
+        result.smaller is some(found) and other <= found.circumference
       }
     }
   }
@@ -280,7 +280,7 @@ pub fn nearest_cylinders(motif: Grid, request: Request) -> (Cylinder?, Cylinder?
   claim every spacing: Spacing {
     every other: Length {
       if other > wanted and works(spacing, other, motif, request) {
-        result.1 is some(found) and other >= found.circumference
+        result.larger is some(found) and other >= found.circumference
       }
     }
   }
@@ -288,22 +288,24 @@ pub fn nearest_cylinders(motif: Grid, request: Request) -> (Cylinder?, Cylinder?
   design = design_for(motif, request.arrangement)
   (allowed, circumference) = (request.spacings_to_try(), request.circumference)
   check = InkCheck(motif, request)
-  if check.rows_meet { return (none, none) }  // A search would go through the whole range.
+
+  // The searches would go through the whole range, and find nothing.
+  if check.rows_meet { return Nearest { smaller: none, larger: none } }
   spec blocked = blocked_spacings(motif, request)
-  (
-    design.nearest_smaller(
+  Nearest {
+    smaller: design.nearest_smaller(
       allowed,
       circumference,
-      (spacing, clues) => check.obstacle(spacing, clues),
+      (spacing, clues) => check.judge(spacing, clues),
       proof_only(blocked),
     ),
-    design.nearest_larger(
+    larger: design.nearest_larger(
       allowed,
       circumference,
-      (spacing, clues) => check.obstacle(spacing, clues),
+      (spacing, clues) => check.judge(spacing, clues),
       proof_only(blocked),
     ),
-  )
+  }
 }
 
 // Tells at which of a request's spacings no ink meets. That's the same around any cylinder.
@@ -341,17 +343,20 @@ fn InkCheck.new(motif: Grid, request: Request) -> InkCheck {
   InkCheck { motif, request, stamps, rows_meet }
 }
 
-// Returns none if no ink meets at this spacing, and otherwise the clues for the next.
-fn InkCheck.obstacle(self, spacing: Spacing, clues: Clues) -> Clues? {
+// A spacing is clear if no ink meets. The clues only say where to look first.
+fn InkCheck.judge(self, spacing: Spacing, clues: Clues) -> Verdict {
   claim if has_repeat(spacing, @motif, @request) {
-    (result is none) == keeps_ink_apart(spacing, @motif, @request)
+    (result is :clear) == keeps_ink_apart(spacing, @motif, @request)
   }
 
-  if @rows_meet { return clues }
+  if @rows_meet { return :blocked(clues) }
   (width, _) = place_for(@motif, @request.arrangement)
-  if spacing >= (if @request.nests_rows() { width } else { 0 }) { return none }
+  if spacing >= (if @request.nests_rows() { width } else { 0 }) { return :clear }
   stamps = @stamps else panic("a spacing that nests has stamps")
-  clues.with_row(try stamps.meeting_row(layout_at(spacing, @motif, @request), clues))
+  match stamps.meeting_row(layout_at(spacing, @motif, @request), clues) {
+    some(row) => :blocked(clues.with_row(row))
+    none => :clear
+  }
 }
 
 // The pixel is counted in the motif as it was supplied, and not in its square.

@@ -1,9 +1,9 @@
 // The words in which results are reported to the planner.
-import ./closing { Cylinder, Design, Spacing }
+import ./closing { Cylinder, Design, Nearest, Spacing }
 import ./grid { Grid, Length }
 import ./layout { Layout, Point }
 import ./output { Output }
-import ./plan { Refusal, Request }
+import ./plan { Request }
 import ./recover { Recovery }
 
 // Each of `spacings` has to close.
@@ -20,12 +20,11 @@ pub fn spacing_table(design: Design, circumference: Length, spacings: [Spacing])
 
 fn cell(number: Int, width: Size) -> Text { "{number}".pad_start(width) }
 
-fn nothing_closes(motif: Grid, request: Request) -> Text {
-  design = plan.design_for(motif, request.arrangement)
+pub fn nothing_closes(design: Design, request: Request, nearest: Nearest) -> Text {
   (allowed, circumference) = (request.spacings_to_try(), request.circumference)
   var lines = [
     "{design.arrangement} doesn't close around {circumference} pixels with spacing {allowed}",
-    nearest(motif, request),
+    offers(nearest),
   ].list()
   is_one_step = allowed.low == allowed.high and allowed.low >= design.least_spacing()
   if is_one_step and design.repeat_width(allowed.low) is none {
@@ -37,17 +36,16 @@ fn nothing_closes(motif: Grid, request: Request) -> Text {
   lines.join("\n")
 }
 
-fn ink_meets(spacing: Spacing, pixel: Point, motif: Grid, request: Request) -> Text {
+pub fn ink_meets(spacing: Spacing, pixel: Point, request: Request, nearest: Nearest) -> Text {
   closes =
     "{request.arrangement} closes around {request.circumference} pixels with spacing {spacing}"
-  "{closes}, but ink meets at x {pixel.x}, y {pixel.y} of the motif\n{nearest(motif, request)}"
+  "{closes}, but ink meets at x {pixel.x}, y {pixel.y} of the motif\n{offers(nearest)}"
 }
 
-fn nearest(motif: Grid, request: Request) -> Text {
-  (smaller, larger) = plan.nearest_cylinders(motif, request)
+fn offers(nearest: Nearest) -> Text {
   [
-    "nearest smaller circumference: {describe(smaller)}",
-    "nearest larger circumference: {describe(larger)}",
+    "nearest smaller circumference: {describe(nearest.smaller)}",
+    "nearest larger circumference: {describe(nearest.larger)}",
   ].join("\n")
 }
 
@@ -56,17 +54,16 @@ fn describe(cylinder: Cylinder?) -> Text {
   "{found.circumference}, with spacing {found.spacing}"
 }
 
-pub fn refusal(reason: Refusal, motif: Grid, request: Request) -> Text {
-  match reason {
-    :nothing_closes => nothing_closes(motif, request)
-    :ink_meets(widest, pixel) => ink_meets(widest, pixel, motif, request)
-    :no_step_down(next) =>
-      "with that row spacing the step between rows is below one pixel, so the least is {next}"
-    :fractional_drop(next) =>
-      "with that row spacing the drop isn't a whole number of pixels, but with {next} it is"
-    :unequal_spacings =>
-      "a quarter turn needs its row spacing to equal its spacing, which is {request.spacing}"
-  }
+pub fn no_step_down(next: Int) -> Text {
+  "with that row spacing the step between rows is below one pixel, so the least is {next}"
+}
+
+pub fn fractional_drop(next: Int) -> Text {
+  "with that row spacing the drop isn't a whole number of pixels, but with {next} it is"
+}
+
+pub fn unequal_spacings(request: Request) -> Text {
+  "a quarter turn needs its row spacing to equal its spacing, which is {request.spacing}"
 }
 
 // The summary is followed by a line for each screen, if there are any.
