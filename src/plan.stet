@@ -1,5 +1,6 @@
-// Turns what the planner asks for into a layout that works: it closes, and no ink meets.
-part proofs/plan
+// Turns what the planner asks for into a layout that works: it closes, and no ink meets. The words
+// that the claims use are defined in specs/plan.stet.
+part specs/plan, proofs/plan
 
 import ./arrangement { Arrangement }
 import ./closing { Design, Nearest, Spacing, SpacingRange }
@@ -37,145 +38,6 @@ pub fn Request.spacings_to_try(self) -> SpacingRange {
 
 fn Request.nests_rows(self) -> Bool { @row_spacing is some(given) and given < 0 }
 
-// Returns the width and height of a copy's place. A copy that's turned onto its side needs a square
-// one, so an oblong motif is set in that.
-fn place_for(motif: Grid, arrangement: Arrangement) -> (Length, Length) {
-  side = max(motif.width, motif.height)
-  if arrangement.style is :quarter_turn { (side, side) } else { (motif.width, motif.height) }
-}
-
-pub fn design_for(motif: Grid, arrangement: Arrangement) -> Design {
-  Design { arrangement, motif_width: place_for(motif, arrangement).0 }
-}
-
-spec fn is_allowed(spacing: Int, request: Request) -> Bool {
-  request.spacing.low <= spacing <= request.spacing.high
-    and if request.arrangement.style is :quarter_turn and request.row_spacing is some(given) {
-      spacing == given
-    }
-}
-
-// A copy's place is the motif's size, or for a quarter turn, the least square that holds it.
-spec fn place_height(motif: Grid, request: Request) -> Int {
-  if request.arrangement.style is :quarter_turn {
-    max(motif.width, motif.height)
-  } else {
-    motif.height
-  }
-}
-
-spec fn place_width(motif: Grid, request: Request) -> Int {
-  if request.arrangement.style is :quarter_turn {
-    max(motif.width, motif.height)
-  } else {
-    motif.width
-  }
-}
-
-spec fn placed(motif: Grid, request: Request) -> [List<u8>] {
-  motif.centered(place_width(motif, request), place_height(motif, request), request.ground)
-}
-
-// This is the layout that the request asks for, at the spacing that it has.
-spec fn is_asked_for(layout: Layout, motif: Grid, request: Request) -> Bool {
-  (across, down) = (layout.across, layout.down)
-  layout.arrangement == request.arrangement
-    and layout.ground == request.ground
-    and across.start == request.start_x
-    and down.start == request.start_y
-    and across.size == place_width(motif, request)
-    and down.size == place_height(motif, request)
-    and if request.arrangement.style is :quarter_turn {
-      down.spacing == across.spacing
-    } else if request.row_spacing is some(given) {
-      down.spacing == given
-    } else {
-      is_next_even_drop(down.spacing, max(across.spacing, 0), down.size, request)
-    }
-}
-
-spec fn keeps_ink_apart(spacing: Int, motif: Grid, request: Request) -> Bool {
-  opaque
-  every layout: Layout {
-    if layout.across.spacing == spacing and is_asked_for(layout, motif, request) {
-      ink_stays_apart(placed(motif, request), layout)
-    }
-  }
-}
-
-spec fn blocked_spacings(motif: Grid, request: Request) -> [Int] {
-  opaque
-
-  claim every spacing: Spacing {
-    result.has(spacing) != keeps_ink_apart(spacing, motif, request)
-  }
-
-  all = range_list(-max_length, max_length + 1)
-  prove every spacing: Spacing { all[spacing + max_length] == spacing and all.has(spacing) }
-  all.filter(spacing => not keeps_ink_apart(spacing, motif, request))
-}
-
-spec fn closes(spacing: Int, circumference: Length, motif: Grid, request: Request) -> Bool {
-  is_allowed(spacing, request)
-    and design_for(motif, request.arrangement).closes(spacing, circumference)
-}
-
-spec fn works(spacing: Int, circumference: Length, motif: Grid, request: Request) -> Bool {
-  closes(spacing, circumference, motif, request) and keeps_ink_apart(spacing, motif, request)
-}
-
-spec fn is_tightest(spacing: Int, circumference: Length, motif: Grid, request: Request) -> Bool {
-  works(spacing, circumference, motif, request)
-    and every tighter in -max_length..spacing { not works(tighter, circumference, motif, request) }
-}
-
-spec fn has_bad_row_spacing(motif: Grid, request: Request) -> Bool {
-  given = request.row_spacing else return false
-  height = place_height(motif, request)
-  height + given < 1
-    or not drops_evenly(height, given, request)
-    or (request.arrangement.style is :quarter_turn and not is_allowed(given, request))
-}
-
-// What each refusal tells the planner is true.
-spec fn is_the_reason(refusal: Refusal, motif: Grid, request: Request) -> Bool {
-  (circumference, height) = (request.circumference, place_height(motif, request))
-  is_unequal = request.arrangement.style is :quarter_turn
-    and request.row_spacing is some(given)
-    and not is_allowed(given, request)
-  match refusal {
-    :unequal_spacings => is_unequal
-    :no_step_down(next) => not is_unequal
-      and request.row_spacing is some(given)
-      and height + given < 1
-      and is_next_even_drop(next, 1 - height, height, request)
-    :fractional_drop(next) => request.row_spacing is some(given)
-      and height + given >= 1
-      and next > given
-      and is_next_even_drop(next, given, height, request)
-    :nothing_closes => not has_bad_row_spacing(motif, request)
-      and every spacing: Spacing { not closes(spacing, circumference, motif, request) }
-    :ink_meets(widest, _) => not has_bad_row_spacing(motif, request)
-      and closes(widest, circumference, motif, request)
-      and every spacing: Spacing {
-        if closes(spacing, circumference, motif, request) {
-          spacing <= widest and not keeps_ink_apart(spacing, motif, request)
-        }
-      }
-  }
-}
-
-// With this gap between rows, each column drops by a whole number of pixels.
-spec fn drops_evenly(height: Int, row_spacing: Int, request: Request) -> Bool {
-  (height + row_spacing) % request.arrangement.drop.parts == 0
-}
-
-spec fn is_next_even_drop(row_spacing: Int, least: Int, height: Int, request: Request) -> Bool {
-  row_spacing >= least
-    and drops_evenly(height, row_spacing, request)
-    and every gap in least..row_spacing { not drops_evenly(height, gap, request) }
-}
-
 // Uses the tightest spacing that works. The motif has to be padded to the layout's size.
 pub fn choose_layout(motif: Grid, request: Request) -> Layout {
   spec circumference = request.circumference
@@ -190,41 +52,9 @@ pub fn choose_layout(motif: Grid, request: Request) -> Layout {
 
   // Each refusal has its reason, so any other request gets a layout.
   claim if fails Refusal(reason) { is_the_reason(reason, motif, request) }
-  claim succeeds
-    == (not has_bad_row_spacing(motif, request)
-      and any spacing: Spacing { works(spacing, circumference, motif, request) })
-
-  // A quarter turn is never refused if its row spacing would do as the spacing too.
-  claim if request.arrangement.style is :quarter_turn and request.row_spacing is some(given) {
-    succeeds
-      == (request.spacing.low <= given <= request.spacing.high
-        and design_for(motif, request.arrangement).closes(given, circumference)
-        and (given >= 0 or keeps_ink_apart(given, motif, request)))
-  }
+  claim succeeds == has_a_layout(motif, request)
 
   layout_at(working_spacings(motif, request)[0], motif, request)
-}
-
-fn layout_at(spacing: Spacing, motif: Grid, request: Request) -> Layout {
-  claim result.across.spacing == spacing and is_asked_for(result, motif, request)
-  claim every other: Layout {
-    if other.across.spacing == spacing and is_asked_for(other, motif, request) { other == result }
-  }
-
-  (width, height) = place_for(motif, request.arrangement)
-  row_spacing = if request.arrangement.style is :quarter_turn {
-    spacing
-  } else {
-    // Unless the planner says otherwise, rows are as far apart as columns, but don't nest.
-    request.row_spacing else next_even_drop(height, max(spacing, 0), request)
-  }
-
-  Layout {
-    arrangement: request.arrangement,
-    across: Axis { size: width, spacing, start: request.start_x },
-    down: Axis { size: height, spacing: row_spacing, start: request.start_y },
-    ground: request.ground,
-  }
 }
 
 // Lists the spacings that work, from the tightest. It fails if there are none.
@@ -308,6 +138,58 @@ pub fn nearest_cylinders(motif: Grid, request: Request) -> Nearest {
   }
 }
 
+// Returns the width and height of a copy's place. A copy that's turned onto its side needs a square
+// one, so an oblong motif is set in that.
+fn place_for(motif: Grid, arrangement: Arrangement) -> (Length, Length) {
+  side = max(motif.width, motif.height)
+  if arrangement.style is :quarter_turn { (side, side) } else { (motif.width, motif.height) }
+}
+
+pub fn design_for(motif: Grid, arrangement: Arrangement) -> Design {
+  Design { arrangement, motif_width: place_for(motif, arrangement).0 }
+}
+
+fn layout_at(spacing: Spacing, motif: Grid, request: Request) -> Layout {
+  claim result.across.spacing == spacing and is_asked_for(result, motif, request)
+  claim every other: Layout {
+    if other.across.spacing == spacing and is_asked_for(other, motif, request) { other == result }
+  }
+
+  (width, height) = place_for(motif, request.arrangement)
+  row_spacing = if request.arrangement.style is :quarter_turn {
+    spacing
+  } else {
+    // Unless the planner says otherwise, rows are as far apart as columns, but don't nest.
+    request.row_spacing else next_even_drop(height, max(spacing, 0), request)
+  }
+
+  Layout {
+    arrangement: request.arrangement,
+    across: Axis { size: width, spacing, start: request.start_x },
+    down: Axis { size: height, spacing: row_spacing, start: request.start_y },
+    ground: request.ground,
+  }
+}
+
+// Refuses a row spacing that no spacing could make work.
+fn check_row_spacing(motif: Grid, request: Request) {
+  given = request.row_spacing else return
+  is_in_range = request.spacing.low <= given <= request.spacing.high
+  if request.arrangement.style is :quarter_turn and not is_in_range {
+    fail Refusal.unequal_spacings
+  }
+
+  (_, height) = place_for(motif, request.arrangement)
+  next = next_even_drop(height, max(given, 1 - height), request)
+  if height + given < 1 { fail Refusal.no_step_down(next) }
+  if next != given { fail Refusal.fractional_drop(next) }
+}
+
+// Returns the first row spacing from `least` up that makes the drop a whole number of pixels.
+fn next_even_drop(height: Length, least: Int, request: Request) -> Int {
+  (height + least).round_up(request.arrangement.drop.parts) - height
+}
+
 // Tells at which of a request's spacings no ink meets. That's the same around any cylinder.
 type InkCheck {
   motif: read Grid,
@@ -369,23 +251,4 @@ fn InkCheck.first_meeting(self, spacing: Spacing) -> Point? {
     x: padded.x - (stamps.motif.width - @motif.width) / 2,
     y: padded.y - (stamps.motif.height - @motif.height) / 2,
   }
-}
-
-// Refuses a row spacing that no spacing could make work.
-fn check_row_spacing(motif: Grid, request: Request) {
-  given = request.row_spacing else return
-  is_in_range = request.spacing.low <= given <= request.spacing.high
-  if request.arrangement.style is :quarter_turn and not is_in_range {
-    fail Refusal.unequal_spacings
-  }
-
-  (_, height) = place_for(motif, request.arrangement)
-  next = next_even_drop(height, max(given, 1 - height), request)
-  if height + given < 1 { fail Refusal.no_step_down(next) }
-  if next != given { fail Refusal.fractional_drop(next) }
-}
-
-// Returns the first row spacing from `least` up that makes the drop a whole number of pixels.
-fn next_even_drop(height: Length, least: Int, request: Request) -> Int {
-  (height + least).round_up(request.arrangement.drop.parts) - height
 }

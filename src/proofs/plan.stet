@@ -17,6 +17,18 @@ proof fn spaced_layouts_keep_ink_apart(motif: Grid, request: Request) {
   }
 }
 
+// So `choose_layout` never refuses a quarter turn whose row spacing would do as the spacing too.
+pub proof fn a_quarter_turn_takes_its_row_spacing(motif: Grid, request: Request) {
+  claim if request.arrangement.style is :quarter_turn and request.row_spacing is some(given) {
+    has_a_layout(motif, request)
+      == (request.spacing.low <= given <= request.spacing.high
+        and design_for(motif, request.arrangement).closes(given, request.circumference)
+        and (given >= 0 or keeps_ink_apart(given, motif, request)))
+  }
+
+  spaced_layouts_keep_ink_apart(motif, request)
+}
+
 // If ink meets at a spacing of a whole width, it does at any. If not, it doesn't at any wider one.
 proof fn a_whole_width_decides(wide: Layout, motif: Grid, request: Request) {
   spec rows = placed(motif, request)
