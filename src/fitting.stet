@@ -3,7 +3,7 @@ import random
 import ./arrangement { Arrangement, Drop, catalog }
 import ./grid { Grid, Length }
 import ./layout { Axis, Layout, is_exact }
-import ./render
+import ./mismatch
 import ./symmetry { Finder }
 
 // Returns the arrangements whose copies divide a repeat of this size, those with most copies first.
@@ -31,7 +31,7 @@ pub fn cut_motif(repeat: Grid, layout: Layout) -> Grid {
 }
 
 pub fn fills(repeat: Grid, layout: Layout) -> Bool {
-  render.first_mismatch(cut_motif(repeat, layout), layout, repeat) is none
+  mismatch.first_mismatch(cut_motif(repeat, layout), layout, repeat) is none
 }
 
 // Returns all the ways in which an arrangement fills the repeat, and perhaps some in which it

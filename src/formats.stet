@@ -1,7 +1,8 @@
 // Writes a grid or a whole cylinder in either file format.
 import ./grid { Grid, Length }
+import ./pattern { pattern_row }
 import ./pgm
-import ./render { Renderer, pattern_row }
+import ./render { Renderer }
 import ./screens { View }
 import ./sequences { copies, cycled, cycling_copies }
 import ./text_grid { spelled }
@@ -78,8 +79,8 @@ pub fn encode_cylinder<E>(
     renderer.fill_row(y, edit unrotated, edit pixels)
     prove pixels == pattern_row(motif, layout, y, width * drawn)
     prove pixels[..width] == pattern_row(motif, layout, y, width)
-    proof render.rows_are_whole_repeats(motif, layout, y, drawn)
-    proof render.rows_are_whole_repeats(motif, layout, y, repeats)
+    proof pattern.rows_are_whole_repeats(motif, layout, y, drawn)
+    proof pattern.rows_are_whole_repeats(motif, layout, y, repeats)
     view.convert(edit pixels)
     spec repeat = pattern_row(motif, layout, y, width)
     proof screens.showing_copies(view, repeat, drawn)

@@ -11,6 +11,7 @@ import ./layout { Layout }
 import ./nesting { ink_stays_apart }
 import ./options { BuildOptions, Command, RecoverOptions, SpacingsOptions, chosen_format }
 import ./output { Output, Screens, print }
+import ./pattern { shows_pattern }
 import ./pgm
 import ./plan
 import ./recover { Recovery }
@@ -162,7 +163,7 @@ fn recover_motif(file: cli.FileOrDash, options: RecoverOptions) {
     any rebuilds(_, found, artwork) returned true {
       found.motif == motif
         and any read_input(read_from) returned given { read_from == file and given.grid == artwork }
-        and render.shows_pattern(artwork, artwork.height, motif, found.layout)
+        and shows_pattern(artwork, artwork.height, motif, found.layout)
     }
   }
 

@@ -2,8 +2,9 @@
 import ./fitting
 import ./grid { Grid, Length, max_length }
 import ./layout { Layout }
+import ./mismatch
+import ./pattern { shows_pattern }
 import ./periods
-import ./render
 import ./symmetry { Finder }
 import ./trim
 
@@ -19,16 +20,16 @@ pub data Recovery {
 
 pub fn Recovery.rebuilds(self, artwork: Grid) -> Bool {
   claim @motif.width == @layout.across.size and @motif.height == @layout.down.size
-  claim result == render.shows_pattern(artwork, artwork.height, @motif, @layout)
+  claim result == shows_pattern(artwork, artwork.height, @motif, @layout)
 
-  render.first_mismatch(@motif, @layout, artwork) is none
+  mismatch.first_mismatch(@motif, @layout, artwork) is none
 }
 
 // The artwork's top and bottom may be cut anywhere.
 pub fn recover(artwork: Grid, kind: ArtworkKind = :cylinder) -> Recovery {
   claim result.motif.width == result.layout.across.size
     and result.motif.height == result.layout.down.size
-  claim render.shows_pattern(artwork, artwork.height, result.motif, result.layout)
+  claim shows_pattern(artwork, artwork.height, result.motif, result.layout)
   claim if kind is :cylinder { result.layout.closes(artwork.width) }
 
   row_period = periods.row_period(artwork)

@@ -1,7 +1,7 @@
 // Each ink is printed by its own cylinder, whose screen is a picture of where that ink goes.
 import ./grid { Grid }
 import ./layout { Layout, Position }
-import ./render { color_at }
+import ./pattern { color_at }
 import ./sequences { copies }
 
 // What one of build's files shows of the pattern.
@@ -54,7 +54,7 @@ pub proof fn print_the_cloth(motif: Grid, padded: Grid, layout: Layout, x: Posit
       == if color == layout.ground { [] } else { [color] }
   }
 
-  render.shows_the_motifs_colors(padded, layout, x, y)
+  pattern.shows_the_motifs_colors(padded, layout, x, y)
   prove if padded.has_color(color) and color != layout.ground { motif.has_color(color) }
 }
 
