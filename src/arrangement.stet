@@ -24,6 +24,9 @@ pub table Style | columns: Length | rows: Length | poses: [Pose; 4] {
   quarter_turn  | 2               | 2            | [:upright, :clockwise, :counterclockwise, :half_turned]
 }
 
+// Returns true if some copies are turned onto their sides.
+pub fn Style.transposes(self) -> Bool { @poses.any(pose => pose.transposes) }
+
 // Returns true if some copies run backward in that direction.
 pub fn Style.reverses_x(self) -> Bool { @poses.any(pose => pose.reverses_x) }
 pub fn Style.reverses_y(self) -> Bool { @poses.any(pose => pose.reverses_y) }

@@ -52,15 +52,15 @@ const min_drawn_width = 1024
 // Only the first few repeats of each row are drawn, and they're encoded once.
 pub fn encode_cylinder<E>(
   format: Format,
-  renderer: Renderer,
+  edit renderer: Renderer,
   circumference: Length,
   height: Length,
   view: View,
   add: fn([u8]) fails E,
 ) -> ProofOnly<List<u8>> {
   require renderer.layout.closes(circumference)
-  spec motif = renderer.motif
-  spec layout = renderer.layout
+  spec motif = (old renderer).motif
+  spec layout = (old renderer).layout
   spec rows =
     range_list(0, height).map(y => view.shown(pattern_row(motif, layout, y, circumference)))
   claim if succeeds { result == file_for(format, circumference, height, rows) }
@@ -69,14 +69,14 @@ pub fn encode_cylinder<E>(
   repeats = circumference / width
   drawn = min(repeats, min_drawn_width.ceil_div(width))
   prove circumference == width * repeats and drawn > 0
-  var unrotated = renderer.blank_repeat(), pixels = List.filled(drawn * width, u8(0))
+  var pixels = List.filled(drawn * width, u8(0))
   var encoder = Encoder(format, circumference, height)
   for y in 0..height {
-    invariant renderer.has_blank_gaps(unrotated) and pixels.size == drawn * width
+    invariant pixels.size == drawn * width
     invariant encoder.format == format
       and encoder.batch.all() == file_for(format, circumference, height, rows[..y])
 
-    renderer.fill_row(y, edit unrotated, edit pixels)
+    renderer.fill_row(y, edit pixels)
     prove pixels == pattern_row(motif, layout, y, width * drawn)
     prove pixels[..width] == pattern_row(motif, layout, y, width)
     proof pattern.rows_are_whole_repeats(motif, layout, y, drawn)

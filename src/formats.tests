@@ -46,9 +46,10 @@ fn compare_with_plain(format: Format, repeat: Grid, repeats: Length, view: View 
     down: Axis { size: repeat.height },
   }
 
+  var renderer = Renderer(repeat, layout)
   _ = encode_cylinder(
     format,
-    Renderer(repeat, layout),
+    edit renderer,
     repeats * repeat.width,
     repeat.height,
     view,

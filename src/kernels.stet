@@ -1,4 +1,4 @@
-// The vector loops over pixels: reversals, rotations, signatures and transposes.
+// The vector loops over pixels: reversals, rotations, repeats, signatures and transposes.
 import ./grid { Length }
 
 pub simd fn reverse_row(from: [u8], edit to: [u8]) {
@@ -16,6 +16,21 @@ pub simd fn rotate_row(from: [u8], distance: Int, edit to: [u8]) {
   kept = from.size - distance
   to[distance..].copy_from(from[..kept])
   to[..distance].copy_from(from[kept..])
+}
+
+// Fills `row` with copies of its first `width` pixels, doubling what's done at each pass.
+pub fn repeat_start(edit row: [u8], width: Size) {
+  require 0 < width <= row.size
+  claim every x, color in row { color == (old row)[x % width] }
+
+  var done = width
+  while done < row.size {
+    invariant width <= done <= row.size and (done == row.size or done % width == 0)
+
+    count = min(done, row.size - done)
+    row.copy_items(0, done, count)
+    done += count
+  }
 }
 
 // Sets some bit of `changes` wherever the two rows differ.

@@ -136,9 +136,9 @@ fn write_cylinder(
 ) {
   proved require layout.closes(circumference), ink_stays_apart(motif.rows(), layout)
 
-  renderer = render.Renderer(motif, layout)
+  var renderer = render.Renderer(motif, layout)
   output.write((view, add) => {
-    _ = formats.encode_cylinder(format, renderer, circumference, height, view, add)
+    _ = formats.encode_cylinder(format, edit renderer, circumference, height, view, add)
   })
 }
 

@@ -4,7 +4,7 @@ import ./bands
 import ./grid { Grid }
 import ./layout { Layout, Point, repeats_downward }
 import ./pattern { color_at, shows_pattern }
-import ./render { Renderer }
+import ./tiles { Tiles }
 
 spec fn differs_at(point: Point, artwork: Grid, motif: Grid, layout: Layout) -> Bool {
   0 <= point.x < artwork.width
@@ -20,7 +20,7 @@ pub fn first_mismatch(motif: Grid, layout: Layout, artwork: Grid) -> Point? {
     none => shows_pattern(artwork, artwork.height, motif, layout)
   }
 
-  renderer = Renderer(motif, layout)
+  tiles = Tiles(motif, layout)
   first_rows = artwork.first_rows()
 
   // This is `bands.first_found` written out, since each band's proof rests on those above it.
@@ -32,7 +32,7 @@ pub fn first_mismatch(motif: Grid, layout: Layout, artwork: Grid) -> Point? {
 
     results = parallel.filled_by(bands.round_size(first, band_height, artwork.height), band => {
       top = first + band * band_height
-      first_mismatch_in(renderer, artwork, first_rows, top, min(top + band_height, artwork.height))
+      first_mismatch_in(tiles, artwork, first_rows, top, min(top + band_height, artwork.height))
     })
 
     for band, found in results {
@@ -49,43 +49,41 @@ pub fn first_mismatch(motif: Grid, layout: Layout, artwork: Grid) -> Point? {
 
 // Looks at the rows from `top` to just before `end`, and relies on those above being right.
 fn first_mismatch_in(
-  renderer: Renderer,
+  tiles: Tiles,
   artwork: Grid,
   first_rows: [u32],
   top: Size,
   end: Size,
 ) -> Point? {
-  proved require not renderer.layout.nests()
-  spec is_right_above = shows_pattern(artwork, top, renderer.motif, renderer.layout)
-    and artwork.has_lines_at(first_rows)
+  spec is_right_above =
+    shows_pattern(artwork, top, tiles.motif, tiles.layout) and artwork.has_lines_at(first_rows)
   claim match result {
-    some(point) => differs_at(point, artwork, renderer.motif, renderer.layout)
-    none => if is_right_above { shows_pattern(artwork, end, renderer.motif, renderer.layout) }
+    some(point) => differs_at(point, artwork, tiles.motif, tiles.layout)
+    none => if is_right_above { shows_pattern(artwork, end, tiles.motif, tiles.layout) }
   }
 
   var built = List.filled(artwork.width, u8(0)), row = List.filled(artwork.width, u8(0))
-  var unrotated = renderer.blank_repeat()
+  var unrotated = tiles.blank_repeat()
   for y in top..end {
     // The rows above are right, which is why one of them can stand for this one.
-    invariant if is_right_above { shows_pattern(artwork, y, renderer.motif, renderer.layout) }
+    invariant if is_right_above { shows_pattern(artwork, y, tiles.motif, tiles.layout) }
 
     // An earlier row stands for this one if they're the same, both in the artwork and as drawn.
     id = artwork.line_ids[y]
-    if artwork.line_ids.get(y - renderer.layout.repeat_height()) == id {
-      spec above = y - renderer.layout.repeat_height()
+    if artwork.line_ids.get(y - tiles.layout.repeat_height()) == id {
+      spec above = y - tiles.layout.repeat_height()
       prove every x in 0..artwork.width {
-        color_at(renderer.motif, renderer.layout, x, y)
-          == color_at(renderer.motif, renderer.layout, x, above)
+        color_at(tiles.motif, tiles.layout, x, y) == color_at(tiles.motif, tiles.layout, x, above)
       } by {
-        repeats_downward(renderer.layout, x, y)
+        repeats_downward(tiles.layout, x, y)
       }
 
       continue
     }
 
-    if first_rows[id] < y and renderer.draws_alike(y, first_rows[id]) { continue }
+    if first_rows[id] < y and tiles.draws_alike(y, first_rows[id]) { continue }
 
-    renderer.fill_row(y, edit unrotated, edit built)
+    tiles.fill_row(y, edit unrotated, edit built)
     artwork.line(id).unpack(0, edit row)
     if built != row { return Point { x: built.common_prefix(row).size, y } }
   }

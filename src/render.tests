@@ -4,10 +4,9 @@ import ./model { Job, Kind, NestedJob, Start, printed }
 import ./samples { named, noise, pixels_of, shapes }
 
 fn rendered(motif: Grid, layout: Layout, circumference: Length, height: Length) -> Grid {
-  renderer = Renderer(motif, layout)
-  var unrotated = renderer.blank_repeat(), pixels = List.filled(circumference * height, u8(0))
+  var renderer = Renderer(motif, layout), pixels = List.filled(circumference * height, u8(0))
   for y in 0..height {
-    renderer.fill_row(y, edit unrotated, edit pixels[y * circumference..(y + 1) * circumference])
+    renderer.fill_row(y, edit pixels[y * circumference..(y + 1) * circumference])
   }
 
   Grid(circumference, height, pixels)

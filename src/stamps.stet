@@ -2,10 +2,12 @@
 // every pixel that isn't the ground's color.
 import ./arrangement { Style }
 import ./clues { Clues, drift }
-import ./grid { Grid }
+import ./grid { Grid, max_length }
+import ./kernels
 import ./layout { Layout, Point, Position, Slot, Spot }
 import ./nesting { first_copy_meets, has_ink, ink_at, ink_stays_apart, meet, printed_by }
 import ./packed { Line }
+import ./pattern { color_at }
 
 // A motif's lines, in each direction that a style's copies run in.
 pub type Stamps {
@@ -31,7 +33,7 @@ pub fn Stamps.new(take motif: Grid, style: Style) -> Stamps {
   claim result.motif == motif and result.style == style
 
   mirrored: Grid? = if style.reverses_x() { motif.mirrored() } else { none }
-  transposed: Grid? = if style is :quarter_turn { motif.transposed() } else { none }
+  transposed: Grid? = if style.transposes() { motif.transposed() } else { none }
   clockwise = transposed.map(lines => lines.mirrored())
   Stamps { motif, style, mirrored, transposed, clockwise }
 }
@@ -211,8 +213,22 @@ spec fn share_ink(line: Line, other: Line, shift: Int, x: Int, ground: u8) -> Bo
     and (other.colors().get(x - shift) else ground) != ground
 }
 
-// Fills `out` with the first repeat of the pattern's row y, starting at the join.
-pub fn Stamps.fill_repeat(self, layout: Layout, y: Position, edit out: [u8]) {
+// Fills `out` with row y of the pattern, starting at the join. It has to hold at least one repeat.
+pub fn Stamps.fill_row(self, layout: Layout, y: Position, edit out: [u8]) {
+  require layout.repeat_width() <= out.size <= max_length
+  proved require layout.nests(), @fit(layout), ink_stays_apart(@motif.rows(), layout)
+  claim every x, color in out { color == color_at(@motif, layout, x, y) }
+
+  width = layout.repeat_width()
+  @fill_repeat(layout, y, edit out[..width])
+  kernels.repeat_start(edit out, width)
+  prove every x, color in out { color == color_at(@motif, layout, x, y) } by {
+    nesting.ink_comes_round(Spot { x: x % width, y }, x / width, @motif.rows(), layout)
+  }
+}
+
+// Fills `out` with the first repeat of that row.
+fn Stamps.fill_repeat(self, layout: Layout, y: Position, edit out: [u8]) {
   require out.size == layout.repeat_width()
   spec motif = @motif.rows()
   proved require @fit(layout), ink_stays_apart(motif, layout)

@@ -1,4 +1,4 @@
-// A plain version of src/render.stet and src/mismatch.stet, for copies that don't nest.
+// A plain version of src/tiles.stet and src/mismatch.stet, which draw a pattern and check artwork.
 import ./bitmap { Bitmap }
 import ../kernels
 import ../layout { Layout, Point, Position }
