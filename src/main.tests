@@ -4,7 +4,7 @@ import server/scenarios {
   run_command, write_file,
 }
 import ./layout { Axis }
-import ./model { Circumference, Gap, Job, Kind, Order, Start, Step, printed }
+import ./model { Bound, Circumference, Gap, Job, Kind, Order, Start, Step, printed }
 import ./samples { named, noise, pixels_of, with_strays }
 import ./arrangement
 import ./screens
@@ -609,51 +609,6 @@ test "build writes what the model prints" (job: Job, extra_rows: Start, format: 
   })
 }
 
-// For the sprig, which is three pixels wide.
-fn model_closes(kind: Kind, spacing: Int, circumference: Int) -> Bool {
-  step = 3 + spacing
-  circumference % (kind.columns * step) == 0 and (kind is not :brick or step % 2 == 0)
-}
-
-// Tries these circumferences in order.
-fn first_that_closes(kind: Kind, spacings: [Int], circumferences: [Int]) -> Text {
-  for circumference in circumferences {
-    if spacings.first_where(spacing => model_closes(kind, spacing, circumference))
-        is some(spacing) {
-      return "{circumference}, with spacing {spacing}"
-    }
-  }
-
-  "none"
-}
-
-test "the spacings and circumferences that are reported are those that trying them all finds" (
-  kind: Kind,
-  low: Gap,
-  more: Gap,
-  extra: u8,
-) with scenarios {
-  circumference = 1 + Int(extra)
-  allowed = List.filled_by(more + 1, i => low + i)
-  closing = allowed.filter(spacing => model_closes(kind, spacing, circumference))
-  smaller =
-    first_that_closes(kind, allowed, List.filled_by(circumference - 1, i => circumference - 1 - i))
-  larger = first_that_closes(kind, allowed, List.filled_by(50, i => circumference + 1 + i))
-  options = "sprig -a {kind.title} -c {circumference} -s {low}..{low + more}"
-  with_tool(() => {
-    (listed, built) = (run_command("spacings {options}"), run_command("build {options}"))
-    if closing.first() is some(tightest) {
-      expect listed.stdout.lines()[1..].map(line => line.words().list().join(" "))
-        == closing.map(gap => "{gap} {circumference / (3 + gap)} {kind.columns * (3 + gap)}")
-      expect built.exit_code == 0 and built.stderr.contains(", spacing {tightest},")
-    } else {
-      expect listed.exit_code == 1 and built == listed
-      expect listed.stderr.lines()[1] == "nearest smaller circumference: {smaller}"
-      expect listed.stderr.lines()[2] == "nearest larger circumference: {larger}"
-    }
-  })
-}
-
 test "a circumference that build suggests works with the same options" (
   kind: Kind,
   low: Gap,
@@ -706,32 +661,51 @@ fn expect_refusal(order: Order, circumference: Int, message: Str) {
   expect lines[2] == "nearest larger circumference: {larger}"
 }
 
-test "with any spacings, build and spacings answer as the model does" (
-  order: Order,
-  size: Circumference,
-) with scenarios {
-  circumference = size * if order.seed % 4 == 0 { 1 } else { order.kind.columns }
-  var options = "- -a {order.kind.title} -c {circumference} --ground {order.ground}"
-  options += " -s {order.low()}..{order.high()}"
+// Gives the order to both commands. They read its motif from `file`, which may be `-`.
+fn expect_the_models_answers(order: Order, file: Str, circumference: Int) {
+  var options = "{file} -a {order.kind.title} -c {circumference} --ground {order.ground}"
+  options += " -s {order.low}..{order.high}"
   if order.row_spacing is some(given) { options += " --row-spacing {given}" }
   starts = "--start-x {order.start_x} --start-y {order.start_y}"
-  with_tool(() => {
-    listed = run_command("spacings {options}", input: as_text(order.motif()))
-    built = run_command("build {options} {starts}", input: as_text(order.motif()))
-    if order.has_bad_row_spacing() {
-      expect listed.exit_code == 2 and built == listed
-    } else if order.working(circumference).first() is some(tightest) {
-      expect listed.stdout.lines()[1..]
-          .map(line => line.words().first()?.to_int() else panic("no spacing"))
-        == order.working(circumference)
-      layout = order.layout(tightest)
-      expect built.stdout
-        == as_text(printed(order.placed(), layout, circumference, layout.repeat_height()))
-    } else {
-      expect listed.exit_code == 1 and built == listed
-      expect_refusal(order, circumference, listed.stderr)
-    }
-  })
+  listed = run_command("spacings {options}", input: as_text(order.motif))
+  built = run_command("build {options} {starts}", input: as_text(order.motif))
+  if order.has_bad_row_spacing() {
+    expect listed.exit_code == 2 and built == listed
+  } else if order.working(circumference).first() is some(tightest) {
+    rows = order.working(circumference).map(spacing => {
+      step = order.placed().width + spacing
+      "{spacing} {circumference / step} {order.kind.columns * step}"
+    })
+
+    expect listed.stdout.lines()[1..].map(line => line.words().list().join(" ")) == rows
+    expect built.exit_code == 0 and built.stderr.contains(", spacing {tightest},")
+    layout = order.layout(tightest)
+    expect built.stdout
+      == as_text(printed(order.placed(), layout, circumference, layout.repeat_height()))
+  } else {
+    expect listed.exit_code == 1 and built == listed
+    expect_refusal(order, circumference, listed.stderr)
+  }
+}
+
+test "the spacings and circumferences that are reported are those that trying them all finds" (
+  kind: Kind,
+  low: Gap,
+  more: Gap,
+  extra: u8,
+) with scenarios {
+  order = Order { kind, motif: Grid(3, 2, [1, 2, 3, 4, 5, 6]), low, high: low + more }
+  with_tool(() => expect_the_models_answers(order, "sprig", 1 + Int(extra)))
+}
+
+test "with any spacings, build and spacings answer as the model does" (
+  job: Job,
+  bounds: (Bound, Bound),
+  row_spacing: Bound?,
+  size: Circumference,
+) with scenarios {
+  circumference = size * if job.seed % 4 == 0 { 1 } else { job.kind.columns }
+  with_tool(() => expect_the_models_answers(job.order(bounds, row_spacing), "-", circumference))
 }
 
 // Returns a file's numbers row by row, without the program's own parser.
@@ -759,20 +733,23 @@ fn printed_with(inks: [u8], ground: u8, width: Size, height: Size) -> List<List<
 }
 
 test "printed together, the screens give the cloth that the same options build" (
-  order: Order,
+  job: Job,
+  bounds: (Bound, Bound),
+  row_spacing: Bound?,
   step: Step,
   height: Circumference?,
 ) with scenarios {
+  order = job.order(bounds, row_spacing)
   circumference = 2 * step * order.kind.columns
   var build = "build - -a {order.kind.title} -c {circumference} --ground {order.ground} -o rose"
-  build += " -s {order.low()}..9 --start-x {order.start_x} --start-y {order.start_y}"
+  build += " -s {order.low}..9 --start-x {order.start_x} --start-y {order.start_y}"
   if order.row_spacing is some(given) { build += " --row-spacing {given}" }
   if height is some(given) { build += " --height {given}" }
-  inks = Set.of(pixels_of(order.motif())).keys().filter(color => color != order.ground).sorted()
+  inks = Set.of(pixels_of(order.motif)).keys().filter(color => color != order.ground).sorted()
   with_tool(() => {
-    separated = run_command("{build} --screens", input: as_text(order.motif()))
+    separated = run_command("{build} --screens", input: as_text(order.motif))
     expect read_file("rose") is none
-    whole = run_command(build, input: as_text(order.motif()))
+    whole = run_command(build, input: as_text(order.motif))
     if inks.is_empty() {
       expect separated == refused(2, ["the motif has no ink, only the ground's color"])
     } else if whole.exit_code != 0 {
@@ -781,7 +758,7 @@ test "printed together, the screens give the cloth that the same options build" 
       list = inks.map(ink => "color {ink}: rose-{ink}\n").join("")
       expect separated == CommandResult { stderr: whole.stderr + list }
       cloth = numbers_in("rose")
-      expect printed_with(inks, u8(order.ground), circumference, cloth.size) == cloth
+      expect printed_with(inks, order.ground, circumference, cloth.size) == cloth
     }
   })
 }

@@ -108,12 +108,21 @@ pub fn first_meeting(motif: Grid, layout: Layout) -> Point? {
   Point { x: first % motif.width, y: first / motif.width }
 }
 
+// Rounds steps up until a brick's shift, or a drop, is a whole number of pixels.
+fn Kind.whole_steps(self, across: Int, down: Int) -> (Int, Int) {
+  (
+    across.round_up(if self is :brick { 2 } else { 1 }),
+    down.round_up(if @drop_numerator > 0 { @columns } else { 1 }),
+  )
+}
+
 pub type Few = Int where 1 <= it <= 3
 pub type Small = Int where 1 <= it <= 6
 pub type Gap = Int where 0 <= it <= 3
 pub type Start = Int where 0 <= it <= 20
 
-// A generated job. With few colors, its motif often has symmetries and plain edges of its own.
+// A generated job. Its own spacings are gaps. For others, a test draws them beside the job, and
+// asks for its `nested_layout` or its `order`.
 pub data Job {
   kind: Kind,
   width: Small,
@@ -123,26 +132,33 @@ pub data Job {
   start_x: Start,
   start_y: Start,
   repeats: Few,
-  colors: Small,
+  variety: Small,  // How many colors its motif has, or how many specks if that's sparse.
   ground: Gap,
   seed: u16,
 }
 
-// Adjusts the job's sizes as far as its arrangement needs.
-pub fn Job.layout(self) -> Layout {
-  var across = Axis { size: @width, spacing: @spacing, start: @start_x }
-  var down = Axis { size: @height, spacing: @row_spacing, start: @start_y }
-  if @kind is :brick { across.size += across.step() % 2 }
-  if @kind is :quarter_turn { down = Axis { ..across, start: @start_y } }
-  if @kind.drop_numerator > 0 {
-    down.size += down.step().round_up(@kind.columns) - down.step()
+// A quarter turn is the same both ways, so it has no use for `down`.
+fn Job.layout_with(self, across: Axis, down: Axis) -> Layout {
+  Layout {
+    arrangement: named(@kind.title),
+    across: Axis { ..across, start: @start_x },
+    down: Axis { ..(if @kind is :quarter_turn { across } else { down }), start: @start_y },
+    ground: u8(@ground),
   }
-
-  Layout { arrangement: named(@kind.title), across, down, ground: u8(@ground) }
 }
 
+// The motif grows to fill its steps.
+pub fn Job.layout(self) -> Layout {
+  (step_x, step_y) = @kind.whole_steps(@width + @spacing, @height + @row_spacing)
+  @layout_with(
+    Axis { size: step_x - @spacing, spacing: @spacing },
+    Axis { size: step_y - @row_spacing, spacing: @row_spacing },
+  )
+}
+
+// With few colors, this often has symmetries and plain edges of its own.
 pub fn Job.motif(self) -> Grid {
-  noise(@layout().across.size, @layout().down.size, @colors, @seed)
+  noise(@layout().across.size, @layout().down.size, @variety, @seed)
 }
 
 pub fn Job.circumference(self) -> Length { @repeats * @kind.columns * @layout().across.step() }
@@ -163,80 +179,67 @@ pub fn Job.flat_artwork(self, scale: Few, extra_rows: Start) -> Grid {
 }
 
 pub type Step = Int where 1 <= it <= 7
+pub data Steps { across: Step, down: Step }
 
-// A generated job whose copies usually overlap. Its ink is sparse, so that it often doesn't meet.
-pub data NestedJob {
-  kind: Kind,
-  width: Small,
-  height: Small,
-  step_x: Step,
-  step_y: Step,
-  start_x: Start,
-  start_y: Start,
-  ink: Small,
-  ground: Gap,
-  seed: u16,
-}
-
-// Adjusts the job's steps as far as its arrangement needs.
-pub fn NestedJob.scaled_layout(self, scale: Int) -> Layout {
+// The job with these steps in place of its gaps, so that its copies usually overlap.
+pub fn Job.nested_layout(self, steps: Steps, scale: Int = 1) -> Layout {
   (width, height) = (scale * @width + 1, scale * @height + 1)
-  step_x = (scale * @step_x).round_up(if @kind is :brick { 2 } else { 1 })
-  step_y = (scale * @step_y).round_up(if @kind.drop_numerator > 0 { @kind.columns } else { 1 })
-  across = Axis { size: width, spacing: step_x - width, start: @start_x }
-  down = if @kind is :quarter_turn {
-    Axis { ..across, start: @start_y }
-  } else {
-    Axis { size: height, spacing: step_y - height, start: @start_y }
-  }
-
-  Layout { arrangement: named(@kind.title), across, down, ground: u8(@ground) }
+  (step_x, step_y) = @kind.whole_steps(scale * steps.across, scale * steps.down)
+  @layout_with(
+    Axis { size: width, spacing: step_x - width },
+    Axis { size: height, spacing: step_y - height },
+  )
 }
 
-pub fn NestedJob.layout(self) -> Layout { @scaled_layout(1) }
-
-pub fn NestedJob.motif(self) -> Grid {
-  specks(@layout().across.size, @layout().down.size, @ink, u8(@ground), @seed)
+// A motif for that layout. Its ink is sparse, so that it often doesn't meet.
+pub fn Job.sparse_motif(self, layout: Layout) -> Grid {
+  specks(layout.across.size, layout.down.size, @variety, layout.ground, @seed)
 }
 
 pub type Bound = Int where -9 <= it <= 9
 pub type Circumference = Int where 1 <= it <= 24
 
-// A generated command line, which may well be refused. Its rules are worked out by trying
-// everything.
-pub data Order {
-  kind: Kind,
-  width: Small,
-  height: Small,
-  ink: Small,
-  ground: Gap,
-  seed: u16,
-  bounds: (Bound, Bound),
-  row_spacing: Bound?,
-  start_x: Start,
-  start_y: Start,
+// The job with a sparse motif and any range of spacings. Nothing is adjusted, so it may be refused.
+pub fn Job.order(self, bounds: (Bound, Bound), row_spacing: Bound?) -> Order {
+  Order {
+    kind: @kind,
+    motif: specks(@width, @height, @variety, u8(@ground), @seed),
+    low: min(bounds.0, bounds.1),
+    high: max(bounds.0, bounds.1),
+    row_spacing,
+    start_x: @start_x,
+    start_y: @start_y,
+    ground: u8(@ground),
+  }
 }
 
-pub fn Order.motif(self) -> Grid { specks(@width, @height, @ink, u8(@ground), @seed) }
-
-pub fn Order.low(self) -> Int { min(@bounds.0, @bounds.1) }
-pub fn Order.high(self) -> Int { max(@bounds.0, @bounds.1) }
+// What a planner asks for. Its methods work out the rules by trying everything.
+pub data Order {
+  kind: Kind,
+  motif: Grid,
+  low: Bound,
+  high: Bound,
+  row_spacing: Bound? = none,
+  start_x: Start = 0,
+  start_y: Start = 0,
+  ground: u8 = 0,
+}
 
 // The motif, or its square for a quarter turn.
 pub fn Order.placed(self) -> Grid {
-  side = max(@width, @height)
-  if @kind is :quarter_turn { @motif().padded(side, side, u8(@ground)) } else { @motif() }
+  side = max(@motif.width, @motif.height)
+  if @kind is :quarter_turn { @motif.padded(side, side, @ground) } else { @motif }
 }
 
 fn Order.drops_evenly(self, row_spacing: Int) -> Bool {
-  @kind.drop_numerator == 0 or (@height + row_spacing) % @kind.columns == 0
+  @kind.drop_numerator == 0 or (@motif.height + row_spacing) % @kind.columns == 0
 }
 
 pub fn Order.has_bad_row_spacing(self) -> Bool {
   given = @row_spacing else return false
   @placed().height + given < 1
     or not @drops_evenly(given)
-    or (@kind is :quarter_turn and not @low() <= given <= @high())
+    or (@kind is :quarter_turn and not @low <= given <= @high)
 }
 
 pub fn Order.layout(self, spacing: Int) -> Layout {
@@ -246,13 +249,13 @@ pub fn Order.layout(self, spacing: Int) -> Layout {
     arrangement: named(@kind.title),
     across: Axis { size: @placed().width, spacing, start: @start_x },
     down: Axis { size: @placed().height, spacing: row_spacing, start: @start_y },
-    ground: u8(@ground),
+    ground: @ground,
   }
 }
 
 pub fn Order.closing(self, circumference: Int) -> List<Int> {
   width = @placed().width
-  List.filled_by(@high() - @low() + 1, i => @low() + i).filter(spacing => {
+  List.filled_by(@high - @low + 1, i => @low + i).filter(spacing => {
     step = width + spacing
     step >= 1
       and circumference % (@kind.columns * step) == 0
@@ -265,7 +268,10 @@ pub fn Order.closing(self, circumference: Int) -> List<Int> {
 pub fn Order.meeting(self, spacing: Int) -> Point? {
   placed = @placed()
   found = try first_meeting(placed, @layout(spacing))
-  Point { x: found.x - (placed.width - @width) / 2, y: found.y - (placed.height - @height) / 2 }
+  Point {
+    x: found.x - (placed.width - @motif.width) / 2,
+    y: found.y - (placed.height - @motif.height) / 2,
+  }
 }
 
 pub fn Order.working(self, circumference: Int) -> List<Int> {

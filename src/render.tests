@@ -1,6 +1,6 @@
 import ./grid { Length }
 import ./layout { Axis }
-import ./model { Job, Kind, NestedJob, Start, printed }
+import ./model { Job, Kind, Start, Steps, printed }
 import ./samples { named, noise, pixels_of, shapes }
 
 fn rendered(motif: Grid, layout: Layout, circumference: Length, height: Length) -> Grid {
@@ -51,10 +51,10 @@ fn loosened(motif: Grid, layout: Layout) -> Layout {
   })
 }
 
-test "nested rows match the model's" (job: NestedJob, extra_rows: Start) {
-  large = job.scaled_layout(8)
+test "nested rows match the model's" (job: Job, steps: Steps, extra_rows: Start) {
+  (small, large) = (job.nested_layout(steps), job.nested_layout(steps, 8))
   flat = shapes(large.across.size, large.down.size, job.seed)
-  for (motif, tight) in [(job.motif(), job.layout()), (flat, large)] {
+  for (motif, tight) in [(job.sparse_motif(small), small), (flat, large)] {
     layout = loosened(motif, tight)
     (width, height) = (2 * layout.repeat_width(), layout.repeat_height() + extra_rows)
     expect rendered(motif, layout, width, height) == printed(motif, layout, width, height)

@@ -1,5 +1,5 @@
 import ./layout { Axis }
-import ./model { NestedJob }
+import ./model { Job, Steps }
 import ./samples { named, shapes, specks }
 
 fn meeting(motif: Grid, layout: Layout) -> Point? {
@@ -35,24 +35,28 @@ test "mirrored copies can't share a line of ink" {
   expect meeting(motif, nested(motif, "mirror", -1, 0)) == Point { x: 2, y: 0 }
 }
 
-test "the pixel that meets other ink is the one that the model finds" (job: NestedJob) {
-  expect meeting(job.motif(), job.layout()) == model.first_meeting(job.motif(), job.layout())
+test "the pixel that meets other ink is the one that the model finds" (job: Job, steps: Steps) {
+  layout = job.nested_layout(steps)
+  motif = job.sparse_motif(layout)
+  expect meeting(motif, layout) == model.first_meeting(motif, layout)
 }
 
 test "in flat shapes, which are kept as runs, ink first meets where the model says" (
-  job: NestedJob,
+  job: Job,
+  steps: Steps,
 ) {
-  layout = job.scaled_layout(8)
+  layout = job.nested_layout(steps, 8)
   motif = shapes(layout.across.size, layout.down.size, job.seed)
   expect meeting(motif, layout) == model.first_meeting(motif, layout)
 }
 
 test "whatever the clues, a row is found just if the model finds that ink meets" (
-  job: NestedJob,
+  job: Job,
+  steps: Steps,
   rows: List<u8>,
 ) {
-  layout = job.scaled_layout(each(1, 5))
-  motif = specks(layout.across.size, layout.down.size, 3 * job.ink, layout.ground, job.seed)
+  layout = job.nested_layout(steps, each(1, 5))
+  motif = specks(layout.across.size, layout.down.size, 3 * job.variety, layout.ground, job.seed)
   clues = Clues { rows: rows.map(row => Int(row) % motif.height) }
   found = Stamps(motif, layout.arrangement.style).meeting_row(layout, clues)
   expect (found is none) == (model.first_meeting(motif, layout) is none)
