@@ -5,57 +5,20 @@ import server/scenarios {
 }
 import ./layout { Axis }
 import ./model { Bound, Circumference, Gap, Job, Kind, Order, Start, Step, printed }
-import ./samples { named, noise, pixels_of, with_strays }
+import ./samples { as_text, named, noise, pixels_of, with_strays }
 import ./arrangement
 import ./screens
 
-fn with_tool(scene: fn()) {
+pub const diamond = "0 1 0\n1 2 1\n0 1 0\n"
+
+// Runs the scene on a machine that has the program, a motif "sprig" and a damaged one, "torn".
+pub fn with_tool(scene: fn()) {
   files = [("sprig", "1 2 3\n4 5 6\n"), ("torn", "1 2 3\n4 5\n")]
   scenarios.run(main, autostart: false, files: files.map(x => (x.0, x.1.bytes)), scene)
 }
 
-fn refused(exit_code: u8, lines: [Str]) -> CommandResult {
+pub fn refused(exit_code: u8, lines: [Str]) -> CommandResult {
   CommandResult { exit_code, stderr: "fabric: {lines.join("\n")}\n" }
-}
-
-test "build covers the cylinder" with scenarios {
-  with_tool(() => {
-    expect run_command("build sprig -c 12 -a half-drop") == CommandResult {
-      stdout: "1 2 3 4 5 6 1 2 3 4 5 6\n4 5 6 1 2 3 4 5 6 1 2 3\n",
-      stderr: "half-drop, 4 columns, spacing 0, row spacing 0, 12 x 2 pixels\n",
-    }
-
-    expect run_command("build sprig -c 8 -a mirror-both -s 0..3 --ground 9").stdout == """
-      1 2 3 9 3 2 1 9
-      4 5 6 9 6 5 4 9
-      9 9 9 9 9 9 9 9
-      4 5 6 9 6 5 4 9
-      1 2 3 9 3 2 1 9
-      9 9 9 9 9 9 9 9
-
-      """
-    expect run_command("build sprig -c 6 -a quarter-turn").stdout == """
-      1 2 3 0 4 1
-      4 5 6 0 5 2
-      0 0 0 0 6 3
-      3 6 0 0 0 0
-      2 5 0 6 5 4
-      1 4 0 3 2 1
-
-      """
-    expect run_command("build sprig -c 3 --start-x 1 --start-y 1 --height 3").stdout
-      == "6 4 5\n3 1 2\n6 4 5\n"
-  })
-}
-
-test "a drop is reported in its lowest terms, and its rows move apart to make it whole"
-    with scenarios {
-  with_tool(() => {
-    expect run_command("build - -c 5 -a 4/10-drop", input: "1\n2\n") == CommandResult {
-      stdout: "1 0 2 0 0\n2 0 0 1 0\n0 1 0 2 0\n0 2 0 0 1\n0 0 1 0 2\n",
-      stderr: "2/5-drop, 5 columns, spacing 0, row spacing 3, 5 x 5 pixels\n",
-    }
-  })
 }
 
 test "PGM is chosen by name or by option, and is recognized when it's read" with scenarios {
@@ -67,54 +30,6 @@ test "PGM is chosen by name or by option, and is recognized when it's read" with
     expect run_command("build cloth.PGM -c 4").stdout == "97 98 98 97\n"
     expect run_command("build - -c 4", input: "P5 4 1 255 abb")
       == refused(2, ["-: it doesn't have as many pixels as its header says"])
-  })
-}
-
-test "build refuses what it can't lay out exactly" with scenarios {
-  with_tool(() => {
-    expect run_command("build sprig -c 5 -a half-drop") == refused(1, [
-      "half-drop doesn't close around 5 pixels with spacing 0",
-      "nearest smaller circumference: none",
-      "nearest larger circumference: 6, with spacing 0",
-    ])
-    expect run_command("build sprig -c 6 -a half-drop --row-spacing 1") == refused(2, [
-      "with that row spacing the drop isn't a whole number of pixels, but with 2 it is",
-    ])
-    expect run_command("build sprig -c 6 -a quarter-turn --row-spacing 1")
-      == refused(2, ["a quarter turn needs its row spacing to equal its spacing, which is 0"])
-    expect run_command("build sprig -c 3 --row-spacing 1000000000")
-      == refused(2, ["one repeat is too tall to write, so give --height"])
-  })
-}
-
-test "a quarter turn takes its row spacing as its spacing, if the range allows" with scenarios {
-  with_tool(() => {
-    options = "sprig -a quarter-turn -s 0..4 --row-spacing 1"
-    expect run_command("build {options} -c 24").stderr
-      == "quarter-turn, 6 columns, spacing 1, row spacing 1, 24 x 8 pixels\n"
-    expect run_command("build {options} -c 25") == refused(1, [
-      "quarter-turn doesn't close around 25 pixels with spacing 1",
-      "nearest smaller circumference: 24, with spacing 1",
-      "nearest larger circumference: 32, with spacing 1",
-    ])
-  })
-}
-
-test "build and spacings refuse a row spacing before they try any spacing" with scenarios {
-  with_tool(() => {
-    run = "{each("build", "spacings")} sprig -c {each(6, 7)} -s 0"
-    expect run_command("{run} -a half-drop --row-spacing 1") == refused(2, [
-      "with that row spacing the drop isn't a whole number of pixels, but with 2 it is",
-    ])
-    expect run_command("{run} -a quarter-turn --row-spacing 1")
-      == refused(2, ["a quarter turn needs its row spacing to equal its spacing, which is 0"])
-  })
-}
-
-test "spacings lists only a quarter turn's row spacing, if it's given" with scenarios {
-  with_tool(() => {
-    expect run_command("spacings sprig -c 24 -a quarter-turn --row-spacing 1").stdout
-      == "spacing  columns  repeat-width\n      1        6             8\n"
   })
 }
 
@@ -150,149 +65,6 @@ test "after a crash or a disk fault, the output is the old one or the new one" w
   with_tool(() => {
     write_file("cloth", "old")
     check_all_or_nothing(each("build sprig -c 6 -o cloth", "recover sprig -o cloth"))
-  })
-}
-
-test "spacings lists what closes" with scenarios {
-  with_tool(() => {
-    expect run_command("spacings sprig -c 24 -a half-drop").stdout == """
-      spacing  columns  repeat-width
-            0        8             6
-            1        6             8
-            3        4            12
-            9        2            24
-
-      """
-    expect run_command("spacings - -c 24 -s 2..5", input: "7 7 7 7 7").stdout == """
-      spacing  columns  repeat-width
-            3        3             8
-
-      """
-  })
-}
-
-test "if nothing closes, the nearest circumferences are reported" with scenarios {
-  with_tool(() => {
-    expect run_command("spacings sprig -c 26 -a mirror -s 0..2") == refused(1, [
-      "mirror doesn't close around 26 pixels with spacing 0..2",
-      "nearest smaller circumference: 24, with spacing 0",
-      "nearest larger circumference: 30, with spacing 0",
-    ])
-    expect run_command("spacings sprig -c 24 -a brick -s 0") == refused(1, [
-      "brick doesn't close around 24 pixels with spacing 0",
-      "nearest smaller circumference: none",
-      "nearest larger circumference: none",
-      "for a brick repeat, the motif's width and the spacing must add up to an even number",
-    ])
-  })
-}
-
-const diamond = "0 1 0\n1 2 1\n0 1 0\n"
-
-test "build nests copies as tightly as their ink allows" with scenarios {
-  with_tool(() => {
-    expect run_command("build - -c 8 -a half-drop -s -2..0", input: diamond) == CommandResult {
-      stdout: "0 1 0 1 0 1 0 1\n1 2 1 0 1 2 1 0\n0 1 0 1 0 1 0 1\n1 0 1 2 1 0 1 2\n",
-      stderr: "half-drop, 4 columns, spacing -1, row spacing 1, 8 x 4 pixels\n",
-    }
-
-    brick = "build - -c 8 -a brick -s -1..3 --row-spacing -1 --ground 5 --height 3"
-    expect run_command(brick, input: "5 1 5\n2 3 4\n") == CommandResult {
-      stdout: "4 1 2 3 4 1 2 3\n2 3 4 1 2 3 4 1\n4 1 2 3 4 1 2 3\n",
-      stderr: "brick, 2 columns, spacing 1, row spacing -1, 8 x 3 pixels\n",
-    }
-
-    turned = "build - -c 12 -a quarter-turn -s -3..2 --start-x 1 --start-y 2"
-    expect run_command(turned, input: "1 2 0 0\n0 3 0 4\n") == CommandResult {
-      stdout: """
-        3 0 0 0 4 0 3 0 0 0 4 0
-        2 1 2 3 0 0 2 1 2 3 0 0
-        1 0 1 0 0 0 1 0 1 0 0 0
-        2 1 2 0 0 3 2 1 2 0 0 3
-        0 0 3 0 4 0 0 0 3 0 4 0
-        0 0 0 4 0 4 0 0 0 4 0 4
-
-        """,
-      stderr: "quarter-turn, 4 columns, spacing -1, row spacing -1, 12 x 6 pixels\n",
-    }
-  })
-}
-
-test "a spacing may work although a wider one doesn't" with scenarios {
-  with_tool(() => {
-    expect run_command("spacings - -c 60 -s -9..1 --ground 9", input: "1 9 9 2 9\n").stdout == """
-      spacing  columns  repeat-width
-           -3       30             2
-           -1       15             4
-            0       12             5
-            1       10             6
-
-      """
-    expect run_command("spacings - -c 7 -s -2..-1 --ground 9", input: "1 9 9 2 9\n") == refused(1, [
-      "straight doesn't close around 7 pixels with spacing -2..-1",
-      "nearest smaller circumference: 4, with spacing -1",
-      "nearest larger circumference: 8, with spacing -1",
-    ])
-  })
-}
-
-test "a nearest circumference comes with the tightest spacing that works there" with scenarios {
-  with_tool(() => {
-    expect run_command("spacings - -c 13 -s -5..0", input: "1 0 0 0 2 0\n") == refused(1, [
-      "straight closes around 13 pixels with spacing -5, but ink meets at x 0, y 0 of the motif",
-      "nearest smaller circumference: 12, with spacing -3",
-      "nearest larger circumference: 15, with spacing -3",
-    ])
-  })
-}
-
-test "if ink meets, the widest spacing that closed is named, with what to trim" with scenarios {
-  with_tool(() => {
-    command = each("build", "spacings")
-    flower = """
-      0 0 0 0 2 2 2 0
-      0 0 0 2 2 3 2 2
-      0 0 0 2 3 3 3 2
-      0 0 0 2 2 3 2 2
-      1 0 0 0 2 2 2 0
-      1 1 0 1 0 0 0 0
-      0 1 1 0 0 0 0 0
-      0 1 0 1 1 1 0 0
-      """
-    expect run_command("{command} - -c 84 -a half-drop -s -2..0", input: flower) == refused(1, [
-      "half-drop closes around 84 pixels with spacing -1, but ink meets at x 7, y 1 of the motif",
-      "nearest smaller circumference: 80, with spacing 0",
-      "nearest larger circumference: 96, with spacing 0",
-    ])
-    expect run_command("{command} - -c 4 -a quarter-turn -s -1", input: "0\n7\n0\n").exit_code == 0
-    expect run_command("{command} - -c 2 -a quarter-turn -s -2", input: "0\n7\n7\n").stderr
-      .contains("ink meets at x 0, y 1 of the motif")
-  })
-}
-
-test "a copy may not meet itself around the cylinder, even below the last row" with scenarios {
-  with_tool(() => {
-    motif = "0 0 0 0 0\n1 0 0 0 2\n"
-    expect run_command("build - -c 2 -s -3 --height 1", input: motif) == refused(1, [
-      "straight closes around 2 pixels with spacing -3, but ink meets at x 0, y 1 of the motif",
-      "nearest smaller circumference: none",
-      "nearest larger circumference: none",
-    ])
-  })
-}
-
-test "a step has to be at least one pixel" with scenarios {
-  with_tool(() => {
-    run = "{each("build", "spacings")} - -c 7"
-    too_short = "with that row spacing the step between rows is below one pixel, so the least is"
-    expect run_command("{run} --row-spacing -3", input: diamond) == refused(2, ["{too_short} -2"])
-    expect run_command("{run} -a half-drop --row-spacing -1000000000", input: diamond)
-      == refused(2, ["{too_short} -1"])
-    expect run_command("{run} -a brick -s -3", input: diamond) == refused(1, [
-      "brick doesn't close around 7 pixels with spacing -3",
-      "nearest smaller circumference: none",
-      "nearest larger circumference: none",
-    ])
   })
 }
 
@@ -577,135 +349,6 @@ test "artwork that breaks at the join gets a warning, and can be read as a swatc
       "the swatch is the left 9 pixels of that cylinder",
     ]
   })
-}
-
-fn as_text(artwork: Grid) -> Text {
-  List
-    .filled_by(
-      artwork.height,
-      y => artwork.row(y).pixels().map(color => "{color}").join(" ") + "\n",
-    )
-    .join("")
-}
-
-// The proofs begin at the options as they're read, so this starts from what's typed.
-test "build writes what the model prints" (job: Job, extra_rows: Start, format: Format)
-    with scenarios {
-  (across, down) = (job.layout().across, job.layout().down)
-  options = [
-    "-a {job.kind.title} -c {job.circumference()} --height {1 + extra_rows} --format {format.name}",
-    "-s {across.spacing} --row-spacing {down.spacing} --ground {job.ground}",
-    "--start-x {job.start_x} --start-y {job.start_y}",
-  ].join(" ")
-  artwork = job.artwork(1 + extra_rows)
-  expected = match format {
-    :text => as_text(artwork).into_bytes()
-    :pgm => concat(["P5\n{artwork.width} {artwork.height}\n255\n", pixels_of(artwork)])
-  }
-
-  with_tool(() => {
-    expect run_command("build - {options} -o cloth", input: as_text(job.motif())).exit_code == 0
-    expect read_file_bytes("cloth") == expected
-  })
-}
-
-test "a circumference that build suggests works with the same options" (
-  kind: Kind,
-  low: Gap,
-  more: Gap,
-  row_spacing: Gap,
-  extra: u8,
-) with scenarios {
-  // The sprig is two pixels tall.
-  gap = if kind.drop_numerator > 0 {
-    (2 + row_spacing).round_up(kind.columns) - 2
-  } else {
-    row_spacing
-  }
-
-  build = "build sprig -a {kind.title} -s {low}..{low + more} --row-spacing {gap}"
-  with_tool(() => {
-    for line in run_command("{build} -c {1 + Int(extra)}").stderr.lines() {
-      (_, some(advice)) = line.cut_text("circumference: ") else continue
-      (circumference, some(_)) = advice.cut(',') else continue
-      expect run_command("{build} -c {circumference}").exit_code == 0
-    }
-  })
-}
-
-// Tries these circumferences in order.
-fn first_that_works(order: Order, circumferences: [Int]) -> Text {
-  for circumference in circumferences {
-    if order.working(circumference).first() is some(spacing) {
-      return "{circumference}, with spacing {spacing}"
-    }
-  }
-
-  "none"
-}
-
-fn expect_refusal(order: Order, circumference: Int, message: Str) {
-  (name, lines) = (order.kind.title, message.lines())
-  if order.closing(circumference).last() is some(widest) {
-    pixel = order.meeting(widest) else panic("that spacing works")
-    closes = "fabric: {name} closes around {circumference} pixels with spacing {widest}"
-    expect lines[0] == "{closes}, but ink meets at x {pixel.x}, y {pixel.y} of the motif"
-  } else {
-    expect lines[0].starts_with("fabric: {name} doesn't close around {circumference} pixels")
-  }
-
-  // No repeat is wider than five steps of 15.
-  smaller = first_that_works(order, List.filled_by(circumference - 1, i => circumference - 1 - i))
-  larger = first_that_works(order, List.filled_by(75, i => circumference + 1 + i))
-  expect lines[1] == "nearest smaller circumference: {smaller}"
-  expect lines[2] == "nearest larger circumference: {larger}"
-}
-
-// Gives the order to both commands. They read its motif from `file`, which may be `-`.
-fn expect_the_models_answers(order: Order, file: Str, circumference: Int) {
-  var options = "{file} -a {order.kind.title} -c {circumference} --ground {order.ground}"
-  options += " -s {order.low}..{order.high}"
-  if order.row_spacing is some(given) { options += " --row-spacing {given}" }
-  starts = "--start-x {order.start_x} --start-y {order.start_y}"
-  listed = run_command("spacings {options}", input: as_text(order.motif))
-  built = run_command("build {options} {starts}", input: as_text(order.motif))
-  if order.has_bad_row_spacing() {
-    expect listed.exit_code == 2 and built == listed
-  } else if order.working(circumference).first() is some(tightest) {
-    rows = order.working(circumference).map(spacing => {
-      step = order.placed().width + spacing
-      "{spacing} {circumference / step} {order.kind.columns * step}"
-    })
-
-    expect listed.stdout.lines()[1..].map(line => line.words().list().join(" ")) == rows
-    expect built.exit_code == 0 and built.stderr.contains(", spacing {tightest},")
-    layout = order.layout(tightest)
-    expect built.stdout
-      == as_text(printed(order.placed(), layout, circumference, layout.repeat_height()))
-  } else {
-    expect listed.exit_code == 1 and built == listed
-    expect_refusal(order, circumference, listed.stderr)
-  }
-}
-
-test "the spacings and circumferences that are reported are those that trying them all finds" (
-  kind: Kind,
-  low: Gap,
-  more: Gap,
-  extra: u8,
-) with scenarios {
-  order = Order { kind, motif: Grid(3, 2, [1, 2, 3, 4, 5, 6]), low, high: low + more }
-  with_tool(() => expect_the_models_answers(order, "sprig", 1 + Int(extra)))
-}
-
-test "with any spacings, build and spacings answer as the model does" (
-  job: Job,
-  bounds: (Bound, Bound),
-  row_spacing: Bound?,
-  size: Circumference,
-) with scenarios {
-  circumference = size * if job.seed % 4 == 0 { 1 } else { job.kind.columns }
-  with_tool(() => expect_the_models_answers(job.order(bounds, row_spacing), "-", circumference))
 }
 
 // Returns a file's numbers row by row, without the program's own parser.

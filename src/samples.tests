@@ -15,6 +15,16 @@ pub fn as_bitmap(artwork: Grid) -> Bitmap {
   Bitmap(artwork.width, artwork.height, pixels_of(artwork))
 }
 
+// Spells a grid without the program's own encoder.
+pub fn as_text(artwork: Grid) -> Text {
+  List
+    .filled_by(
+      artwork.height,
+      y => artwork.row(y).pixels().map(color => "{color}").join(" ") + "\n",
+    )
+    .join("")
+}
+
 pub fn encoded(artwork: Grid, format: Format) -> List<u8> {
   var file = List<u8>()
   _ = formats.encode_grid(format, artwork, piece => file.extend(piece))
