@@ -5,6 +5,8 @@ import itertools
 import os
 import subprocess
 
+from helpers import contents, fabric
+
 ART = b"# headings\n1 2 1 2\n1 2 1 2\n"
 
 # What's typed for the input, how standard input is opened, and how much of it is read first.
@@ -21,10 +23,6 @@ OUTPUTS = [
 ]
 
 
-def contents():
-    return {name: open(name, "rb").read() for name in os.listdir()}
-
-
 def run(source, command, stream, target):
     """Returns the exit code, and the files that have changed."""
     typed, mode, offset = source
@@ -38,8 +36,7 @@ def run(source, command, stream, target):
     with open("art-2", mode, buffering=0) as stdin, open(f"{target}-2" if stream else os.devnull, "ab") as file:
         stdin.seek(offset)
         streams = {name: file if name == stream else subprocess.DEVNULL for name in ["stdout", "stderr"]}
-        words = [os.environ["PROGRAM"], *command.format(target).split(), typed]
-        code = subprocess.run(words, stdin=stdin, timeout=20, **streams).returncode
+        code = fabric(f"{command.format(target)} {typed}", stdin=stdin, **streams).code
     return code, {name for name, _ in before.items() ^ contents().items()}
 
 
@@ -55,9 +52,8 @@ assert not harmed, f"{len(harmed)} runs weren't refused, from {harmed[0]} to {ha
 # A terminal is both read and written, and holds nothing to lose.
 keyboard, terminal = os.openpty()
 os.write(keyboard, b"1 2\n" + b"\4" * 4)
-typed = [os.environ["PROGRAM"], "build", "-", "-c", "4"]
-assert subprocess.run(typed, stdin=terminal, stdout=terminal, stderr=terminal, timeout=20).returncode == 0
+assert fabric("build - -c 4", stdin=terminal, stdout=terminal, stderr=terminal).code == 0
 
 # There's no telling where a pipe comes from.
-assert subprocess.run(typed + ["-o", "art-2"], input=ART, capture_output=True, timeout=20).returncode == 0
+assert fabric("build - -c 4 -o art-2", input=ART).code == 0
 assert contents()["art-2"] == b"1 2 1 2\n1 2 1 2\n"

@@ -1,25 +1,19 @@
 #!/usr/bin/env python3
 # Runs the built program, $PROGRAM, on large motifs that nest, and that have to be refused promptly.
-import os
-import subprocess
-
-
-def save(width, height, row):
-    with open("motif.pgm", "wb") as file:
-        file.write(b"P5\n%d %d\n255\n" % (width, height) + b"".join(map(row, range(height))))
+from helpers import fabric, save
 
 
 def refusal(command):
-    run = subprocess.run([os.environ["PROGRAM"], *command.split(), "motif.pgm"], capture_output=True, text=True,
-                         timeout=20)
-    assert (run.returncode, run.stdout) == (1, ""), command
-    reason, smaller, larger = run.stderr.splitlines()
+    run = fabric(f"{command} motif.pgm")
+    assert (run.code, run.output) == (1, b""), command
+    reason, smaller, larger = run.messages
     return [reason.removeprefix("fabric: "), smaller.removeprefix("nearest smaller circumference: "),
             larger.removeprefix("nearest larger circumference: ")]
 
 
 def line(width, height):
-    save(width, height, lambda y: (b"\0" * (y * (width - 10) // (height - 1)) + b"\1" * 10).ljust(width, b"\0"))
+    rows = ((b"\0" * (y * (width - 10) // (height - 1)) + b"\1" * 10).ljust(width, b"\0") for y in range(height))
+    save("motif.pgm", width, b"".join(rows))
 
 
 # Nearly every spacing is clear, and it takes a look at every row to be sure of one.
@@ -42,7 +36,7 @@ def disc(width, height, dots, rows):
         half = int(max(0, (width // 2 - 10) ** 2 - (y - height // 2) ** 2) ** 0.5)
         shift = (y * (len(dots) // 2) - half) % len(dots)
         return rows.get(y) or (dots * (width // len(dots) + 2))[shift:][:2 * half].center(width, b"\0")
-    save(width, height, row)
+    save("motif.pgm", width, b"".join(map(row, range(height))))
 
 
 # At every odd step the dots fit between each other, and only the base meets.
