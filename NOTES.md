@@ -24,9 +24,9 @@ None.
 
 ### Laying out
 - The top and bottom are the cloth's edges, where the pattern is simply cut. Copies beyond them show
-  the part that reaches in. With no `--height`, `build` writes one repeat.
+  the part that reaches in.
 - No length can be over 1,000,000,000 pixels, so that areas fit in 64 bits, and no spacing can be
-  below -1,000,000,000. With no range, `build` allows only a spacing of 0.
+  below -1,000,000,000.
 - A step is the motif's width plus the spacing, or its height plus the row spacing. Drops, shifts,
   starts, closing and the default height go by the steps. A drop is a fraction of the step down, and
   a brick shifts by half of the step across.
@@ -53,7 +53,6 @@ None.
 - Of the repeats that it finds to take the same cloth, `recover` prefers the smaller motif, then the
   one that starts nearest the top left, then the squarer one, and then the simpler arrangement. So a
   brick may come back as the half drop that makes the same pattern, or the other way around.
-- Plain lines at a recovered motif's edges become spacing, and their color becomes the ground.
 - Mirrored copies never share a line of ink. So a mirror whose axis runs through a line of pixels is
   only found if that line is plain, and `1 2 3 2 1 2 3 2` comes back as a straight `1 2 3 2`.
 
