@@ -14,6 +14,8 @@ ART = b"# headings\n1 2 1 2\n1 2 1 2\n"
 INPUTS = [("art-2", "rb", 0), ("soft-2", "rb", 0), ("/dev/stdin", "rb", 0),
           *itertools.product(["-"], ["rb", "r+b", "a+b"], [0, 1, 11, 19])]
 
+PRINTING = ["build -c 8", "recover", "spacings -c 8"]
+
 # The command, the stream that goes to a file, and the complaint if that file is the input. The file
 # that's written is `{}-2`.
 OUTPUTS = [
@@ -21,8 +23,8 @@ OUTPUTS = [
     ("build -c 8 -o {} --screens", None, "the screen {}-2 would replace the input file"),
     ("recover -o {}-2", None, "--out names the input file"),
     ("build -c 8 -o /dev/stdout", "stdout", "--out names the input file"),
-    *itertools.product(["build -c 8", "recover", "spacings -c 8"], ["stdout"], ["standard output goes to the input file"]),
-    *itertools.product(["build -c 8", "recover", "spacings -c 8"], ["stderr"], [None]),
+    *[(command, "stdout", "standard output goes to the input file") for command in PRINTING],
+    *[(command, "stderr", None) for command in PRINTING],
 ]
 
 # With -2 after it, each of these is the input.
